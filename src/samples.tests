@@ -1,0 +1,38 @@
+// Small warehouses for the tests to start from.
+import ./battery { Level, Step }
+import ./clock { ClockTime }
+import ./warehouse { Demand, Dock, Drain, Model, Robot, Rules, Shift, Warehouse }
+
+// Returns the time at this minute of the sample shift, which starts at 12:00.
+pub fn at(minute: Size) -> ClockTime { ClockTime { since_midnight: 12 * 60 }.plus(minute) }
+
+// Two hours with one dock, and a robot at each of these levels, none of which is needed. A robot
+// uses 0.5% a minute at work, and the drive takes 2 minutes and 2%. It gains 2% a minute up to 80%,
+// and then 0.5%.
+pub fn one_dock(levels: [Level]) -> Warehouse {
+  curve = [Step { up_to: 80, per_minute: 2 }, Step { up_to: 100, per_minute: 0.5 }]
+  var tote = Model { drain: Drain { working: 0.5, driving: 1, waiting: 0 }, curves: Map() }
+  tote.curves["fast"] = curve
+
+  var given = Warehouse {
+    shift: Shift { starts_at: at(0), minutes: 120 },
+    rules: Rules { reserve: 10, nearly_full: 80, min_charge_minutes: 10 },
+    demand: [Demand { from: at(0), robots: 0 }],
+    models: Map(),
+    docks: [Dock { name: "D1", kind: "fast" }],
+    travel_minutes: Map(),
+    robots: [],
+  }
+
+  given.models["tote"] = tote
+  set_travel(edit given, "north", "D1", 2)
+  for i, level in levels {
+    given.robots.push(Robot { name: "R{i + 1}", model: "tote", zone: "north", level })
+  }
+
+  given
+}
+
+pub fn set_travel(edit given: Warehouse, zone: Str, dock: Str, minutes: clock.Minutes) {
+  given.travel_minutes.get_or_insert(zone, Map()).put(dock, minutes)
+}

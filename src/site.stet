@@ -1,0 +1,120 @@
+// A warehouse that has been checked, with its names looked up. From here on, a robot or a dock is
+// known by its position in the warehouse's list, and a time by its minute of the shift.
+import ./battery { Curve, Level, Percent }
+import ./clock { ClockTime, Minutes }
+import ./warehouse { Dock, Drain, Rules, Shift, Warehouse }
+
+pub type Site {
+  pub readonly shift: Shift,
+  pub readonly rules: Rules,
+  pub readonly docks: List<Dock>,
+  pub readonly robots: List<Robot>,
+  pub readonly needed: List<u32>,  // How many robots have to be working in each minute.
+}
+  claim @needed.size == @shift.minutes
+
+pub data Robot {
+  name: Text,
+  level: Level,  // At the start of the shift.
+  drain: Drain,
+  routes: List<Route?>,   // By dock, and none for a dock that it can't use.
+  cheapest_drive: Cost?,  // The energy to reach its nearest dock, if it has one.
+}
+
+// The energy for a drive, which may be more than a whole battery.
+pub type Cost = Percent where 0 <= it <= 144_000
+
+// The drive between a robot's zone and a dock, which is the same each way, and how it charges
+// there.
+pub data Route { minutes: Minutes, cost: Cost, curve: Curve }
+
+pub type Problem =
+  | repeated_robot(Text)
+  | repeated_dock(Text)
+  | unknown_model(robot: Text, model: Text)
+  | unknown_zone(robot: Text, zone: Text)
+  | unknown_dock(zone: Text, dock: Text)
+  | no_demand_at_start(ClockTime)
+  | repeated_demand(ClockTime)
+  | demand_outside_shift(ClockTime)
+
+pub Problem is Shown {
+  fn text(self) -> Text {
+    match self {
+      :repeated_robot(name) => "two robots are named {name}"
+      :repeated_dock(name) => "two docks are named {name}"
+      :unknown_model(robot, model) => "robot {robot} is of model {model}, which isn't in models"
+      :unknown_zone(robot, zone) => "robot {robot} is in zone {zone}, which isn't in travel_minutes"
+      :unknown_dock(zone, dock) => "zone {zone} has a travel time to {dock}, which isn't in docks"
+      :no_demand_at_start(time) => "there's no demand from {time}, when the shift starts"
+      :repeated_demand(time) => "there are two demands from {time}"
+      :demand_outside_shift(time) => "the demand from {time} is outside the shift"
+    }
+  }
+}
+
+// Fails with a Problem if the parts of the warehouse don't fit together.
+pub fn Site.new(given: Warehouse) -> Site {
+  check_names(given)
+  var robots = List<Robot>()
+  for robot in given.robots { robots.push(look_up(given, robot)) }
+
+  Site {
+    shift: given.shift,
+    rules: given.rules,
+    docks: given.docks,
+    robots,
+    needed: needed_by_minute(given.shift, given.demand),
+  }
+}
+
+fn check_names(given: Warehouse) {
+  var robots = Set<Text>(), docks = Set<Text>()
+  for robot in given.robots {
+    if not robots.add(robot.name) { fail Problem.repeated_robot(robot.name) }
+  }
+
+  for dock in given.docks {
+    if not docks.add(dock.name) { fail Problem.repeated_dock(dock.name) }
+  }
+
+  for zone, travel in given.travel_minutes {
+    for dock, _ in travel {
+      if not docks.has(dock) { fail Problem.unknown_dock(zone, dock) }
+    }
+  }
+}
+
+fn look_up(given: Warehouse, robot: warehouse.Robot) -> Robot {
+  model = given.models.get(robot.model) else fail Problem.unknown_model(robot.name, robot.model)
+  travel =
+    given.travel_minutes.get(robot.zone) else fail Problem.unknown_zone(robot.name, robot.zone)
+  routes = given.docks.map(dock => route_to(dock, model, travel))
+  cheapest_drive = routes.filter_map(route => route?.cost).min()
+  Robot { name: robot.name, level: robot.level, drain: model.drain, routes, cheapest_drive }
+}
+
+fn route_to(dock: Dock, model: warehouse.Model, travel: Map<Text, Minutes>) -> Route? {
+  curve = try model.curves.get(dock.kind)
+  minutes = try travel.get(dock.name)
+  Route { minutes, cost: model.drain.driving * minutes, curve }
+}
+
+fn needed_by_minute(shift: Shift, demand: [warehouse.Demand]) -> List<u32> {
+  var changes = Map<Int, u32>()
+  for change in demand {
+    minute = shift.starts_at.minutes_until(change.from)
+    if minute >= shift.minutes { fail Problem.demand_outside_shift(change.from) }
+    if changes.has(minute) { fail Problem.repeated_demand(change.from) }
+    changes[minute] = change.robots
+  }
+
+  var robots = changes.get(0) else fail Problem.no_demand_at_start(shift.starts_at)
+  var needed = List<u32>()
+  for minute in 0..shift.minutes {
+    if changes.get(minute) is some(changed) { robots = changed }
+    needed.push(robots)
+  }
+
+  needed
+}

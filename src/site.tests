@@ -1,0 +1,55 @@
+import ./samples { at, one_dock, set_travel }
+import ./warehouse { Demand }
+
+test "a robot has a route only to a compatible dock that its zone can drive to" {
+  var given = one_dock([50])
+  given.docks.push(Dock { name: "wrong type", kind: "pallet" })
+  given.docks.push(Dock { name: "walled off", kind: "fast" })
+  given.docks.push(Dock { name: "far", kind: "fast" })
+  set_travel(edit given, "north", "wrong type", 1)
+  set_travel(edit given, "north", "far", 7)
+
+  robot = Site(given).robots[0]
+  expect robot.routes.map(route => route?.minutes) == [2, none, none, 7]
+  expect robot.routes[3]?.cost == 7
+  expect robot.cheapest_drive == 2
+}
+
+test "demand may be in any order, and run past midnight" {
+  var given = one_dock([])
+  given.shift = Shift { starts_at: at(718), minutes: 5 }
+  given.demand = [Demand { from: at(721), robots: 9 }, Demand { from: at(718), robots: 4 }]
+  expect Site(given).needed == [4, 4, 4, 9, 9]
+}
+
+test "demand has to start with the shift, stay inside it and not repeat" {
+  var given = one_dock([])
+  given.demand = [Demand { from: at(1), robots: 1 }]
+  expect Site(given) fails Problem.no_demand_at_start(at(0))
+  given.demand = [Demand { from: at(0), robots: 1 }, Demand { from: at(120), robots: 1 }]
+  expect Site(given) fails Problem.demand_outside_shift(at(120))
+  given.demand = [Demand { from: at(0), robots: 1 }, Demand { from: at(0), robots: 2 }]
+  expect Site(given) fails Problem.repeated_demand(at(0))
+}
+
+test "a name can't be repeated" {
+  var given = one_dock([50])
+  expect Site(Warehouse {
+    ..given,
+    robots: given.robots + given.robots,
+  }) fails Problem.repeated_robot("R1")
+
+  expect Site(Warehouse { ..given, docks: given.docks + given.docks }) fails Problem.repeated_dock(
+    "D1"
+  )
+}
+
+test "a name has to refer to something" {
+  given = one_dock([50])
+  expect Site(Warehouse { ..given, models: Map() }) fails Problem.unknown_model("R1", "tote")
+  expect Site(Warehouse { ..given, travel_minutes: Map() }) fails Problem.unknown_zone(
+    "R1",
+    "north",
+  )
+  expect Site(Warehouse { ..given, docks: [] }) fails Problem.unknown_dock("north", "D1")
+}

@@ -1,0 +1,46 @@
+// What the engineer supplies. Things refer to each other by name, and `Site.new` checks that they
+// fit.
+import json { Json }
+import ./battery { Curve, Level, Rate }
+import ./clock { ClockTime, Minutes }
+
+pub type Name = Text where not it.is_blank(), "can't be blank"
+pub type Period = Minutes where it >= 1
+
+pub data Warehouse {
+  shift: Shift,
+  rules: Rules,
+  demand: List<Demand>,
+  models: Map<Text, Model>,
+  docks: List<Dock>,
+  // The minutes of driving each way, by zone and then by dock. A zone can't use a dock that it
+  // omits.
+  travel_minutes: Map<Text, Map<Text, Minutes>>,
+  robots: List<Robot>,
+}
+
+pub data Shift { starts_at: ClockTime, minutes: Period }
+
+pub data Rules {
+  reserve: Level,      // No robot should fall below this.
+  nearly_full: Level,  // From this level, a robot whose charging has slowed may be bumped.
+  min_charge_minutes: Period,
+} where reserve < nearly_full, "reserve must be below nearly_full"
+
+// The number of robots that have to be working, from this time until the next Demand's.
+pub data Demand { from: ClockTime, robots: u32 }
+
+pub data Model {
+  drain: Drain,
+  // By type of dock. The model is compatible with just these types.
+  curves: Map<Text, Curve>,
+}
+
+// The percentage of the battery that's used in a minute.
+pub data Drain { working: Rate, driving: Level, waiting: Level }
+
+pub data Dock { name: Name, kind: Text }
+pub data Robot { name: Name, model: Text, zone: Text, level: Level }
+
+pub Warehouse is Json
+pub Dock is Json { kind as "type" }
