@@ -68,6 +68,24 @@ pub fn Site.new(given: Warehouse) -> Site {
   }
 }
 
+// Returns none if the robot can't use the dock.
+pub fn Site.route(self, robot: Size, dock: Size) -> read Route? {
+  if robot >= @robots.size or dock >= @robots[robot].routes.size { return none }
+  @robots[robot].routes[dock]
+}
+
+// Returns how long the robot can work from `level`, and still reach its nearest dock with its
+// reserve.
+pub fn Site.minutes_of_work(self, robot: Size, level: Level) -> Size {
+  usable = level - @stopping_level(robot)
+  if usable <= 0 { 0 } else { usable.units / @robots[robot].drain.working.units }
+}
+
+// A robot with no dock has no drive to save energy for, so it works down to its reserve.
+fn Site.stopping_level(self, robot: Size) -> Percent {
+  @rules.reserve + (@robots[robot].cheapest_drive else 0)
+}
+
 fn check_names(given: Warehouse) {
   var robots = Set<Text>(), docks = Set<Text>()
   for robot in given.robots {

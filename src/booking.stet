@@ -1,0 +1,57 @@
+// One robot's visit to a dock, and the rules that bookings have to keep.
+import ./battery { Level }
+import ./site { Site }
+
+// Times are minutes of the shift. The robot holds the dock from `plugs_in_at` until just before
+// `unplugs_at`, and is away from its work from `leaves_at` until just before `back_at`.
+pub data Booking {
+  robot: Size,
+  dock: Size,
+  leaves_at: Size,
+  plugs_in_at: Size,
+  unplugs_at: Size,
+  back_at: Size,
+  level_in: Level,
+  level_out: Level,
+  ending: Ending,
+}
+
+// Why the robot is unplugged when it is.
+pub type Ending = full | shift_over
+
+pub spec fn docks_hold_one_robot(bookings: [Booking]) -> Bool {
+  every j in 0..bookings.size {
+    every i in 0..j {
+      if bookings[i].dock == bookings[j].dock { bookings[i].unplugs_at <= bookings[j].plugs_in_at }
+    }
+  }
+}
+
+pub spec fn robots_make_one_trip_at_a_time(bookings: [Booking]) -> Bool {
+  every j in 0..bookings.size {
+    every i in 0..j {
+      if bookings[i].robot == bookings[j].robot { bookings[i].back_at <= bookings[j].leaves_at }
+    }
+  }
+}
+
+// The robot can use the dock, and has the time for the drive each way and the energy to drive back.
+pub spec fn follows_a_route(site: Site, booking: Booking) -> Bool {
+  site.route(booking.robot, booking.dock) is some(route)
+    and booking.plugs_in_at == booking.leaves_at + route.minutes
+    and booking.back_at == booking.unplugs_at + route.minutes
+    and booking.level_out >= route.cost
+}
+
+// The level that's predicted for the robot when it leaves, by minute and then by robot, covers the
+// drive to the dock.
+pub spec fn is_within_reach(site: Site, levels: [List<Level>], booking: Booking) -> Bool {
+  site.route(booking.robot, booking.dock) is some(route)
+    and booking.leaves_at < levels.size
+    and booking.robot < levels[booking.leaves_at].size
+    and levels[booking.leaves_at][booking.robot] >= route.cost
+}
+
+pub spec fn gets_minimum_charge(site: Site, booking: Booking) -> Bool {
+  booking.plugs_in_at + site.rules.min_charge_minutes <= booking.unplugs_at <= site.shift.minutes
+}

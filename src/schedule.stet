@@ -1,0 +1,138 @@
+// The bookings that have been made so far, and what they do to each battery, a minute at a time.
+// This module keeps the rules, whatever the dispatcher asks of it, and makes no choices of its own.
+import ./battery { Level }
+import ./booking { Booking, Ending }
+import ./site { Route, Site }
+
+// A robot waits in its zone when more work would cut into its reserve.
+pub type Activity = working | waiting | driving_to_dock | charging | driving_back
+
+pub type Schedule {
+  pub readonly site: Site,
+  pub readonly bookings: List<Booking>,  // In order of leaving.
+  // Both are by minute and then by robot. A level is the one at the start of its minute.
+  pub readonly levels: List<List<Level>>,
+  pub readonly activities: List<List<Activity>>,
+  // The position of each dock's and each robot's latest booking.
+  latest_at_dock: List<Size?>,
+  latest_of_robot: List<Size?>,
+}
+  claim @levels.size == @activities.size + 1
+  claim every row in @levels { row.size == @site.robots.size }
+  claim booking.docks_hold_one_robot(@bookings)
+  claim booking.robots_make_one_trip_at_a_time(@bookings)
+  claim every each in @bookings { booking.follows_a_route(@site, each) }
+  claim every each in @bookings { booking.is_within_reach(@site, @levels, each) }
+  claim every each in @bookings { booking.gets_minimum_charge(@site, each) }
+  claim points_to_latest(@latest_at_dock, @bookings, each => each.dock)
+  claim points_to_latest(@latest_of_robot, @bookings, each => each.robot)
+
+spec fn points_to_latest(latest: [Size?], bookings: [Booking], key: fn(Booking) -> Int) -> Bool {
+  (every i, each in bookings {
+    0 <= key(each) < latest.size and latest[key(each)] is some(j) and i <= j
+  })
+    and every k, position in latest {
+      if position is some(j) { j < bookings.size and key(bookings[j]) == k }
+    }
+}
+
+// A request for a robot to leave now, and charge for this many minutes.
+pub data Visit { robot: Size, dock: Size, minutes: Size, ending: Ending }
+
+pub fn Schedule.new(take site: Site) -> Schedule {
+  Schedule {
+    bookings: [],
+    levels: [site.robots.map(robot => robot.level)],
+    activities: [],
+    latest_at_dock: List.filled(site.docks.size, none),
+    latest_of_robot: List.filled(site.robots.size, none),
+    site,
+  }
+}
+
+// Returns the first minute that hasn't been played yet.
+pub fn Schedule.now(self) -> Size { @activities.size }
+
+pub fn Schedule.level(self, robot: Size) -> Level { @levels[@now()][robot] }
+
+// Returns the booking that's keeping the robot away from its zone.
+pub fn Schedule.trip(self, robot: Size) -> Booking? {
+  latest = @bookings[try @latest_of_robot[robot]]
+  if latest.back_at > @now() { latest } else { none }
+}
+
+// Returns the minute from which nobody has booked the dock.
+pub fn Schedule.free_at(self, dock: Size) -> Size {
+  if @latest_at_dock[dock] is some(latest) { @bookings[latest].unplugs_at } else { 0 }
+}
+
+pub fn Schedule.allows(self, visit: Visit) -> Bool {
+  route = @site.route(visit.robot, visit.dock) else return false
+  level = @level(visit.robot)
+  plugs_in_at = @now() + route.minutes
+
+  @trip(visit.robot) is none
+    and @free_at(visit.dock) <= plugs_in_at
+    and @site.rules.min_charge_minutes <= visit.minutes <= @site.shift.minutes - plugs_in_at
+    and level >= route.cost
+    and battery.charged(route.curve, level - route.cost, visit.minutes) >= route.cost
+}
+
+pub fn Schedule.book(edit self, visit: Visit) {
+  require @allows(visit)
+
+  route = @route(visit.robot, visit.dock)
+  level_in: Level = @level(visit.robot) - route.cost
+  plugs_in_at = @now() + route.minutes
+  made = Booking {
+    robot: visit.robot,
+    dock: visit.dock,
+    leaves_at: @now(),
+    plugs_in_at,
+    unplugs_at: plugs_in_at + visit.minutes,
+    back_at: plugs_in_at + visit.minutes + route.minutes,
+    level_in,
+    level_out: battery.charged(route.curve, level_in, visit.minutes),
+    ending: visit.ending,
+  }
+
+  @latest_at_dock[visit.dock] = @bookings.size
+  @latest_of_robot[visit.robot] = @bookings.size
+  @bookings.push(made)
+}
+
+// Plays the current minute.
+pub fn Schedule.advance(edit self) {
+  activities = List.filled_by(@site.robots.size, robot => @activity(robot))
+  levels = List.filled_by(@site.robots.size, robot => @next_level(robot, activities[robot]))
+  @activities.push(activities)
+  @levels.push(levels)
+}
+
+fn Schedule.activity(self, robot: Size) -> Activity {
+  match @trip(robot) {
+    none if @site.minutes_of_work(robot, @level(robot)) > 0 => :working
+    none => :waiting
+    some(trip) if @now() < trip.plugs_in_at => :driving_to_dock
+    some(trip) if @now() < trip.unplugs_at => :charging
+    some(_) => :driving_back
+  }
+}
+
+fn Schedule.next_level(self, robot: Size, activity: Activity) -> Level {
+  level = @level(robot)
+  drain = @site.robots[robot].drain
+  match activity {
+    :working => battery.drained(level, drain.working)
+    :waiting => battery.drained(level, drain.waiting)
+    :driving_to_dock | :driving_back => battery.drained(level, drain.driving)
+    :charging => {
+      trip = @trip(robot) else panic("a robot that's charging has a booking")
+      battery.charged(@route(robot, trip.dock).curve, level, 1)
+    }
+  }
+}
+
+fn Schedule.route(self, robot: Size, dock: Size) -> read Route {
+  @site.route(robot, dock) else panic("a booking follows a route")
+}

@@ -1,0 +1,49 @@
+import ./samples { one_dock }
+
+fn visit(robot: Size, minutes: Size) -> Visit { Visit { robot, dock: 0, minutes, ending: :full } }
+
+fn Schedule.advance_to(edit self, minute: Size) {
+  while @now() < minute { @advance() }
+}
+
+test "a robot drives to its dock, charges, drives back and works" {
+  var schedule = Schedule(Site(one_dock([50])))
+  schedule.book(visit(0, 10))
+  schedule.advance_to(15)
+
+  expect [0, 2, 12, 14, 15].map(minute => schedule.levels[minute][0]) == [50, 48, 68, 66, 65.5]
+  expect [1, 2, 11, 12, 13, 14].map(minute => schedule.activities[minute][0])
+    == [:driving_to_dock, :charging, :charging, :driving_back, :driving_back, :working]
+  expect schedule.bookings[0].level_in == 48 and schedule.bookings[0].level_out == 68
+}
+
+test "a robot stops work while it can still reach a dock with its reserve" {
+  var schedule = Schedule(Site(one_dock([13])))
+  schedule.advance_to(3)
+  expect schedule.activities.map(row => row[0]) == [:working, :working, :waiting]
+  expect schedule.level(0) == 12
+}
+
+test "the next robot may arrive just as the dock comes free, and no sooner" {
+  var schedule = Schedule(Site(one_dock([50, 50])))
+  schedule.book(visit(0, 10))
+  schedule.advance_to(9)
+  expect not schedule.allows(visit(1, 10))
+  schedule.advance()
+  expect schedule.allows(visit(1, 10))
+  expect not schedule.allows(visit(0, 10))
+}
+
+test "a visit needs the energy for the drive, and has to fit between the minimum and the shift's end" {
+  schedule = Schedule(Site(one_dock([2, 1.999])))
+  expect schedule.allows(visit(0, 10)) and schedule.allows(visit(0, 118))
+  expect not schedule.allows(visit(0, 9)) and not schedule.allows(visit(0, 119))
+  expect not schedule.allows(visit(1, 10))
+}
+
+test "a visit needs to leave the energy for the drive back" {
+  var given = one_dock([30])
+  samples.set_travel(edit given, "north", "D1", 30)
+  schedule = Schedule(Site(given))
+  expect schedule.allows(visit(0, 15)) and not schedule.allows(visit(0, 14))
+}
