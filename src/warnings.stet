@@ -1,0 +1,84 @@
+// What the engineer has to be told about a schedule: when it's short of robots, and which run low.
+import ./battery { Level }
+import ./schedule { Activity, Schedule }
+
+// A period with too few robots working, which ends just before `until`.
+pub data Shortfall {
+  from: Size,
+  until: Size,
+  most_missing: Size,   // In its worst minute.
+  robot_minutes: Size,  // All the work that's missing.
+}
+
+// A robot that's below reserve for the first time at minute `from`.
+pub data BelowReserve { robot: Size, from: Size, lowest: Level }
+
+// A robot that can't reach any dock from this minute on, so somebody has to fetch it.
+pub data Stranded { robot: Size, from: Size }
+
+pub spec fn is_reported(shortfalls: [Shortfall], minute: Int) -> Bool {
+  any period in shortfalls { period.from <= minute < period.until }
+}
+
+// Both parameters are by minute.
+pub fn shortfalls(needed: [u32], activities: [List<Activity>]) -> List<Shortfall> {
+  require needed.size == activities.size
+  claim every minute in 0..needed.size {
+    is_reported(result, minute) == (activities[minute].count(it => it == :working) < needed[minute])
+  }
+
+  var periods = List<Shortfall>()
+  for minute, row in activities {
+    missing = Int(needed[minute]) - row.count(it => it == :working)
+    if missing <= 0 { continue }
+
+    if edit periods.last() is some(period) and period.until == minute {
+      period.until = minute + 1
+      period.most_missing = max(period.most_missing, missing)
+      period.robot_minutes += missing
+    } else {
+      periods.push(Shortfall {
+        from: minute,
+        until: minute + 1,
+        most_missing: missing,
+        robot_minutes: missing,
+      })
+    }
+  }
+
+  periods
+}
+
+pub fn below_reserve(played: Schedule) -> List<BelowReserve> {
+  claim every robot in 0..played.site.robots.size {
+    result.any(named => named.robot == robot)
+      == played.levels.any(row => row[robot] < played.site.rules.reserve)
+  }
+
+  var named = List<BelowReserve>()
+  for robot in 0..played.site.robots.size {
+    from = played.levels.find_where(row => row[robot] < played.site.rules.reserve) else continue
+    lowest = played.levels.map(row => row[robot]).min() else panic("a schedule has a first minute")
+    named.push(BelowReserve { robot, from, lowest })
+  }
+
+  named
+}
+
+pub fn stranded(played: Schedule) -> List<Stranded> {
+  var named = List<Stranded>()
+  for robot in 0..played.site.robots.size {
+    if first_minute_stranded(played, robot) is some(from) { named.push(Stranded { robot, from }) }
+  }
+
+  named
+}
+
+fn first_minute_stranded(played: Schedule, robot: Size) -> Size? {
+  cost = played.site.robots[robot].cheapest_drive else return 0
+  for minute, row in played.activities {
+    if row[robot] is :waiting and played.levels[minute][robot] < cost { return minute }
+  }
+
+  none
+}

@@ -1,0 +1,36 @@
+import ./samples { one_dock }
+import ./site { Site }
+import ./warehouse { Warehouse }
+
+fn without_charging(given: Warehouse) -> Schedule {
+  var played = Schedule(Site(given))
+  for _ in 0..given.shift.minutes { played.advance() }
+  played
+}
+
+test "short minutes in a row make one period" {
+  one_working: List<Activity> = [:working, :charging, :waiting, :driving_back, :driving_to_dock]
+  expect shortfalls([2, 4, 1, 0, 3], List.filled(5, one_working)) == [
+    Shortfall { from: 0, until: 2, most_missing: 3, robot_minutes: 4 },
+    Shortfall { from: 4, until: 5, most_missing: 2, robot_minutes: 2 },
+  ]
+}
+
+test "a robot is named once it's below reserve, and not for being at it" {
+  expect below_reserve(without_charging(one_dock([50, 10, 9.999])))
+    == [BelowReserve { robot: 2, from: 0, lowest: 9.999 }]
+}
+
+test "a robot that waits too long falls below reserve, and then is stranded" {
+  var given = one_dock([12, 100])
+  for _, edit model in given.models { model.drain.waiting = 0.125 }
+  played = without_charging(given)
+  expect below_reserve(played) == [BelowReserve { robot: 0, from: 17, lowest: 0 }]
+  expect stranded(played) == [Stranded { robot: 0, from: 81 }]
+}
+
+test "a robot with no compatible dock is stranded from the start" {
+  var given = one_dock([100])
+  given.docks[0].kind = "pallet"
+  expect stranded(without_charging(given)) == [Stranded { robot: 0, from: 0 }]
+}
