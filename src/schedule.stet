@@ -79,7 +79,7 @@ pub fn Schedule.allows(self, visit: Visit) -> Bool {
 }
 
 pub fn Schedule.book(edit self, visit: Visit) {
-  require @allows(visit)
+  proved require @allows(visit)
 
   route = @route(visit.robot, visit.dock)
   level_in: Level = @level(visit.robot) - route.cost

@@ -81,6 +81,14 @@ pub fn Site.minutes_of_work(self, robot: Size, level: Level) -> Size {
   if usable <= 0 { 0 } else { usable.units / @robots[robot].drain.working.units }
 }
 
+// Returns the robot's level after it works for as many of these minutes as it can, and waits for
+// the rest.
+pub fn Site.level_in_zone(self, robot: Size, from: Level, minutes: Size) -> Level {
+  drain = @robots[robot].drain
+  worked = min(minutes, @minutes_of_work(robot, from))
+  battery.drained(from, drain.working * worked + drain.waiting * (minutes - worked))
+}
+
 // A robot with no dock has no drive to save energy for, so it works down to its reserve.
 fn Site.stopping_level(self, robot: Size) -> Percent {
   @rules.reserve + (@robots[robot].cheapest_drive else 0)

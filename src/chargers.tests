@@ -1,0 +1,66 @@
+import ./samples { one_dock, set_travel }
+import ./warehouse { Dock }
+
+// Each booking's robot, and the minutes at which it's plugged in and unplugged.
+fn turns(given: Warehouse) -> List<(Size, Size, Size)> {
+  plan(given).bookings.map(each => (each.robot, each.plugs_in_at, each.unplugs_at))
+}
+
+test "a robot with the dock to itself charges until it's full" {
+  var given = one_dock([22])
+  given.shift.minutes = 100
+  expect plan(given).bookings == [
+    Booking {
+      robot: 0,
+      dock: 0,
+      leaves_at: 0,
+      plugs_in_at: 2,
+      unplugs_at: 72,
+      back_at: 74,
+      level_in: 20,
+      level_out: 100,
+      ending: :full,
+    },
+  ]
+}
+
+test "the most urgent robot goes first, and the next arrives as it leaves" {
+  [first, second, ..] = turns(one_dock([60, 22])) else panic("both robots are booked")
+  expect first.0 == 1 and second.0 == 0 and second.1 == first.2
+}
+
+test "a longer drive doesn't let a robot jump the queue" {
+  var given = one_dock([20, 40, 79])
+  set_travel(edit given, "south", "D1", 8)
+  given.robots[2].zone = "south"
+  expect turns(given).map(turn => turn.0).first_items(2) == [0, 1]
+}
+
+test "a robot isn't sent to a dock that it can't reach or use" {
+  var given = one_dock([1.999])
+  given.docks.push(Dock { name: "D2", kind: "pallet" })
+  set_travel(edit given, "north", "D2", 0)
+  made = plan(given)
+  expect made.bookings == []
+  expect made.stranded == [Stranded { robot: 0, from: 0 }]
+  expect made.below_reserve == [BelowReserve { robot: 0, from: 0, lowest: 1.999 }]
+}
+
+test "a robot that's still working isn't sent so far that it would fall below reserve" {
+  var given = one_dock([20, 24])
+  given.docks.push(Dock { name: "D2", kind: "fast" })
+  set_travel(edit given, "north", "D2", 15)
+  expect plan(given).activities[0] == [:driving_to_dock, :working]
+}
+
+test "a warehouse with no robots or no docks still gets a plan" {
+  var given = one_dock([])
+  given.demand[0].robots = 1
+  expect plan(given).shortfalls
+    == [Shortfall { from: 0, until: 120, most_missing: 1, robot_minutes: 120 }]
+
+  given = Warehouse { ..one_dock([20]), demand: given.demand, docks: [] }
+  for _, edit travel in given.travel_minutes { travel.clear() }
+  expect plan(given).shortfalls
+    == [Shortfall { from: 20, until: 120, most_missing: 1, robot_minutes: 100 }]
+}
