@@ -1,0 +1,223 @@
+// Plays each plan out on a model of the floor, for generated warehouses. The model works from the
+// engineer's input and the bookings alone, and shares no code with the planner.
+import random
+import ./battery { Level, Percent, Step }
+import ./booking { Booking }
+import ./chargers { Plan }
+import ./samples { at }
+import ./schedule { Activity }
+import ./warehouse { Demand, Dock, Drain, Model, Robot, Rules, Shift, Warehouse }
+import ./warnings { BelowReserve, Shortfall, Stranded }
+
+test "a plan plays out as it predicts, in a busy warehouse" (seed: u32) {
+  audit(generate(seed, is_extreme: false))
+}
+
+test "a plan plays out as it predicts, with extreme numbers" (seed: u32) {
+  audit(generate(seed, is_extreme: true))
+}
+
+fn audit(given: Warehouse) {
+  made = chargers.plan(given)
+  expect made.levels.size == given.shift.minutes + 1
+  for each in made.bookings { audit_booking(given, each) }
+  for minute in 0..given.shift.minutes {
+    plugged_in = made.bookings.filter(each => each.plugs_in_at <= minute < each.unplugs_at)
+    expect Set.of(plugged_in.map(each => each.dock)).size == plugged_in.size
+  }
+
+  for robot in 0..given.robots.size { audit_robot(given, made, robot) }
+  expect made.shortfalls == expected_shortfalls(given, made)
+}
+
+fn audit_booking(given: Warehouse, each: Booking) {
+  drive = drive_minutes(given, each.robot, each.dock) else panic("the robot can't use this dock")
+  expect each.plugs_in_at - each.leaves_at == drive and each.back_at - each.unplugs_at == drive
+  expect each.unplugs_at - each.plugs_in_at >= given.rules.min_charge_minutes
+  expect each.unplugs_at <= given.shift.minutes
+  match each.ending {
+    :full => expect each.level_out == 100
+    :shift_over => expect each.unplugs_at == given.shift.minutes
+  }
+}
+
+fn audit_robot(given: Warehouse, made: Plan, robot: Size) {
+  drain = model_of(given, robot).drain
+  trips = made.bookings.filter(each => each.robot == robot)
+  nearest = List
+    .filled_by(given.docks.size, dock => drive_minutes(given, robot, dock))
+    .filter_map(drive => drive)
+    .min()
+  to_dock = drain.driving * (nearest else 0)
+
+  var level: Percent = given.robots[robot].level
+  var levels: List<Percent> = [level], stranded_from: Size? = none
+  for minute in 0..given.shift.minutes {
+    away = trips.filter(each => each.leaves_at <= minute < each.back_at)
+    expect away.size <= 1
+
+    var activity = Activity.working
+    if away.first() is some(trip) {
+      if trip.plugs_in_at <= minute < trip.unplugs_at {
+        activity = :charging
+        if minute == trip.plugs_in_at { expect level == trip.level_in }
+        level = min(level + rate_at(given, trip, level), 100)
+        if minute + 1 == trip.unplugs_at { expect level == trip.level_out }
+      } else {
+        activity = if minute < trip.plugs_in_at { :driving_to_dock } else { :driving_back }
+        level -= drain.driving
+        expect level >= 0
+      }
+    } else {
+      if stranded_from is none and (nearest is none or level < to_dock) { stranded_from = minute }
+      if level - drain.working - to_dock >= given.rules.reserve {
+        level -= drain.working
+      } else {
+        activity = :waiting
+        level = max(level - drain.waiting, 0)
+      }
+    }
+
+    expect made.activities[minute][robot] == activity
+    levels.push(level)
+  }
+
+  expect made.levels.map(row => Percent(row[robot])) == levels
+  expect made.stranded.filter(named => named.robot == robot).map(named => named.from)
+    == [stranded_from].filter_map(from => from)
+
+  named = made.below_reserve.filter(each => each.robot == robot)
+  if levels.find_where(each => each < given.rules.reserve) is some(from) {
+    expect named == [BelowReserve { robot, from, lowest: levels.sorted()[0] }]
+  } else {
+    expect named == []
+  }
+}
+
+fn expected_shortfalls(given: Warehouse, made: Plan) -> List<Shortfall> {
+  var missing = List<Int>(), needed = 0
+  for minute in 0..given.shift.minutes {
+    if given.demand.first_where(each => each.from == at(minute)) is some(change) {
+      needed = change.robots
+    }
+
+    missing.push(needed - made.activities[minute].count(activity => activity == :working))
+  }
+
+  var periods = List<Shortfall>(), from = 0
+  for run in missing.chunks_by(count => count > 0) {
+    if run[0] > 0 {
+      most_missing = run.sorted()[run.size - 1]
+      periods.push(Shortfall {
+        from,
+        until: from + run.size,
+        most_missing,
+        robot_minutes: run.sum(),
+      })
+    }
+
+    from += run.size
+  }
+
+  periods
+}
+
+fn model_of(given: Warehouse, robot: Size) -> read Model {
+  given.models.get(given.robots[robot].model) else panic("the model exists")
+}
+
+fn drive_minutes(given: Warehouse, robot: Size, dock: Size) -> Int? {
+  if not model_of(given, robot).curves.has(given.docks[dock].kind) { return none }
+  travel = try given.travel_minutes.get(given.robots[robot].zone)
+  try travel.get(given.docks[dock].name)
+}
+
+fn curve_of(given: Warehouse, trip: Booking) -> List<Step> {
+  model_of(given, trip.robot).curves.get(given.docks[trip.dock].kind) else panic("it's compatible")
+}
+
+fn rate_at(given: Warehouse, trip: Booking, level: Percent) -> Percent {
+  curve_of(given, trip).first_where(step => level < step.up_to)?.per_minute else 0
+}
+
+type Dice { rng: random.Rng, is_extreme: Bool }
+
+// Returns a number from `low` to `usual`, or sometimes an end of all that the input allows.
+fn Dice.number(edit self, low: Int, usual: Int, high: Int) -> Int {
+  if @is_extreme and @rng.below(5) == 0 {
+    return if @rng.below(2) == 0 { low } else { high }
+  }
+
+  low + @rng.below(usual - low + 1)
+}
+
+fn Dice.percent(edit self, low_thousandths: Int, usual_thousandths: Int) -> Level {
+  Percent.units(@number(low_thousandths, usual_thousandths, 100_000))
+}
+
+fn Dice.model(edit self) -> Model {
+  drain = Drain {
+    working: @percent(1, 1000),
+    driving: @percent(0, 1000),
+    waiting: @percent(0, 200),
+  }
+
+  var model = Model { drain, curves: Map() }
+  for kind in ["a", "b"] {
+    if @rng.below(4) == 0 { continue }
+    model.curves[kind] = [
+      Step { up_to: Percent.units(@number(1, 20_000, 49_999)), per_minute: @percent(1, 4000) },
+      Step { up_to: Percent.units(50_000 + @rng.below(45_000)), per_minute: @percent(1, 5000) },
+      Step { up_to: 100, per_minute: @percent(1, 1500) },
+    ]
+  }
+
+  model
+}
+
+fn generate(seed: u32, is_extreme: Bool) -> Warehouse {
+  var dice = Dice { rng: random.new(seed), is_extreme }
+  reserve = dice.number(0, 25_000, 99_999)
+  var given = Warehouse {
+    shift: Shift { starts_at: at(0), minutes: dice.number(1, 180, 200) },
+    rules: Rules {
+      reserve: Percent.units(reserve),
+      nearly_full: Percent.units(max(reserve + 1, 100_000 - dice.number(0, 45_000, 100_000))),
+      min_charge_minutes: dice.number(1, 15, 1440),
+    },
+    demand: [],
+    models: Map(),
+    docks: [],
+    travel_minutes: Map(),
+    robots: [],
+  }
+
+  for name in ["m0", "m1"] { given.models[name] = dice.model() }
+  for dock in 0..dice.number(1, 3, 6) {
+    given.docks.push(Dock { name: "D{dock}", kind: if dice.rng.below(2) == 0 { "a" } else { "b" } })
+  }
+
+  for zone in ["z0", "z1", "z2"] {
+    given.travel_minutes[zone] = Map()
+    for dock in copy given.docks {
+      if dice.rng.below(8) > 0 {
+        samples.set_travel(edit given, zone, dock.name, dice.number(0, 8, 1440))
+      }
+    }
+  }
+
+  for robot in 0..dice.number(0, 10, 12) {
+    model = "m{dice.rng.below(2)}"
+    zone = "z{dice.rng.below(3)}"
+    given.robots.push(Robot { name: "R{robot}", model, zone, level: dice.percent(0, 100_000) })
+  }
+
+  var minute = 0
+  while minute < given.shift.minutes {
+    robots = u32(dice.number(0, given.robots.size, Int(u32.max_value())))
+    given.demand.push(Demand { from: at(minute), robots })
+    minute += dice.number(1, 90, 200)
+  }
+
+  given
+}
