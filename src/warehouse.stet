@@ -5,7 +5,7 @@ import ./battery { Curve, Level, Rate }
 import ./clock { ClockTime, Minutes }
 
 pub type Name = Text where not it.is_blank(), "can't be blank"
-pub type Period = Minutes where it >= 1
+pub type Period = Int where 1 <= it <= clock.minutes_in_day
 
 pub data Warehouse {
   shift: Shift,
