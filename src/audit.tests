@@ -20,7 +20,7 @@ test "a plan plays out as it predicts, with extreme numbers" (seed: u32) {
 fn audit(given: Warehouse) {
   made = chargers.plan(given)
   expect made.levels.size == given.shift.minutes + 1
-  for each in made.bookings { audit_booking(given, each) }
+  for each in made.bookings { audit_booking(given, made, each) }
   for minute in 0..given.shift.minutes {
     plugged_in = made.bookings.filter(each => each.plugs_in_at <= minute < each.unplugs_at)
     expect Set.of(plugged_in.map(each => each.dock)).size == plugged_in.size
@@ -30,7 +30,7 @@ fn audit(given: Warehouse) {
   expect made.shortfalls == expected_shortfalls(given, made)
 }
 
-fn audit_booking(given: Warehouse, each: Booking) {
+fn audit_booking(given: Warehouse, made: Plan, each: Booking) {
   drive = drive_minutes(given, each.robot, each.dock) else panic("the robot can't use this dock")
   expect each.plugs_in_at - each.leaves_at == drive and each.back_at - each.unplugs_at == drive
   expect each.unplugs_at - each.plugs_in_at >= given.rules.min_charge_minutes
@@ -38,6 +38,16 @@ fn audit_booking(given: Warehouse, each: Booking) {
   match each.ending {
     :full => expect each.level_out == 100
     :shift_over => expect each.unplugs_at == given.shift.minutes
+    :bumped(newcomer) => {
+      expect each.level_out >= given.rules.nearly_full
+      expect curve_of(given, each).any(step => {
+        step.up_to <= each.level_out and step.per_minute > rate_at(given, each, each.level_out)
+      })
+
+      expect made.bookings.any(next => {
+        next.robot == newcomer and next.dock == each.dock and next.plugs_in_at == each.unplugs_at
+      })
+    }
   }
 }
 

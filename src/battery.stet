@@ -64,6 +64,12 @@ pub fn minutes_to_reach(curve: Curve, from: Level, target: Level) -> Size {
 // Returns the level from which charging is never again at the curve's fastest rate. That's full
 // for a curve that doesn't slow. A gentle start on an empty battery doesn't count as slowing.
 pub fn slows_at(curve: Curve) -> Level {
+  claim any before in curve {
+    before.up_to == result and every step in curve {
+      if step.up_to > result { step.per_minute < before.per_minute }
+    }
+  }
+
   fastest = curve.max_by(step => (step.per_minute, step.up_to)) else panic("a curve has a step")
   fastest.up_to
 }

@@ -17,7 +17,7 @@ pub data Booking {
 }
 
 // Why the robot is unplugged when it is.
-pub type Ending = full | shift_over
+pub type Ending = full | shift_over | bumped(by: Size)
 
 pub spec fn docks_hold_one_robot(bookings: [Booking]) -> Bool {
   every j in 0..bookings.size {
@@ -54,4 +54,12 @@ pub spec fn is_within_reach(site: Site, levels: [List<Level>], booking: Booking)
 
 pub spec fn gets_minimum_charge(site: Site, booking: Booking) -> Bool {
   booking.plugs_in_at + site.rules.min_charge_minutes <= booking.unplugs_at <= site.shift.minutes
+}
+
+pub spec fn is_bumped_fairly(site: Site, booking: Booking) -> Bool {
+  if booking.ending is :bumped(_) {
+    site.route(booking.robot, booking.dock) is some(route)
+      and booking.level_out >= site.rules.nearly_full
+      and booking.level_out >= battery.slows_at(route.curve)
+  }
 }

@@ -64,3 +64,31 @@ test "a warehouse with no robots or no docks still gets a plan" {
   expect plan(given).shortfalls
     == [Shortfall { from: 20, until: 120, most_missing: 1, robot_minutes: 100 }]
 }
+
+test "a robot is bumped as soon as it's nearly full and its charging has slowed" {
+  first = plan(one_dock([22, 40])).bookings[0]
+  expect first.ending == :bumped(1)
+  expect (first.unplugs_at, first.back_at, first.level_out) == (32, 34, 80)
+}
+
+test "a robot isn't bumped before its minimum charge" {
+  var given = one_dock([22, 40])
+  given.rules.min_charge_minutes = 45
+  expect turns(given)[0] == (0, 2, 47)
+}
+
+test "a nearly full robot isn't bumped until its charging slows" {
+  var given = one_dock([22, 40])
+  given.rules.nearly_full = 60
+  expect plan(given).bookings[0].level_out == 80
+}
+
+test "a robot whose charging has slowed isn't bumped until it's nearly full" {
+  var given = one_dock([22, 40])
+  given.rules.nearly_full = 85
+  expect plan(given).bookings[0].level_out == 85
+}
+
+test "nobody is bumped for a robot that will last the shift" {
+  expect plan(one_dock([22, 75])).bookings[0].ending == :full
+}

@@ -7,6 +7,7 @@ import ./schedule { Schedule, Visit }
 data Offer {
   visit: Visit,
   wait: Size,
+  bumps: Bool,
   arrives_below_reserve: Bool,
   // When it could be back nearly full, which weighs a fast dock against a near one.
   ready_at: Size,
@@ -33,7 +34,7 @@ fn best_offer(current: Schedule, robot: Size, is_claimed: [Bool]) -> Offer? {
     if not claimed and offer_at(current, robot, dock) is some(offer) { offers.push(offer) }
   }
 
-  offers.min_by(offer => (offer.arrives_below_reserve, offer.wait, offer.ready_at))
+  offers.min_by(offer => (offer.arrives_below_reserve, offer.wait, offer.bumps, offer.ready_at))
 }
 
 fn offer_at(current: Schedule, robot: Size, dock: Size) -> Offer? {
@@ -42,7 +43,7 @@ fn offer_at(current: Schedule, robot: Size, dock: Size) -> Offer? {
   if current.trip(robot) is not none { return none }
   site = current.site
   route = try site.route(robot, dock)
-  plugs_in_at = max(current.now() + route.minutes, current.free_at(dock))
+  plugs_in_at = earliest_start(current, robot, dock, current.now() + route.minutes)
   wait = plugs_in_at - route.minutes - current.now()
   level = site.level_in_zone(robot, current.level(robot), wait)
   if level < route.cost { return none }
@@ -69,7 +70,37 @@ fn offer_at(current: Schedule, robot: Size, dock: Size) -> Offer? {
       ending: if minutes >= to_full { :full } else { :shift_over },
     },
     wait,
+    bumps: plugs_in_at < current.free_at(dock),
     arrives_below_reserve,
     ready_at: plugs_in_at + to_nearly_full + route.minutes,
   }
+}
+
+// Returns the first minute from `arrival` on at which the robot could have the dock.
+fn earliest_start(current: Schedule, robot: Size, dock: Size, arrival: Size) -> Size {
+  claim result >= arrival
+  claim result >= current.free_at(dock) or current.bumped(dock, result, robot) is not none
+
+  held = current.latest_at(dock) else return arrival
+  if needs_charge(current, robot) {
+    site = current.site
+    route = current.route(held.robot, dock)
+    level = max(site.bumping_level(route), site.useful_level(held.robot, route))
+    minutes = max(
+      battery.minutes_to_reach(route.curve, held.level_in, level),
+      site.rules.min_charge_minutes,
+    )
+    start = max(arrival, held.plugs_in_at + minutes)
+    if current.bumped(dock, start, robot) is not none { return start }
+  }
+
+  max(arrival, held.unplugs_at)
+}
+
+// Nobody is bumped for a robot that's nearly full itself, or that will last the shift anyway.
+fn needs_charge(current: Schedule, robot: Size) -> Bool {
+  site = current.site
+  level = current.level(robot)
+  level < site.rules.nearly_full
+    and current.now() + site.minutes_of_work(robot, level) < site.shift.minutes
 }

@@ -88,14 +88,17 @@ fn bookings(plan: Plan) -> Text {
       time(plan, each.back_at),
       percent(each.level_in),
       percent(each.level_out),
-      reason(each.ending),
+      reason(plan, each.ending),
     ]),
   )
 }
 
-table reason(ending: Ending) -> Str {
-  :full       => "it's full"
-  :shift_over => "the shift is over"
+fn reason(plan: Plan, ending: Ending) -> Text {
+  match ending {
+    :full => "it's full"
+    :shift_over => "the shift is over"
+    :bumped(newcomer) => "it's bumped by {name(plan, newcomer)}"
+  }
 }
 
 fn hourly_levels(plan: Plan) -> Text {

@@ -24,6 +24,7 @@ pub type Schedule {
   claim every each in @bookings { booking.follows_a_route(@site, each) }
   claim every each in @bookings { booking.is_within_reach(@site, @levels, each) }
   claim every each in @bookings { booking.gets_minimum_charge(@site, each) }
+  claim every each in @bookings { booking.is_bumped_fairly(@site, each) }
   claim points_to_latest(@latest_at_dock, @bookings, each => each.dock)
   claim points_to_latest(@latest_of_robot, @bookings, each => each.robot)
 
@@ -61,9 +62,31 @@ pub fn Schedule.trip(self, robot: Size) -> Booking? {
   if latest.back_at > @now() { latest } else { none }
 }
 
+// Returns the dock's latest booking, which may be over or not yet begun.
+pub fn Schedule.latest_at(self, dock: Size) -> Booking? { @bookings[try @latest_at_dock[dock]] }
+
 // Returns the minute from which nobody has booked the dock.
-pub fn Schedule.free_at(self, dock: Size) -> Size {
-  if @latest_at_dock[dock] is some(latest) { @bookings[latest].unplugs_at } else { 0 }
+pub fn Schedule.free_at(self, dock: Size) -> Size { @latest_at(dock)?.unplugs_at else 0 }
+
+// Returns the dock's latest booking as it would be if its robot gave way to `newcomer` at `minute`,
+// or none if it mustn't be bumped then.
+pub fn Schedule.bumped(self, dock: Size, minute: Size, newcomer: Size) -> Booking? {
+  held = try @latest_at(dock)
+  if not (held.plugs_in_at + @site.rules.min_charge_minutes <= minute < held.unplugs_at) {
+    return none
+  }
+
+  route = @route(held.robot, dock)
+  level_out = battery.charged(route.curve, held.level_in, minute - held.plugs_in_at)
+  if level_out < @site.bumping_level(route) or level_out < route.cost { return none }
+
+  Booking {
+    ..held,
+    unplugs_at: minute,
+    back_at: minute + route.minutes,
+    level_out,
+    ending: :bumped(newcomer),
+  }
 }
 
 pub fn Schedule.allows(self, visit: Visit) -> Bool {
@@ -72,12 +95,15 @@ pub fn Schedule.allows(self, visit: Visit) -> Bool {
   plugs_in_at = @now() + route.minutes
 
   @trip(visit.robot) is none
-    and @free_at(visit.dock) <= plugs_in_at
+    and visit.ending is not :bumped(_)
+    and (@free_at(visit.dock) <= plugs_in_at
+      or @bumped(visit.dock, plugs_in_at, visit.robot) is not none)
     and @site.rules.min_charge_minutes <= visit.minutes <= @site.shift.minutes - plugs_in_at
     and level >= route.cost
     and battery.charged(route.curve, level - route.cost, visit.minutes) >= route.cost
 }
 
+// Sends the robot off. If the dock will still be in use when it arrives, that robot is bumped.
 pub fn Schedule.book(edit self, visit: Visit) {
   proved require @allows(visit)
 
@@ -94,6 +120,11 @@ pub fn Schedule.book(edit self, visit: Visit) {
     level_in,
     level_out: battery.charged(route.curve, level_in, visit.minutes),
     ending: visit.ending,
+  }
+
+  if @bumped(visit.dock, plugs_in_at, visit.robot) is some(shortened) {
+    position = @latest_at_dock[visit.dock] else panic("the bumped robot has a booking")
+    @bookings[position] = shortened
   }
 
   @latest_at_dock[visit.dock] = @bookings.size
@@ -133,6 +164,7 @@ fn Schedule.next_level(self, robot: Size, activity: Activity) -> Level {
   }
 }
 
-fn Schedule.route(self, robot: Size, dock: Size) -> read Route {
+// For a robot and a dock that have a booking.
+pub fn Schedule.route(self, robot: Size, dock: Size) -> read Route {
   @site.route(robot, dock) else panic("a booking follows a route")
 }

@@ -89,6 +89,17 @@ pub fn Site.level_in_zone(self, robot: Size, from: Level, minutes: Size) -> Leve
   battery.drained(from, drain.working * worked + drain.waiting * (minutes - worked))
 }
 
+// Returns the level from which a robot on this route is nearly full, and its charging has slowed.
+pub fn Site.bumping_level(self, route: Route) -> Level {
+  max(@rules.nearly_full, battery.slows_at(route.curve))
+}
+
+// Returns the level at which the robot could drive back from this dock and work, or full if none is
+// enough.
+pub fn Site.useful_level(self, robot: Size, route: Route) -> Level {
+  min(route.cost + @robots[robot].drain.working + @stopping_level(robot), battery.full)
+}
+
 // A robot with no dock has no drive to save energy for, so it works down to its reserve.
 fn Site.stopping_level(self, robot: Size) -> Percent {
   @rules.reserve + (@robots[robot].cheapest_drive else 0)

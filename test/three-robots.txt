@@ -2,12 +2,11 @@
 
 Too few robots working
 From   Until  Most missing  Robot-minutes
-14:00  15:00             2            108
+14:00  15:00             2             64
 
 Below reserve
 Robot  From   Lowest
 Bolek  13:00   13.0%
-Lolek  14:14   14.6%
 
 Unable to reach any dock: none
 
@@ -18,12 +17,13 @@ Lolek  35.0%                          68
 Tola   60.0%                         118
 
 Bookings
-Dock  Robot  Leaves  On the dock  Back      In     Out  Ends because
-D1    Bolek  13:00   13:02-14:14  14:16  13.0%  100.0%  it's full
-D1    Lolek  14:12   14:14-15:00  15:02  14.6%   87.1%  the shift is over
+Dock  Robot  Leaves  On the dock  Back      In    Out  Ends because
+D1    Bolek  13:00   13:02-13:36  13:38  13.0%  81.0%  it's bumped by Lolek
+D1    Lolek  13:34   13:36-14:08  14:10  17.0%  81.0%  it's bumped by Tola
+D1    Tola   14:06   14:08-15:00  15:02  26.0%  92.5%  the shift is over
 
 Predicted levels
 Robot  13:00  14:00  15:00
-Bolek  14.0%  93.0%  77.0%
-Lolek  35.0%  15.7%  87.1%
-Tola   60.0%  30.0%  15.6%
+Bolek  14.0%  69.0%  39.0%
+Lolek  35.0%  65.0%  55.0%
+Tola   60.0%  30.0%  92.5%
