@@ -38,9 +38,13 @@ pub fn drained(level: Level, energy: Percent) -> Level {
 // Returns the level after charging for `minutes`.
 pub fn charged(curve: Curve, from: Level, minutes: Size) -> Level {
   claim result >= from
+  claim result.units == units_after(curve, from.units, minutes)
 
   var level = from, minutes_left = minutes
-  for step in curve {
+  for done, step in curve {
+    invariant units_after(curve[done..], level.units, minutes_left)
+      == units_after(curve, from.units, minutes)
+
     spent = min(minutes_left, step.minutes_between(level, step.up_to))
     level = step.after(level, spent)
     minutes_left -= spent
@@ -79,3 +83,33 @@ fn Step.minutes_between(self, from: Level, to: Level) -> Size {
 }
 
 fn Step.after(self, from: Level, minutes: Size) -> Level { min(from + @per_minute * minutes, full) }
+
+pub proof fn longer_charge_is_no_lower(curve: Curve, from: Level, shorter: Size, longer: Size) {
+  require shorter <= longer
+  claim charged(curve, from, shorter) <= charged(curve, from, longer)
+
+  units_rise_with_time(curve, from.units, shorter, longer)
+}
+
+// What `charged` returns, in thousandths of a percent, and in a form that suits induction.
+spec fn units_after(steps: [Step], from: Int, minutes: Int) -> Int {
+  claim if from <= full.units and minutes >= 0 { result >= from }
+  claim if from <= full.units and minutes == 0 { result == from }
+
+  step = steps.first() else return from
+  spent = min(minutes, max(step.up_to.units - from, 0).ceil_div(step.per_minute.units))
+  units_after(steps[1..], min(from + step.per_minute.units * spent, full.units), minutes - spent)
+}
+
+proof fn units_rise_with_time(steps: [Step], from: Int, shorter: Int, longer: Int) {
+  require from <= full.units, 0 <= shorter <= longer
+  claim units_after(steps, from, shorter) <= units_after(steps, from, longer)
+
+  if steps.first() is some(step) {
+    spent = max(step.up_to.units - from, 0).ceil_div(step.per_minute.units)
+    if spent <= shorter {
+      next = min(from + step.per_minute.units * spent, full.units)
+      units_rise_with_time(steps[1..], next, shorter - spent, longer - spent)
+    }
+  }
+}

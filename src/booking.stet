@@ -17,7 +17,11 @@ pub data Booking {
 }
 
 // Why the robot is unplugged when it is.
-pub type Ending = full | shift_over | bumped(by: Size)
+pub type Ending =
+  | full
+  | shift_over
+  | needed  // Too few robots would be working without it.
+  | bumped(by: Size)
 
 pub spec fn docks_hold_one_robot(bookings: [Booking]) -> Bool {
   every j in 0..bookings.size {

@@ -1,5 +1,5 @@
-import ./samples { one_dock, set_travel }
-import ./warehouse { Dock }
+import ./samples { at, one_dock, set_travel }
+import ./warehouse { Demand, Dock }
 
 // Each booking's robot, and the minutes at which it's plugged in and unplugged.
 fn turns(given: Warehouse) -> List<(Size, Size, Size)> {
@@ -91,4 +91,28 @@ test "a robot whose charging has slowed isn't bumped until it's nearly full" {
 
 test "nobody is bumped for a robot that will last the shift" {
   expect plan(one_dock([22, 75])).bookings[0].ending == :full
+}
+
+test "a robot gives up its dock in time to be back for the rush" {
+  var given = one_dock([22])
+  given.demand.push(Demand { from: at(30), robots: 1 })
+  made = plan(given)
+  expect made.bookings.map(each => (each.back_at, each.level_out, each.ending))
+    == [(30, 72, :needed)]
+  expect made.shortfalls == []
+}
+
+test "a robot that can last through the rush isn't sent to charge until it's over" {
+  var given = one_dock([60])
+  given.demand += [Demand { from: at(13), robots: 1 }, Demand { from: at(60), robots: 0 }]
+  made = plan(given)
+  expect made.bookings[0].leaves_at == 60
+  expect made.shortfalls == []
+}
+
+test "a robot that can't last goes in the rush, and takes only what the shift needs" {
+  var given = one_dock([50])
+  given.demand[0].robots = 1
+  [only] = plan(given).bookings else panic("one charge is enough")
+  expect only.ending == :needed and only.level_out < 50
 }

@@ -1,106 +1,109 @@
-// Decides who leaves for which dock, and for how long.
+// Decides who leaves for which dock, and when.
 import ./battery { Level }
+import ./grant { Opening }
+import ./outlook { Outlook }
 import ./ranking
-import ./schedule { Schedule, Visit }
+import ./schedule { Schedule }
 
-// A visit that a robot could make, if it stayed in its zone for `wait` more minutes.
+// A robot that's this close to stopping goes to charge even if it will be missed.
+const notice_minutes = 10
+
+// An opening that a robot would accept, with what's needed to compare it with others.
 data Offer {
-  visit: Visit,
-  wait: Size,
-  bumps: Bool,
+  opening: Opening,
   arrives_below_reserve: Bool,
+  bumps: Bool,
   // When it could be back nearly full, which weighs a fast dock against a near one.
   ready_at: Size,
 }
 
 // Books the robots that should leave in the current minute.
 pub fn dispatch(edit current: Schedule) {
-  var is_claimed = List.filled(current.site.docks.size, false)
+  var is_claimed = List.filled(current.site.docks.size, false), ahead = Outlook(current)
   for rank in ranking.rank(current) {
-    offer = best_offer(current, rank.robot, is_claimed) else continue
+    opening = best_opening(current, ahead, rank.robot, is_claimed) else continue
 
     // A robot claims its dock even if it's too early to leave. Otherwise a less urgent robot with
     // a longer drive would get the dock, just by having to leave sooner.
-    is_claimed[offer.visit.dock] = true
-    if offer.wait == 0 { current.book(offer.visit) }
+    is_claimed[opening.dock] = true
+    if opening.leaves_at == current.now() {
+      current.book(grant.visit(current, ahead, opening))
+      ahead = Outlook(current)
+    }
   }
 }
 
-fn best_offer(current: Schedule, robot: Size, is_claimed: [Bool]) -> Offer? {
-  claim if result is some(offer) and offer.wait == 0 { current.allows(offer.visit) }
+fn best_opening(current: Schedule, ahead: Outlook, robot: Size, is_claimed: [Bool]) -> Opening? {
+  claim if result is some(opening) { opening.is_bookable_when_due(current) }
 
   var offers = List<Offer>()
   for dock, claimed in is_claimed {
-    if not claimed and offer_at(current, robot, dock) is some(offer) { offers.push(offer) }
+    if not claimed and offer_at(current, ahead, robot, dock) is some(offer) { offers.push(offer) }
   }
 
-  offers.min_by(offer => (offer.arrives_below_reserve, offer.wait, offer.bumps, offer.ready_at))
+  best = try offers.min_by(offer => {
+    (offer.arrives_below_reserve, offer.opening.leaves_at, offer.bumps, offer.ready_at)
+  })
+
+  best.opening
 }
 
-fn offer_at(current: Schedule, robot: Size, dock: Size) -> Offer? {
-  claim if result is some(offer) and offer.wait == 0 { current.allows(offer.visit) }
+fn offer_at(current: Schedule, ahead: Outlook, robot: Size, dock: Size) -> Offer? {
+  claim if result is some(offer) { offer.opening.is_bookable_when_due(current) }
 
   if current.trip(robot) is not none { return none }
   site = current.site
   route = try site.route(robot, dock)
-  plugs_in_at = earliest_start(current, robot, dock, current.now() + route.minutes)
-  wait = plugs_in_at - route.minutes - current.now()
-  level = site.level_in_zone(robot, current.level(robot), wait)
+  plugs_in_at = earliest_start(current, ahead, robot, dock, current.now() + route.minutes)
+  leaves_at = plugs_in_at - route.minutes
+  level = site.level_in_zone(robot, current.level(robot), leaves_at - current.now())
   if level < route.cost { return none }
 
   // A robot that can still work has no need to go when it's nearly full, or to spend its reserve.
   level_in: Level = level - route.cost
   arrives_below_reserve = level_in < site.rules.reserve
-  can_work = site.minutes_of_work(robot, level) > 0
-  if can_work and (level >= site.rules.nearly_full or arrives_below_reserve) { return none }
+  minutes_of_work = site.minutes_of_work(robot, level)
+  if minutes_of_work > 0 and (level >= site.rules.nearly_full or arrives_below_reserve) {
+    return none
+  }
 
-  to_full = battery.minutes_to_reach(route.curve, level_in, battery.full)
-  minutes = min(max(to_full, site.rules.min_charge_minutes), site.shift.minutes - plugs_in_at)
-  if minutes < site.rules.min_charge_minutes { return none }
-
-  // The trip has to gain more than the two drives use.
-  if battery.charged(route.curve, level_in, minutes) - route.cost <= level { return none }
+  shortest = try grant.shortest_charge(site, robot, route, level_in, plugs_in_at)
+  is_missed =
+    ahead.first_missed(robot, leaves_at, plugs_in_at + shortest + route.minutes) is not none
+  is_urgent = minutes_of_work <= notice_minutes and ahead.stops_at(robot) < site.shift.minutes
+  if is_missed and not is_urgent { return none }
 
   to_nearly_full = battery.minutes_to_reach(route.curve, level_in, site.rules.nearly_full)
   Offer {
-    visit: Visit {
-      robot,
-      dock,
-      minutes,
-      ending: if minutes >= to_full { :full } else { :shift_over },
-    },
-    wait,
-    bumps: plugs_in_at < current.free_at(dock),
+    opening: Opening { robot, dock, leaves_at, plugs_in_at, level_in, shortest },
     arrives_below_reserve,
+    bumps: plugs_in_at < current.free_at(dock),
     ready_at: plugs_in_at + to_nearly_full + route.minutes,
   }
 }
 
 // Returns the first minute from `arrival` on at which the robot could have the dock.
-fn earliest_start(current: Schedule, robot: Size, dock: Size, arrival: Size) -> Size {
+fn earliest_start(
+  current: Schedule,
+  ahead: Outlook,
+  robot: Size,
+  dock: Size,
+  arrival: Size,
+) -> Size {
   claim result >= arrival
   claim result >= current.free_at(dock) or current.bumped(dock, result, robot) is not none
 
+  site = current.site
   held = current.latest_at(dock) else return arrival
-  if needs_charge(current, robot) {
-    site = current.site
+
+  // Nobody is bumped for a robot that's nearly full itself, or that will last the shift anyway.
+  if current.level(robot) < site.rules.nearly_full and ahead.stops_at(robot) < site.shift.minutes {
     route = current.route(held.robot, dock)
     level = max(site.bumping_level(route), site.useful_level(held.robot, route))
-    minutes = max(
-      battery.minutes_to_reach(route.curve, held.level_in, level),
-      site.rules.min_charge_minutes,
-    )
-    start = max(arrival, held.plugs_in_at + minutes)
+    minutes = battery.minutes_to_reach(route.curve, held.level_in, level)
+    start = max(arrival, held.plugs_in_at + max(minutes, site.rules.min_charge_minutes))
     if current.bumped(dock, start, robot) is not none { return start }
   }
 
   max(arrival, held.unplugs_at)
-}
-
-// Nobody is bumped for a robot that's nearly full itself, or that will last the shift anyway.
-fn needs_charge(current: Schedule, robot: Size) -> Bool {
-  site = current.site
-  level = current.level(robot)
-  level < site.rules.nearly_full
-    and current.now() + site.minutes_of_work(robot, level) < site.shift.minutes
 }

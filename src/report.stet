@@ -97,6 +97,7 @@ fn reason(plan: Plan, ending: Ending) -> Text {
   match ending {
     :full => "it's full"
     :shift_over => "the shift is over"
+    :needed => "it's needed at work"
     :bumped(newcomer) => "it's bumped by {name(plan, newcomer)}"
   }
 }

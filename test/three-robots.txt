@@ -2,7 +2,7 @@
 
 Too few robots working
 From   Until  Most missing  Robot-minutes
-14:00  15:00             2             64
+14:18  14:32             1             14
 
 Below reserve
 Robot  From   Lowest
@@ -19,11 +19,11 @@ Tola   60.0%                         118
 Bookings
 Dock  Robot  Leaves  On the dock  Back      In    Out  Ends because
 D1    Bolek  13:00   13:02-13:36  13:38  13.0%  81.0%  it's bumped by Lolek
-D1    Lolek  13:34   13:36-14:08  14:10  17.0%  81.0%  it's bumped by Tola
-D1    Tola   14:06   14:08-15:00  15:02  26.0%  92.5%  the shift is over
+D1    Lolek  13:34   13:36-13:58  14:00  17.0%  61.0%  it's needed at work
+D1    Tola   14:18   14:20-14:30  14:32  20.0%  40.0%  it's needed at work
 
 Predicted levels
 Robot  13:00  14:00  15:00
 Bolek  14.0%  69.0%  39.0%
-Lolek  35.0%  65.0%  55.0%
-Tola   60.0%  30.0%  92.5%
+Lolek  35.0%  60.0%  30.0%
+Tola   60.0%  30.0%  25.0%

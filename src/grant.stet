@@ -1,0 +1,88 @@
+// Decides how long a robot charges for.
+import ./battery { Level }
+import ./booking { Ending }
+import ./outlook { Outlook }
+import ./schedule { Schedule, Visit }
+import ./site { Route, Site }
+
+// A chance for a robot to charge for `shortest` minutes or more.
+pub data Opening {
+  robot: Size,
+  dock: Size,
+  leaves_at: Size,
+  plugs_in_at: Size,
+  level_in: Level,
+  shortest: Size,
+}
+
+pub spec fn Opening.is_bookable_when_due(self, current: Schedule) -> Bool {
+  if @leaves_at == current.now() {
+    current.site.route(@robot, @dock) is some(route)
+      and @plugs_in_at == @leaves_at + route.minutes
+      and @robot < current.levels[current.now()].size
+      and @level_in == current.level(@robot) - route.cost
+      and current.allows(Visit { robot: @robot, dock: @dock, minutes: @shortest, ending: :full })
+  }
+}
+
+// Returns the fewest minutes that are worth the trip: the minimum charge, and enough for the robot
+// to come back with more than it left with, and fit to work if the shift has time for that.
+pub fn shortest_charge(
+  site: Site,
+  robot: Size,
+  route: Route,
+  level_in: Level,
+  plugs_in_at: Size,
+) -> Size? {
+  claim if result is some(minutes) {
+    site.rules.min_charge_minutes <= minutes <= site.shift.minutes - plugs_in_at
+      and battery.charged(route.curve, level_in, minutes) >= route.cost
+  }
+
+  minutes_left = site.shift.minutes - plugs_in_at
+  if minutes_left < site.rules.min_charge_minutes { return none }
+
+  gainful = try Level.of(level_in + route.cost * 2 + 0.001)
+  useful =
+    battery.minutes_to_reach(route.curve, level_in, max(gainful, site.useful_level(robot, route)))
+  minutes = min(max(useful, site.rules.min_charge_minutes), minutes_left)
+  if battery.charged(route.curve, level_in, minutes) >= gainful { minutes } else { none }
+}
+
+// Grants a charge that lasts until the first reason to end it, but no less than the shortest.
+pub fn visit(current: Schedule, ahead: Outlook, opening: Opening) -> Visit {
+  proved require opening.leaves_at == current.now() and opening.is_bookable_when_due(current)
+  claim current.allows(result)
+
+  route = current.route(opening.robot, opening.dock)
+  to_full = battery.minutes_to_reach(route.curve, opening.level_in, battery.full)
+  minutes_left = current.site.shift.minutes - opening.plugs_in_at
+
+  var minutes = minutes_left
+  var ending = Ending.shift_over
+  if needed_after(current, ahead, opening) is some(limit) and limit < minutes {
+    minutes = limit
+    ending = :needed
+  }
+
+  minutes = max(min(minutes, to_full), opening.shortest)
+  if minutes >= to_full { ending = :full }
+  proof battery.longer_charge_is_no_lower(route.curve, opening.level_in, opening.shortest, minutes)
+  Visit { robot: opening.robot, dock: opening.dock, minutes, ending }
+}
+
+// Returns how long the robot can charge before it's wanted back at work, if it ever is.
+fn needed_after(current: Schedule, ahead: Outlook, opening: Opening) -> Int? {
+  site = current.site
+  route = current.route(opening.robot, opening.dock)
+  missed_at = try ahead.first_missed(opening.robot, opening.leaves_at, site.shift.minutes)
+  in_time = missed_at - route.minutes - opening.plugs_in_at
+  if in_time >= opening.shortest { return in_time }
+
+  // It's missed either way. To save it another trip, it stays for as long as it's charging fast and
+  // can use the energy in this shift.
+  work_left = site.robots[opening.robot].drain.working
+    * (site.shift.minutes - opening.plugs_in_at - opening.shortest)
+  enough = min(site.useful_level(opening.robot, route) + work_left, battery.slows_at(route.curve))
+  battery.minutes_to_reach(route.curve, opening.level_in, enough)
+}
