@@ -38,7 +38,7 @@ fn audit_booking(given: Warehouse, made: Plan, each: Booking) {
   match each.ending {
     :full => expect each.level_out == 100
     :shift_over => expect each.unplugs_at == given.shift.minutes
-    :needed => expect each.level_out < 100
+    :needed | :turn_over => expect each.level_out < 100
     :bumped(newcomer) => {
       expect each.level_out >= given.rules.nearly_full
       expect curve_of(given, each).any(step => {

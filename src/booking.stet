@@ -20,7 +20,8 @@ pub data Booking {
 pub type Ending =
   | full
   | shift_over
-  | needed  // Too few robots would be working without it.
+  | needed     // Too few robots would be working without it.
+  | turn_over  // Other robots need the dock before they run low.
   | bumped(by: Size)
 
 pub spec fn docks_hold_one_robot(bookings: [Booking]) -> Bool {

@@ -116,3 +116,24 @@ test "a robot that can't last goes in the rush, and takes only what the shift ne
   [only] = plan(given).bookings else panic("one charge is enough")
   expect only.ending == :needed and only.level_out < 50
 }
+
+test "robots that run low together take short turns, so that none has to stop" {
+  made = plan(one_dock([25, 25, 25]))
+  expect made.bookings.first_items(2).map(each => each.ending) == [:turn_over, :turn_over]
+  expect made.bookings[0].level_out < 50
+  expect not made.activities.any(row => row.has(:waiting))
+  expect made.below_reserve == []
+}
+
+test "turns are shorter when everyone has to charge before a rush" {
+  var given = one_dock([20, 45, 45])
+  expect turns(given)[0] == (0, 2, 33)
+
+  // That leaves 48 minutes to share between the two turns that come before the last robot's.
+  given.demand.push(Demand { from: at(50), robots: 3 })
+  expect turns(given)[0] == (0, 2, 26)
+}
+
+test "a stranded robot doesn't shorten anyone's turn" {
+  expect turns(one_dock([22, 0]))[0] == (0, 2, 72)
+}

@@ -65,6 +65,11 @@ pub fn visit(current: Schedule, ahead: Outlook, opening: Opening) -> Visit {
     ending = :needed
   }
 
+  if fair_turn(current, ahead, opening) is some(limit) and limit < minutes {
+    minutes = limit
+    ending = :turn_over
+  }
+
   minutes = max(min(minutes, to_full), opening.shortest)
   if minutes >= to_full { ending = :full }
   proof battery.longer_charge_is_no_lower(route.curve, opening.level_in, opening.shortest, minutes)
@@ -85,4 +90,46 @@ fn needed_after(current: Schedule, ahead: Outlook, opening: Opening) -> Int? {
     * (site.shift.minutes - opening.plugs_in_at - opening.shortest)
   enough = min(site.useful_level(opening.robot, route) + work_left, battery.slows_at(route.curve))
   battery.minutes_to_reach(route.curve, opening.level_in, enough)
+}
+
+// Returns the longest turn that this robot and each one behind it could have, if they're all to
+// start charging before they have to stop work. That's none if no other robot needs the dock in
+// this shift.
+fn fair_turn(current: Schedule, ahead: Outlook, opening: Opening) -> Int? {
+  site = current.site
+  var rivals = List<Size>()
+  for robot in 0..site.robots.size {
+    if robot != opening.robot and will_want(current, ahead, robot, opening.dock) {
+      rivals.push(robot)
+    }
+  }
+
+  rivals.sort_by_int(robot => ahead.stops_at(robot))
+
+  // A robot that can use several docks counts as a fraction of a turn at each.
+  var turns = 0.0, usable_minutes = 0.0, minute = opening.plugs_in_at, turn = F64.infinity()
+  for rival in rivals {
+    while minute < ahead.stops_at(rival) {
+      usable_minutes += usable_share(site, minute)
+      minute += 1
+    }
+
+    turns += 1.0 / F64(site.robots[rival].routes.count(route => route is not none))
+    turn = min(turn, usable_minutes / turns)
+  }
+
+  turn.floor().to_int()
+}
+
+// A robot that's too flat to reach the dock isn't helped by other robots' turns being short.
+fn will_want(current: Schedule, ahead: Outlook, robot: Size, dock: Size) -> Bool {
+  route = current.site.route(robot, dock) else return false
+  can_reach = current.trip(robot) is not none or current.level(robot) >= route.cost
+  can_reach and ahead.stops_at(robot) < current.site.shift.minutes
+}
+
+// Returns the share of the docks that can be in use in this minute, leaving enough robots at work.
+fn usable_share(site: Site, minute: Size) -> F64 {
+  spare_robots = max(site.robots.size - site.needed[minute], 0)
+  min(F64(spare_robots) / F64(site.docks.size), 1.0)
 }

@@ -98,6 +98,7 @@ fn reason(plan: Plan, ending: Ending) -> Text {
     :full => "it's full"
     :shift_over => "the shift is over"
     :needed => "it's needed at work"
+    :turn_over => "others need a turn"
     :bumped(newcomer) => "it's bumped by {name(plan, newcomer)}"
   }
 }

@@ -18,12 +18,12 @@ Tola   60.0%                         118
 
 Bookings
 Dock  Robot  Leaves  On the dock  Back      In    Out  Ends because
-D1    Bolek  13:00   13:02-13:36  13:38  13.0%  81.0%  it's bumped by Lolek
-D1    Lolek  13:34   13:36-13:58  14:00  17.0%  61.0%  it's needed at work
+D1    Bolek  13:00   13:02-13:31  13:33  13.0%  71.0%  others need a turn
+D1    Lolek  13:29   13:31-13:58  14:00  19.5%  73.5%  it's needed at work
 D1    Tola   14:18   14:20-14:30  14:32  20.0%  40.0%  it's needed at work
 
 Predicted levels
 Robot  13:00  14:00  15:00
-Bolek  14.0%  69.0%  39.0%
-Lolek  35.0%  60.0%  30.0%
+Bolek  14.0%  56.5%  26.5%
+Lolek  35.0%  72.5%  42.5%
 Tola   60.0%  30.0%  25.0%
