@@ -5,6 +5,7 @@ import ./dispatch
 import ./ranking { Rank }
 import ./schedule { Activity, Schedule }
 import ./site { Site }
+import ./strategy { Strategy }
 import ./warehouse { Warehouse }
 import ./warnings { BelowReserve, Shortfall, Stranded }
 
@@ -25,32 +26,49 @@ pub data Plan {
 // Fails with a site.Problem if the parts of the warehouse don't fit together. Too few docks is no
 // failure: the plan says what will go wrong.
 pub fn plan(given: Warehouse) -> Plan {
-  claim if succeeds { keeps_booking_rules(result) }
-  claim if succeeds { names_robots_below_reserve(result) }
-  claim if succeeds { reports_shortfalls(result) }
+  claim if succeeds { keeps_the_rules(result) }
 
-  start = Schedule(Site(given))
-  played = play_shift(start)
-  Plan {
-    site: played.site,
-    ranking: ranking.rank(start),
-    bookings: played.bookings,
-    levels: played.levels,
-    activities: played.activities,
-    shortfalls: warnings.shortfalls(played.site.needed, played.activities),
-    below_reserve: warnings.below_reserve(played),
-    stranded: warnings.stranded(played),
+  checked = Site(given)
+  var best = plan_with(checked, strategy.all[0])
+  for using in strategy.all[1..] {
+    invariant keeps_the_rules(best)
+
+    other = plan_with(checked, using)
+    if other.harm() < best.harm() { best = other }
   }
+
+  best
 }
 
-fn play_shift(take start: Schedule) -> Schedule {
-  var current = start
-  while current.now() < current.site.shift.minutes {
-    dispatch.dispatch(edit current)
+// What goes wrong in a plan, worst first: stranded robots, robots below reserve, and missing work.
+fn Plan.harm(self) -> (Size, Size, Int) {
+  (@stranded.size, @below_reserve.size, @shortfalls.sum(period => period.robot_minutes))
+}
+
+fn plan_with(checked: Site, using: Strategy) -> Plan {
+  claim keeps_the_rules(result)
+
+  var current = Schedule(checked)
+  first_ranking = ranking.rank(current)
+  while current.now() < checked.shift.minutes {
+    dispatch.dispatch(edit current, using)
     current.advance()
   }
 
-  current
+  Plan {
+    site: current.site,
+    ranking: first_ranking,
+    bookings: current.bookings,
+    levels: current.levels,
+    activities: current.activities,
+    shortfalls: warnings.shortfalls(current.site.needed, current.activities),
+    below_reserve: warnings.below_reserve(current),
+    stranded: warnings.stranded(current),
+  }
+}
+
+spec fn keeps_the_rules(made: Plan) -> Bool {
+  keeps_booking_rules(made) and names_robots_below_reserve(made) and reports_shortfalls(made)
 }
 
 spec fn keeps_booking_rules(made: Plan) -> Bool {

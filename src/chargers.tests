@@ -1,3 +1,4 @@
+import json
 import ./samples { at, one_dock, set_travel }
 import ./warehouse { Demand, Dock }
 
@@ -136,4 +137,21 @@ test "turns are shorter when everyone has to charge before a rush" {
 
 test "a stranded robot doesn't shorten anyone's turn" {
   expect turns(one_dock([22, 0]))[0] == (0, 2, 72)
+}
+
+const sixty_robots: Str = embed "../examples/warehouse.json"
+
+test "nine docks get sixty robots through the afternoon rush" {
+  made = plan(json.decode_strict<Warehouse>(sixty_robots))
+  expect made.shortfalls == [] and made.below_reserve == [] and made.stranded == []
+}
+
+test "the plan is the least harmful of the strategies' plans, when the rush comes early" {
+  set_time_limit(120s)
+  var given = json.decode_strict<Warehouse>(sixty_robots)
+  given.demand[1].robots = 58
+  given.demand[1].from = given.shift.starts_at.plus(60)
+  harms = strategy.all.map(using => plan_with(Site(given), using).harm()).sorted()
+  expect plan(given).harm() == harms[0]
+  expect harms[0] < plan_with(Site(given), Strategy {}).harm()
 }

@@ -4,9 +4,7 @@ import ./grant { Opening }
 import ./outlook { Outlook }
 import ./ranking
 import ./schedule { Schedule }
-
-// A robot that's this close to stopping goes to charge even if it will be missed.
-const notice_minutes = 10
+import ./strategy { Strategy }
 
 // An opening that a robot would accept, with what's needed to compare it with others.
 data Offer {
@@ -18,27 +16,35 @@ data Offer {
 }
 
 // Books the robots that should leave in the current minute.
-pub fn dispatch(edit current: Schedule) {
+pub fn dispatch(edit current: Schedule, using: Strategy) {
   var is_claimed = List.filled(current.site.docks.size, false), ahead = Outlook(current)
   for rank in ranking.rank(current) {
-    opening = best_opening(current, ahead, rank.robot, is_claimed) else continue
+    opening = best_opening(current, ahead, using, rank.robot, is_claimed) else continue
 
     // A robot claims its dock even if it's too early to leave. Otherwise a less urgent robot with
     // a longer drive would get the dock, just by having to leave sooner.
     is_claimed[opening.dock] = true
     if opening.leaves_at == current.now() {
-      current.book(grant.visit(current, ahead, opening))
+      current.book(grant.visit(current, ahead, using, opening))
       ahead = Outlook(current)
     }
   }
 }
 
-fn best_opening(current: Schedule, ahead: Outlook, robot: Size, is_claimed: [Bool]) -> Opening? {
+fn best_opening(
+  current: Schedule,
+  ahead: Outlook,
+  using: Strategy,
+  robot: Size,
+  is_claimed: [Bool],
+) -> Opening? {
   claim if result is some(opening) { opening.is_bookable_when_due(current) }
 
   var offers = List<Offer>()
   for dock, claimed in is_claimed {
-    if not claimed and offer_at(current, ahead, robot, dock) is some(offer) { offers.push(offer) }
+    if not claimed and offer_at(current, ahead, using, robot, dock) is some(offer) {
+      offers.push(offer)
+    }
   }
 
   best = try offers.min_by(offer => {
@@ -48,7 +54,7 @@ fn best_opening(current: Schedule, ahead: Outlook, robot: Size, is_claimed: [Boo
   best.opening
 }
 
-fn offer_at(current: Schedule, ahead: Outlook, robot: Size, dock: Size) -> Offer? {
+fn offer_at(current: Schedule, ahead: Outlook, using: Strategy, robot: Size, dock: Size) -> Offer? {
   claim if result is some(offer) { offer.opening.is_bookable_when_due(current) }
 
   if current.trip(robot) is not none { return none }
@@ -70,7 +76,7 @@ fn offer_at(current: Schedule, ahead: Outlook, robot: Size, dock: Size) -> Offer
   shortest = try grant.shortest_charge(site, robot, route, level_in, plugs_in_at)
   is_missed =
     ahead.first_missed(robot, leaves_at, plugs_in_at + shortest + route.minutes) is not none
-  is_urgent = minutes_of_work <= notice_minutes and ahead.stops_at(robot) < site.shift.minutes
+  is_urgent = minutes_of_work <= using.notice_minutes and ahead.stops_at(robot) < site.shift.minutes
   if is_missed and not is_urgent { return none }
 
   to_nearly_full = battery.minutes_to_reach(route.curve, level_in, site.rules.nearly_full)

@@ -4,6 +4,7 @@ import ./booking { Ending }
 import ./outlook { Outlook }
 import ./schedule { Schedule, Visit }
 import ./site { Route, Site }
+import ./strategy { Strategy }
 
 // A chance for a robot to charge for `shortest` minutes or more.
 pub data Opening {
@@ -50,7 +51,7 @@ pub fn shortest_charge(
 }
 
 // Grants a charge that lasts until the first reason to end it, but no less than the shortest.
-pub fn visit(current: Schedule, ahead: Outlook, opening: Opening) -> Visit {
+pub fn visit(current: Schedule, ahead: Outlook, using: Strategy, opening: Opening) -> Visit {
   proved require opening.leaves_at == current.now() and opening.is_bookable_when_due(current)
   claim current.allows(result)
 
@@ -65,7 +66,8 @@ pub fn visit(current: Schedule, ahead: Outlook, opening: Opening) -> Visit {
     ending = :needed
   }
 
-  if fair_turn(current, ahead, opening) is some(limit) and limit < minutes {
+  if fair_turn(current, ahead, opening).map(turn => using.adjust(turn)) is some(limit)
+      and limit < minutes {
     minutes = limit
     ending = :turn_over
   }

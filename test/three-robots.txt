@@ -2,7 +2,7 @@
 
 Too few robots working
 From   Until  Most missing  Robot-minutes
-14:18  14:32             1             14
+14:00  14:12             1             12
 
 Below reserve
 Robot  From   Lowest
@@ -20,7 +20,7 @@ Bookings
 Dock  Robot  Leaves  On the dock  Back      In    Out  Ends because
 D1    Bolek  13:00   13:02-13:31  13:33  13.0%  71.0%  others need a turn
 D1    Lolek  13:29   13:31-13:58  14:00  19.5%  73.5%  it's needed at work
-D1    Tola   14:18   14:20-14:30  14:32  20.0%  40.0%  it's needed at work
+D1    Tola   13:58   14:00-14:10  14:12  30.0%  50.0%  it's needed at work
 
 Predicted levels
 Robot  13:00  14:00  15:00

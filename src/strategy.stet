@@ -1,0 +1,29 @@
+// The dispatcher's settings. No one choice suits every shift, so the planner tries each of `all`.
+
+pub data Strategy {
+  // A robot that's this close to stopping goes to charge even if it will be missed. More notice
+  // protects the reserve, and less keeps robots at work.
+  notice_minutes: Size = 10,
+  // The part of its fair turn that a robot gets. Less leaves room for the last robot before a rush.
+  turn_percent: Size = 100,
+  // No turn is cut below this for another robot's sake. Longer turns waste less time on driving.
+  shortest_turn: Size = 0,
+}
+
+pub fn Strategy.adjust(self, fair_turn: Int) -> Int {
+  max(fair_turn * @turn_percent / 100, @shortest_turn)
+}
+
+// The first one wins a tie.
+pub const all: List<Strategy> = combinations()
+
+fn combinations() -> List<Strategy> {
+  var strategies = List<Strategy>()
+  for notice_minutes in [10, 3, 30] {
+    for (turn_percent, shortest_turn) in [(100, 0), (70, 0), (100, 20), (100, 35)] {
+      strategies.push(Strategy { notice_minutes, turn_percent, shortest_turn })
+    }
+  }
+
+  strategies
+}
