@@ -128,11 +128,11 @@ test "robots that run low together take short turns, so that none has to stop" {
 
 test "turns are shorter when everyone has to charge before a rush" {
   var given = one_dock([20, 45, 45])
-  expect turns(given)[0] == (0, 2, 33)
+  expect plan_with(Site(given), Strategy {}).bookings[0].unplugs_at == 33
 
   // That leaves 48 minutes to share between the two turns that come before the last robot's.
   given.demand.push(Demand { from: at(50), robots: 3 })
-  expect turns(given)[0] == (0, 2, 26)
+  expect plan_with(Site(given), Strategy {}).bookings[0].unplugs_at == 26
 }
 
 test "a stranded robot doesn't shorten anyone's turn" {
@@ -154,4 +154,13 @@ test "the plan is the least harmful of the strategies' plans, when the rush come
   harms = strategy.all.map(using => plan_with(Site(given), using).harm()).sorted()
   expect plan(given).harm() == harms[0]
   expect harms[0] < plan_with(Site(given), Strategy {}).harm()
+}
+
+test "robots take just enough for the shift, if that gets them all charged before the rush" {
+  var given = one_dock([14, 33, 55])
+  given.demand.push(Demand { from: at(60), robots: 3 })
+  made = plan(given)
+  expect made.shortfalls == []
+  expect made.bookings.map(each => each.robot) == [0, 1, 2]
+  expect plan_with(made.site, Strategy {}).shortfalls != []
 }

@@ -66,8 +66,7 @@ pub fn visit(current: Schedule, ahead: Outlook, using: Strategy, opening: Openin
     ending = :needed
   }
 
-  if fair_turn(current, ahead, opening).map(turn => using.adjust(turn)) is some(limit)
-      and limit < minutes {
+  if turn_over_after(current, ahead, using, opening) is some(limit) and limit < minutes {
     minutes = limit
     ending = :turn_over
   }
@@ -88,10 +87,33 @@ fn needed_after(current: Schedule, ahead: Outlook, opening: Opening) -> Int? {
 
   // It's missed either way. To save it another trip, it stays for as long as it's charging fast and
   // can use the energy in this shift.
-  work_left = site.robots[opening.robot].drain.working
-    * (site.shift.minutes - opening.plugs_in_at - opening.shortest)
-  enough = min(site.useful_level(opening.robot, route) + work_left, battery.slows_at(route.curve))
-  battery.minutes_to_reach(route.curve, opening.level_in, enough)
+  until_slow =
+    battery.minutes_to_reach(route.curve, opening.level_in, battery.slows_at(route.curve))
+  min(until_slow, to_last_the_shift(current, opening))
+}
+
+// Returns the fewest minutes after which the robot wouldn't need another charge in this shift.
+fn to_last_the_shift(current: Schedule, opening: Opening) -> Int {
+  site = current.site
+  route = current.route(opening.robot, opening.dock)
+  var minutes = opening.shortest
+  loop {
+    level_back =
+      battery.drained(battery.charged(route.curve, opening.level_in, minutes), route.cost)
+    back_at = opening.plugs_in_at + minutes + route.minutes
+    if back_at + site.minutes_of_work(opening.robot, level_back) >= site.shift.minutes {
+      return minutes
+    }
+
+    minutes += 1
+  }
+}
+
+// Returns how long the robot can charge before it has to let others have a turn, if it ever does.
+fn turn_over_after(current: Schedule, ahead: Outlook, using: Strategy, opening: Opening) -> Int? {
+  fair = try fair_turn(current, ahead, opening)
+  turn = max(fair * using.turn_percent / 100, using.shortest_turn)
+  if using.is_sparing { min(turn, to_last_the_shift(current, opening)) } else { turn }
 }
 
 // Returns the longest turn that this robot and each one behind it could have, if they're all to

@@ -8,10 +8,8 @@ pub data Strategy {
   turn_percent: Size = 100,
   // No turn is cut below this for another robot's sake. Longer turns waste less time on driving.
   shortest_turn: Size = 0,
-}
-
-pub fn Strategy.adjust(self, fair_turn: Int) -> Int {
-  max(fair_turn * @turn_percent / 100, @shortest_turn)
+  // Whether a robot takes only enough to last the shift, while others still need the dock.
+  is_sparing: Bool = false,
 }
 
 // The first one wins a tie.
@@ -21,7 +19,9 @@ fn combinations() -> List<Strategy> {
   var strategies = List<Strategy>()
   for notice_minutes in [10, 3, 30] {
     for (turn_percent, shortest_turn) in [(100, 0), (70, 0), (100, 20), (100, 35)] {
-      strategies.push(Strategy { notice_minutes, turn_percent, shortest_turn })
+      for is_sparing in [false, true] {
+        strategies.push(Strategy { notice_minutes, turn_percent, shortest_turn, is_sparing })
+      }
     }
   }
 
