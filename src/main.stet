@@ -1,4 +1,4 @@
-// chargers [FILE]
+// chargers [--json] [FILE]
 //
 // Exits with 0 if it prints a plan, even one with shortfalls, with 2 for input that it can't use,
 // and with 3 if output was lost.
@@ -7,13 +7,17 @@ import io
 import json
 import system
 import ./chargers { Plan }
+import ./json_report
 import ./report
 import ./warehouse { Warehouse }
 
 // Plans a shift's charging for the warehouse that's described in a JSON file, or on standard input.
-data Options { file: cli.File? }
+data Options {
+  file: cli.File?,
+  as_json: Bool,  // print JSON, with each robot's level for every minute
+}
 
-Options is cli.Cli { file as "FILE" }
+Options is cli.Cli { file as "FILE", as_json as "--json" }
 
 fn read_and_plan(file: cli.File?) -> Plan {
   input = io.reader_or_stdin(file?.path())
@@ -27,7 +31,7 @@ fn report_error(exit_code: u8, message: Str) -> u8 {
 fn main() -> u8 {
   options = cli.read<Options>("chargers") catch e { return cli.report(e) }
   plan = read_and_plan(options.file) catch e { return report_error(2, "{e}") }
-  output = report.text(plan)
+  output = if options.as_json { json_report.text(plan) } else { report.text(plan) }
   io.with_stdout(add => add(output)) catch e {
     return report_error(3, "the output is incomplete: {e}")
   }

@@ -15,6 +15,13 @@ test "the report is the same from a file or from standard input" with scenarios 
   })
 }
 
+test "--json prints the plan as JSON" with scenarios {
+  with_tool(() => {
+    document = json.parse(run_command("--json in.json").stdout)
+    expect document.at("below_reserve").item(0).at("robot").text() == "Bolek"
+  })
+}
+
 // Spoils the example by replacing `right` with `wrong`.
 fn expect_refusal(right: Str, wrong: Str, message: Str) {
   expect run_command("", input: three_robots.replace(right, wrong))

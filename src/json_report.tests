@@ -1,0 +1,29 @@
+import ./samples { one_dock }
+
+test "a plan is written with names" {
+  var given = one_dock([11, 0.5])
+  given.shift.minutes = 3
+  given.rules.min_charge_minutes = 2
+  given.demand[0].robots = 1
+  samples.set_travel(edit given, "north", "D1", 1)
+
+  expect text(chargers.plan(given))
+    == [
+      `{"starts_at":"12:00","minutes":3,`,
+      `"shortfalls":[{"from":0,"until":3,"most_missing":1,"robot_minutes":3}],`,
+      `"below_reserve":[{"robot":"R2","from":0,"lowest":0.500}],`,
+      `"stranded":[{"robot":"R2","from":0}],`,
+      `"ranking":[{"robot":"R2","minutes_left":null},{"robot":"R1","minutes_left":20}],`,
+      `"bookings":[{"robot":"R1","dock":"D1","leaves_at":0,"plugs_in_at":1,"unplugs_at":3,`,
+      `"back_at":4,"level_in":10.000,"level_out":14.000,"ending":"shift_over"}],`,
+      `"robots":[{"robot":"R1","levels":[11.000,10.000,12.000,14.000],`,
+      `"activities":["driving_to_dock","charging","charging"]},`,
+      `{"robot":"R2","levels":[0.500,0.500,0.500,0.500],`,
+      `"activities":["waiting","waiting","waiting"]}]}`,
+      "\n",
+    ].join("")
+}
+
+test "a bumped robot's booking says who it gave way to" {
+  expect text(chargers.plan(one_dock([22, 40]))).contains(`"ending":"bumped","bumped_by":"R2"`)
+}
