@@ -26,12 +26,12 @@ pub data Plan {
 // Fails with a site.Problem if the parts of the warehouse don't fit together. Too few docks is no
 // failure: the plan says what will go wrong.
 pub fn plan(given: Warehouse) -> Plan {
-  claim if succeeds { keeps_the_rules(result) }
+  claim if succeeds { result.site.describes(given) and keeps_the_rules(result) }
 
   checked = Site(given)
   var best = plan_with(checked, strategy.all[0])
   for using in strategy.all[1..] {
-    invariant keeps_the_rules(best)
+    invariant identical(best.site, checked) and keeps_the_rules(best)
 
     other = plan_with(checked, using)
     if other.harm() < best.harm() { best = other }
@@ -46,7 +46,7 @@ fn Plan.harm(self) -> (Size, Size, Int) {
 }
 
 fn plan_with(checked: Site, using: Strategy) -> Plan {
-  claim keeps_the_rules(result)
+  claim identical(result.site, checked) and keeps_the_rules(result)
 
   var current = Schedule(checked)
   first_ranking = ranking.rank(current)
@@ -68,7 +68,10 @@ fn plan_with(checked: Site, using: Strategy) -> Plan {
 }
 
 spec fn keeps_the_rules(made: Plan) -> Bool {
-  keeps_booking_rules(made) and names_robots_below_reserve(made) and reports_shortfalls(made)
+  keeps_booking_rules(made)
+    and schedule.work_spares_the_reserve(made.site, made.levels, made.activities)
+    and names_robots_below_reserve(made)
+    and reports_shortfalls(made)
 }
 
 spec fn keeps_booking_rules(made: Plan) -> Bool {

@@ -25,8 +25,22 @@ pub type Schedule {
   claim every each in @bookings { booking.is_within_reach(@site, @levels, each) }
   claim every each in @bookings { booking.gets_minimum_charge(@site, each) }
   claim every each in @bookings { booking.is_bumped_fairly(@site, each) }
+  claim work_spares_the_reserve(@site, @levels, @activities)
   claim points_to_latest(@latest_at_dock, @bookings, each => each.dock)
   claim points_to_latest(@latest_of_robot, @bookings, each => each.robot)
+
+// A minute's work never leaves a robot below reserve.
+pub spec fn work_spares_the_reserve(
+  site: Site,
+  levels: [List<Level>],
+  activities: [List<Activity>],
+) -> Bool {
+  levels.size == activities.size + 1 and every minute, row in activities {
+    row.size == levels[minute + 1].size and every robot, activity in row {
+      if activity is :working { levels[minute + 1][robot] >= site.rules.reserve }
+    }
+  }
+}
 
 spec fn points_to_latest(latest: [Size?], bookings: [Booking], key: fn(Booking) -> Int) -> Bool {
   (every i, each in bookings {

@@ -55,9 +55,16 @@ pub Problem is Shown {
 
 // Fails with a Problem if the parts of the warehouse don't fit together.
 pub fn Site.new(given: Warehouse) -> Site {
+  claim if succeeds { result.describes(given) }
+
   check_names(given)
   var robots = List<Robot>()
-  for robot in given.robots { robots.push(look_up(given, robot)) }
+  for done, robot in given.robots {
+    invariant robots.size == done
+      and every i in 0..done { robots[i].describes(given, given.robots[i]) }
+
+    robots.push(look_up(given, robot))
+  }
 
   Site {
     shift: given.shift,
@@ -123,6 +130,8 @@ fn check_names(given: Warehouse) {
 }
 
 fn look_up(given: Warehouse, robot: warehouse.Robot) -> Robot {
+  claim if succeeds { result.describes(given, robot) }
+
   model = given.models.get(robot.model) else fail Problem.unknown_model(robot.name, robot.model)
   travel =
     given.travel_minutes.get(robot.zone) else fail Problem.unknown_zone(robot.name, robot.zone)
@@ -154,4 +163,32 @@ fn needed_by_minute(shift: Shift, demand: [warehouse.Demand]) -> List<u32> {
   }
 
   needed
+}
+
+// The site has the engineer's rules, and the same robots and docks in the same order.
+pub spec fn Site.describes(self, given: Warehouse) -> Bool {
+  @shift == given.shift
+    and @rules == given.rules
+    and @docks == given.docks
+    and @robots.size == given.robots.size
+    and every i in 0..@robots.size { @robots[i].describes(given, given.robots[i]) }
+}
+
+// Each route leads to a type of dock that the robot's model has a curve for, and costs what the
+// engineer's figures say.
+spec fn Robot.describes(self, given: Warehouse, robot: warehouse.Robot) -> Bool {
+  @name == robot.name
+    and @level == robot.level
+    and given.models.get(robot.model) is some(model)
+    and given.travel_minutes.get(robot.zone) is some(travel)
+    and @routes.size == given.docks.size
+    and every i, dock in given.docks {
+      if @routes[i] is some(route) {
+        model.curves.get(dock.kind) is some(curve)
+          and route.curve == curve
+          and travel.get(dock.name) is some(minutes)
+          and route.minutes == minutes
+          and route.cost == model.drain.driving * minutes
+      }
+    }
 }
