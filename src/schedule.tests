@@ -47,3 +47,26 @@ test "a visit needs to leave the energy for the drive back" {
   schedule = Schedule(Site(given))
   expect schedule.allows(visit(0, 15)) and not schedule.allows(visit(0, 14))
 }
+
+test "a newcomer bumps a robot only once it's nearly full" {
+  var schedule = Schedule(Site(one_dock([52, 50])))
+  schedule.book(visit(0, 40))
+  schedule.advance_to(14)
+  expect not schedule.allows(visit(1, 10))
+  schedule.advance()
+  expect schedule.allows(visit(1, 10))
+
+  schedule.book(visit(1, 10))
+  first = schedule.bookings[0]
+  expect (first.unplugs_at, first.back_at, first.level_out, first.ending)
+    == (17, 19, 80, :bumped(1))
+}
+
+test "a robot that arrives nearly full still gets its minimum charge" {
+  var schedule = Schedule(Site(one_dock([90, 50])))
+  schedule.book(visit(0, 20))
+  schedule.advance_to(9)
+  expect not schedule.allows(visit(1, 10))
+  schedule.advance()
+  expect schedule.allows(visit(1, 10))
+}

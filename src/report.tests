@@ -1,0 +1,37 @@
+import ./samples { at, one_dock }
+import ./warehouse { Demand }
+
+test "the report leads with shortfalls and with robots in trouble" {
+  var given = one_dock([90, 1.5])
+  given.shift.minutes = 10
+  given.demand.push(Demand { from: at(4), robots: 3 })
+
+  expect text(chargers.plan(given)) == """
+    2 robots and 1 dock, from 12:00 to 12:10
+
+    Too few robots working
+    From   Until  Most missing  Robot-minutes
+    12:04  12:10             2             12
+
+    Below reserve
+    Robot  From   Lowest
+    R2     12:00    1.5%
+
+    Unable to reach any dock
+    Robot  From
+    R2     12:00
+
+    Ranking at 12:00
+    Robot  Level  Minutes until out of reach
+    R2      1.5%                     already
+    R1     90.0%                         176
+
+    Bookings: none
+
+    Predicted levels
+    Robot  12:00  12:10
+    R1     90.0%  85.0%
+    R2      1.5%   1.5%
+
+    """
+}
