@@ -1,12 +1,12 @@
 // A plan as JSON, for another program to read. Robots and docks have their names, and times are
 // minutes from `starts_at`.
 import json { Json }
-import ./battery { Level }
-import ./booking { Ending }
-import ./chargers { Plan }
-import ./clock { ClockTime }
-import ./schedule { Activity }
-import ./warnings { Shortfall }
+import /chargers/battery { Level }
+import /chargers/booking { Ending }
+import /chargers/chargers { Plan }
+import /chargers/clock { ClockTime }
+import /chargers/schedule { Activity }
+import /chargers/warnings { Shortfall }
 
 data Document {
   starts_at: ClockTime,

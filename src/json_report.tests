@@ -1,4 +1,4 @@
-import ./samples { one_dock }
+import /chargers/samples { one_dock }
 
 test "a plan is written with names" {
   var given = one_dock([11, 0.5])

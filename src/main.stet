@@ -6,10 +6,10 @@ import cli
 import io
 import json
 import system
-import ./chargers { Plan }
+import /chargers/chargers { Plan }
 import ./json_report
 import ./report
-import ./warehouse { Warehouse }
+import /chargers/warehouse { Warehouse }
 
 // Plans a shift's charging for the warehouse that's described in a JSON file, or on standard input.
 data Options {

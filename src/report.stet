@@ -1,8 +1,8 @@
 // A plan as text, for the engineer to read. What will go wrong comes first.
 import unicode { Align }
-import ./battery { Level }
-import ./booking { Ending }
-import ./chargers { Plan }
+import /chargers/battery { Level }
+import /chargers/booking { Ending }
+import /chargers/chargers { Plan }
 
 pub fn text(plan: Plan) -> Text {
   [

@@ -1,5 +1,5 @@
-import ./samples { at, one_dock }
-import ./warehouse { Demand }
+import /chargers/samples { at, one_dock }
+import /chargers/warehouse { Demand }
 
 test "the report leads with shortfalls and with robots in trouble" {
   var given = one_dock([90, 1.5])

@@ -1,4 +1,7 @@
 // What the engineer has to be told about a schedule: when it's short of robots, and which run low.
+
+pub module
+
 import ./battery { Level }
 import ./schedule { Activity, Schedule }
 

@@ -1,5 +1,8 @@
 // The bookings that have been made so far, and what they do to each battery, a minute at a time.
 // This module keeps the rules, whatever the dispatcher asks of it, and makes no choices of its own.
+
+pub module
+
 import ./battery { Level }
 import ./booking { Booking, Ending }
 import ./site { Route, Site }

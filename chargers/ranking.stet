@@ -1,4 +1,7 @@
 // The order in which robots get to choose a dock.
+
+pub module
+
 import ./schedule { Schedule }
 
 // `minutes_left` is how long the robot could go on working and still reach a dock, with nothing in

@@ -1,5 +1,8 @@
 // A warehouse that has been checked, with its names looked up. From here on, a robot or a dock is
 // known by its position in the warehouse's list, and a time by its minute of the shift.
+
+pub module
+
 import ./battery { Curve, Level, Percent }
 import ./clock { ClockTime, Minutes }
 import ./warehouse { Dock, Drain, Rules, Shift, Warehouse }
@@ -54,7 +57,7 @@ pub Problem is Shown {
 }
 
 // Fails with a Problem if the parts of the warehouse don't fit together.
-pub fn Site.new(given: Warehouse) -> Site {
+pub fn Site.new(given: Warehouse) -> Site fails Problem {
   claim if succeeds { result.describes(given) }
 
   check_names(given)

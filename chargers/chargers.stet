@@ -1,4 +1,7 @@
 // The library's entry point: `plan` shares a warehouse's docks among its robots for one shift.
+
+pub module
+
 import ./battery { Level }
 import ./booking { Booking }
 import ./dispatch
@@ -25,7 +28,7 @@ pub data Plan {
 
 // Fails with a site.Problem if the parts of the warehouse don't fit together. Too few docks is no
 // failure: the plan says what will go wrong.
-pub fn plan(given: Warehouse) -> Plan {
+pub fn plan(given: Warehouse) -> Plan fails site.Problem {
   claim if succeeds { result.site.describes(given) and keeps_the_rules(result) }
 
   checked = Site(given)

@@ -1,4 +1,7 @@
 // One robot's visit to a dock, and the rules that bookings have to keep.
+
+pub module
+
 import ./battery { Level }
 import ./site { Site }
 

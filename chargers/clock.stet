@@ -1,5 +1,7 @@
 // Times on the warehouse's clock, such as 14:30.
 
+pub module
+
 pub const minutes_in_day = 1440
 
 // A span of time, or a time that's counted from the start of the shift. A shift is at most a day

@@ -1,5 +1,8 @@
 // What the engineer supplies. Things refer to each other by name, and `Site.new` checks that they
 // fit.
+
+pub module
+
 import json { Json }
 import ./battery { Curve, Level, Rate }
 import ./clock { ClockTime, Minutes }

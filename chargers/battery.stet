@@ -1,4 +1,7 @@
 // Battery levels and charging curves. Energy is an exact percentage of the robot's own battery.
+
+pub module
+
 import json { Json }
 
 pub type Percent = Decimal(3)
