@@ -10,6 +10,8 @@ The spec is a brief, so these were decided without the owner.
   errs toward low batteries.
 - **Can a plan start with robots already on docks?** No. Every robot starts in its zone, and every
   dock is empty at the start and at the end of the shift.
+- **Which matters more, the reserve or the rush?** The reserve. A plan with fewer robots below
+  reserve wins, however much more work it misses.
 
 ## Rules that must always hold
 1. A dock holds one robot at a time, and only a robot that it can charge.
@@ -19,3 +21,25 @@ The spec is a brief, so these were decided without the owner.
 5. No robot is booked in two places at once.
 6. Every robot that's predicted to fall below reserve is named, and no other.
 7. Every minute with too few robots working is reported, and no other.
+
+## Other rules
+- A robot stops work when another minute would leave it unable to reach its nearest dock with its
+  reserve. It then waits in its zone, and its `waiting` drain can still take it below reserve.
+- A robot that can still work isn't sent to a dock if it's nearly full, or would arrive below
+  reserve. One that has stopped may spend its reserve on the drive.
+- A robot that's driving, charging or waiting doesn't count as working.
+- A level exactly at reserve isn't below it. A robot that starts below reserve is named.
+- A robot that can't reach any dock is listed as stranded, and doesn't stop the plan. One with no
+  usable dock at all is listed from the start, and works down to its reserve.
+- Robots that rank the same keep the input's order.
+- Charging has slowed once the level is past the curve's last fastest step, so a robot on a flat
+  curve is never bumped. A minute's gain is the rate at the level where that minute began.
+- Nobody is bumped for a robot that's nearly full itself.
+- A trip has to gain more than its two drives use. No charge starts unless its minimum fits in the
+  shift, but the drive back may end after it.
+- Robots that can be spared keep charging to the end of the shift, but the plan promises no level
+  for the next one.
+- Clock times are the start plus the minutes elapsed, with no allowance for a change to or from
+  summer time.
+- The text report rounds levels down to a tenth, and shows them by the hour.
+- An unknown field in the input is refused.
