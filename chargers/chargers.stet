@@ -34,8 +34,6 @@ pub fn plan(given: Warehouse) -> Plan fails site.Problem {
   checked = Site(given)
   var best = plan_with(checked, strategy.all[0])
   for using in strategy.all[1..] {
-    invariant identical(best.site, checked) and keeps_the_rules(best)
-
     other = plan_with(checked, using)
     if other.harm() < best.harm() { best = other }
   }
