@@ -23,7 +23,7 @@ expect_exit 0 "$PROGRAM" "$here/../examples/three-robots.json"
 diff "$here/three-robots.txt" out
 
 expect_exit 0 "$PROGRAM" "$here/../examples/warehouse.json"
-expect_text out '60 robots and 9 docks, from 10:00 to 18:00'
+diff "$here/warehouse.txt" out
 
 expect_exit 2 "$PROGRAM" missing
 expect_text err 'no such file or folder'
