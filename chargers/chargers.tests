@@ -1,6 +1,7 @@
 import json
 import ./samples { at, one_dock, set_travel }
 import ./warehouse { Demand, Dock }
+import ./clock
 
 // Each booking's robot, and the minutes at which it's plugged in and unplugged.
 fn turns(given: Warehouse) -> List<(Size, Size, Size)> {
@@ -163,4 +164,60 @@ test "robots take just enough for the shift, if that gets them all charged befor
   expect made.shortfalls == []
   expect made.bookings.map(each => each.robot) == [0, 1, 2]
   expect plan_with(made.site, Strategy {}).shortfalls != []
+}
+
+const three_robots: Str = embed "../examples/three-robots.json"
+
+// Bolek and Lolek are both just short of nearly full, and neither will last the shift.
+fn nearly_full_pair(drive: clock.Minutes, minimum: warehouse.Period) -> Warehouse {
+  var given = json.decode_strict<Warehouse>(three_robots)
+  given.shift.minutes = 180
+  given.rules.min_charge_minutes = minimum
+  given.demand = [Demand { from: given.shift.starts_at, robots: 0 }]
+  given.robots.truncate(2)
+  for edit robot in given.robots { robot.level = 79 }
+  set_travel(edit given, "north", "D1", drive)
+  given
+}
+
+test "a robot is bumped as soon as its trip has paid for itself, and breaking even isn't enough" {
+  made = plan(nearly_full_pair(drive: 10, minimum: each(10, 11)))
+  expect made.bookings[0] == Booking {
+    robot: 0,
+    dock: 0,
+    leaves_at: 0,
+    plugs_in_at: 10,
+    unplugs_at: 22,
+    back_at: 32,
+    level_in: 74,
+    level_out: 84.5,
+    ending: :bumped(1),
+  }
+  expect made.levels[32][0] == 79.5
+}
+
+test "a longer drive takes longer to pay for" {
+  made = plan(nearly_full_pair(drive: 20, minimum: 10))
+  first = made.bookings[0]
+  expect (first.robot, first.leaves_at, first.plugs_in_at, first.level_in) == (0, 0, 20, 69)
+  expect first.unplugs_at >= 43 and made.levels[43][0] == 89.5
+}
+
+test "a short minimum charge doesn't let a robot be bumped at a loss" {
+  made = plan(nearly_full_pair(drive: 6, minimum: 5))
+  first = made.bookings[0]
+  expect (first.robot, first.leaves_at, first.plugs_in_at, first.level_in) == (0, 0, 6, 76)
+  expect first.unplugs_at >= 13 and made.levels[13][0] == 82.5
+}
+
+test "every trip pays for itself when sixty robots start nearly full" {
+  var given = json.decode_strict<Warehouse>(sixty_robots)
+  given.rules.min_charge_minutes = 5
+  for edit robot in given.robots { robot.level = 80 }
+  made = plan(given)
+  expect made.bookings.any(trip => trip.ending is :bumped(_))
+  for trip in made.bookings {
+    driven = (trip.plugs_in_at - trip.leaves_at) + (trip.back_at - trip.unplugs_at)
+    expect trip.level_out - trip.level_in > made.site.robots[trip.robot].drain.driving * driven
+  }
 }
