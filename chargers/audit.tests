@@ -17,6 +17,16 @@ test "a plan plays out as it predicts, with extreme numbers" (seed: u32) {
   audit(generate(seed, is_extreme: true))
 }
 
+// These robots could be bumped soon after they plug in, while their trips have gained little.
+test "a plan plays out as it predicts, when robots start just short of nearly full" (seed: u32) {
+  var given = generate(seed, is_extreme: false)
+  given.shift.minutes = 240
+  given.rules.min_charge_minutes = 1
+  given.demand = [Demand { from: at(0), robots: 0 }]
+  for edit robot in given.robots { robot.level = given.rules.nearly_full - 1 }
+  audit(given)
+}
+
 fn audit(given: Warehouse) {
   made = chargers.plan(given)
   expect made.levels.size == given.shift.minutes + 1
@@ -35,6 +45,11 @@ fn audit_booking(given: Warehouse, made: Plan, each: Booking) {
   expect each.plugs_in_at - each.leaves_at == drive and each.back_at - each.unplugs_at == drive
   expect each.unplugs_at - each.plugs_in_at >= given.rules.min_charge_minutes
   expect each.unplugs_at <= given.shift.minutes
+
+  one_way = model_of(given, each.robot).drain.driving * drive
+  expect each.level_out - each.level_in > one_way * 2
+  expect each.level_out - one_way > made.levels[each.leaves_at][each.robot]
+
   match each.ending {
     :full => expect each.level_out == 100
     :shift_over => expect each.unplugs_at == given.shift.minutes

@@ -64,6 +64,20 @@ pub spec fn gets_minimum_charge(site: Site, booking: Booking) -> Bool {
   booking.plugs_in_at + site.rules.min_charge_minutes <= booking.unplugs_at <= site.shift.minutes
 }
 
+// The charge gains more than both drives use, even if the drive back ends after the shift.
+pub spec fn pays_for_itself(site: Site, booking: Booking) -> Bool {
+  site.route(booking.robot, booking.dock) is some(route)
+    and booking.level_out - booking.level_in > route.cost * 2
+}
+
+// What's left after the drive back is more than the level that's predicted when the robot leaves.
+pub spec fn gets_back_with_more(site: Site, levels: [List<Level>], booking: Booking) -> Bool {
+  site.route(booking.robot, booking.dock) is some(route)
+    and booking.leaves_at < levels.size
+    and booking.robot < levels[booking.leaves_at].size
+    and booking.level_out - route.cost > levels[booking.leaves_at][booking.robot]
+}
+
 pub spec fn is_bumped_fairly(site: Site, booking: Booking) -> Bool {
   if booking.ending is :bumped(_) {
     site.route(booking.robot, booking.dock) is some(route)

@@ -82,6 +82,8 @@ spec fn keeps_booking_rules(made: Plan) -> Bool {
       booking.follows_a_route(made.site, each)
         and booking.is_within_reach(made.site, made.levels, each)
         and booking.gets_minimum_charge(made.site, each)
+        and booking.pays_for_itself(made.site, each)
+        and booking.gets_back_with_more(made.site, made.levels, each)
         and booking.is_bumped_fairly(made.site, each)
     }
 }

@@ -193,6 +193,7 @@ test "a robot is bumped as soon as its trip has paid for itself, and breaking ev
     level_out: 84.5,
     ending: :bumped(1),
   }
+
   expect made.levels[32][0] == 79.5
 }
 
@@ -208,6 +209,20 @@ test "a short minimum charge doesn't let a robot be bumped at a loss" {
   first = made.bookings[0]
   expect (first.robot, first.leaves_at, first.plugs_in_at, first.level_in) == (0, 0, 6, 76)
   expect first.unplugs_at >= 13 and made.levels[13][0] == 82.5
+}
+
+test "a robot is bumped in the first minute that the rules allow, whatever the drive and minimum" {
+  drive = each(0..=25)
+  minimum = each(1..=30)
+  made = plan_with(Site(nearly_full_pair(drive, minimum)), Strategy {})
+  first = made.bookings[0]
+  expect first.ending == :bumped(1)
+  for minute in first.plugs_in_at..=first.unplugs_at {
+    level = made.levels[minute][0]
+    level_back = level - made.site.robots[0].drain.driving * drive
+    may_be_bumped = minute >= first.plugs_in_at + minimum and level >= 80 and level_back > 79
+    expect may_be_bumped == (minute == first.unplugs_at)
+  }
 }
 
 test "every trip pays for itself when sixty robots start nearly full" {

@@ -27,6 +27,8 @@ pub type Schedule {
   claim every each in @bookings { booking.follows_a_route(@site, each) }
   claim every each in @bookings { booking.is_within_reach(@site, @levels, each) }
   claim every each in @bookings { booking.gets_minimum_charge(@site, each) }
+  claim every each in @bookings { booking.pays_for_itself(@site, each) }
+  claim every each in @bookings { booking.gets_back_with_more(@site, @levels, each) }
   claim every each in @bookings { booking.is_bumped_fairly(@site, each) }
   claim work_spares_the_reserve(@site, @levels, @activities)
   claim points_to_latest(@latest_at_dock, @bookings, each => each.dock)
