@@ -21,6 +21,11 @@ The spec is a brief, so these were decided without the owner.
 5. No robot is booked in two places at once.
 6. Every robot that's predicted to fall below reserve is named, and no other.
 7. Every minute with too few robots working is reported, and no other.
+8. Every robot that's sent to charge gets back with more energy than it left with, bumped or not.
+   The trip has to pay for itself: it gains strictly more than its two drives use, and the whole
+   drive back counts, even if it ends after the shift.
+9. A nearly full robot whose charging has slowed can be bumped, once it has had its minimum charge
+   and its trip has paid for itself.
 
 ## Other rules
 - A robot stops work when another minute would leave it unable to reach its nearest dock with its
@@ -35,8 +40,9 @@ The spec is a brief, so these were decided without the owner.
 - Charging has slowed once the level is past the curve's last fastest step, so a robot on a flat
   curve is never bumped. A minute's gain is the rate at the level where that minute began.
 - Nobody is bumped for a robot that's nearly full itself.
-- A trip has to gain more than its two drives use. No charge starts unless its minimum fits in the
-  shift, but the drive back may end after it.
+- The planner doesn't bump a robot that would get back too low to work.
+- Until a robot may be bumped, the newcomer waits its turn or uses another dock.
+- No charge starts unless its minimum fits in the shift, but the drive back may end after it.
 - Robots that can be spared keep charging to the end of the shift, but the plan promises no level
   for the next one.
 - Clock times are the start plus the minutes elapsed, with no allowance for a change to or from

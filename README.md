@@ -88,7 +88,7 @@ It plays the shift a minute at a time. In each minute:
 2. A robot goes only if enough others will be working while it's away, or it's about to stop anyway.
 3. Its charge is partial if it has to be back for a rush, or others need a turn before they run low.
 4. It's bumped if it's nearly full, its charging has slowed, and a robot that won't last the shift
-   arrives.
+   arrives. But first it gets its minimum charge, and gains more than its two drives use.
 
 It plays the shift with 24 settings, and keeps the plan with the fewest stranded robots, then the
 fewest below reserve, then the least missing work. This is a heuristic, so a shortfall doesn't prove
@@ -102,6 +102,8 @@ These are proved of every plan that the library returns:
 - A dock holds one robot at a time, and only one whose model has a curve for that type of dock.
 - A robot's predicted level when it leaves covers the drive to its dock, and the level that it's
   booked to charge to covers the drive back.
+- Every booking, bumped or not, gains more than its two drives use. The level that it ends at, less
+  the whole drive back, is above the robot's predicted level when it leaves.
 - Every booking, bumped or not, lasts at least the minimum charge, and a robot's trips never overlap.
 - A bumped robot's booking ends nearly full, and past the fastest part of its curve.
 - A robot is named as below reserve exactly when one of its predicted levels is. A minute of work
@@ -111,5 +113,6 @@ These are proved of every plan that the library returns:
 The rest is only tested. Generated warehouses are played out on a separate model of the floor, to
 test that the predicted levels and activities follow from the bookings, drains and curves, and to
 test the demand in each minute, the figures in each warning and the list of stranded robots.
-Examples test the ranking, the choice of who charges and for how long, the refusal of bad input,
-and the text and JSON that the command prints. Overflow and indexes are checked at run time.
+Examples test the ranking, the choice of who charges and for how long, that a robot is bumped as
+soon as it may be, the refusal of bad input, and the text and JSON that the command prints. Overflow
+and indexes are checked at run time.

@@ -52,12 +52,13 @@ pub spec fn follows_a_route(site: Site, booking: Booking) -> Bool {
 }
 
 // The level that's predicted for the robot when it leaves, by minute and then by robot, covers the
-// drive to the dock.
+// drive to the dock, and it plugs in with the rest.
 pub spec fn is_within_reach(site: Site, levels: [List<Level>], booking: Booking) -> Bool {
   site.route(booking.robot, booking.dock) is some(route)
     and booking.leaves_at < levels.size
     and booking.robot < levels[booking.leaves_at].size
     and levels[booking.leaves_at][booking.robot] >= route.cost
+    and booking.level_in == levels[booking.leaves_at][booking.robot] - route.cost
 }
 
 pub spec fn gets_minimum_charge(site: Site, booking: Booking) -> Bool {

@@ -105,7 +105,8 @@ fn earliest_start(
   // Nobody is bumped for a robot that's nearly full itself, or that will last the shift anyway.
   if current.level(robot) < site.rules.nearly_full and ahead.stops_at(robot) < site.shift.minutes {
     route = current.route(held.robot, dock)
-    level = max(site.bumping_level(route), site.useful_level(held.robot, route))
+    worth_the_trip = max(route.gainful_level(held.level_in), site.useful_level(held.robot, route))
+    level = max(site.bumping_level(route), worth_the_trip)
     minutes = battery.minutes_to_reach(route.curve, held.level_in, level)
     start = max(arrival, held.plugs_in_at + max(minutes, site.rules.min_charge_minutes))
     if current.bumped(dock, start, robot) is not none { return start }

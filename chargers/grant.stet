@@ -37,13 +37,13 @@ pub fn shortest_charge(
 ) -> Size? {
   claim if result is some(minutes) {
     site.rules.min_charge_minutes <= minutes <= site.shift.minutes - plugs_in_at
-      and battery.charged(route.curve, level_in, minutes) >= route.cost
+      and battery.charged(route.curve, level_in, minutes) >= route.gainful_level(level_in)
   }
 
   minutes_left = site.shift.minutes - plugs_in_at
   if minutes_left < site.rules.min_charge_minutes { return none }
 
-  gainful = try Level.of(level_in + route.cost * 2 + 0.001)
+  gainful = try Level.of(route.gainful_level(level_in))
   useful =
     battery.minutes_to_reach(route.curve, level_in, max(gainful, site.useful_level(robot, route)))
   minutes = min(max(useful, site.rules.min_charge_minutes), minutes_left)

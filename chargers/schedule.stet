@@ -97,7 +97,9 @@ pub fn Schedule.bumped(self, dock: Size, minute: Size, newcomer: Size) -> Bookin
 
   route = @route(held.robot, dock)
   level_out = battery.charged(route.curve, held.level_in, minute - held.plugs_in_at)
-  if level_out < @site.bumping_level(route) or level_out < route.cost { return none }
+  if level_out < @site.bumping_level(route) or level_out < route.gainful_level(held.level_in) {
+    return none
+  }
 
   Booking {
     ..held,
@@ -110,7 +112,7 @@ pub fn Schedule.bumped(self, dock: Size, minute: Size, newcomer: Size) -> Bookin
 
 pub fn Schedule.allows(self, visit: Visit) -> Bool {
   route = @site.route(visit.robot, visit.dock) else return false
-  level = @level(visit.robot)
+  level_in = Level.of(@level(visit.robot) - route.cost) else return false
   plugs_in_at = @now() + route.minutes
 
   @trip(visit.robot) is none
@@ -118,8 +120,7 @@ pub fn Schedule.allows(self, visit: Visit) -> Bool {
     and (@free_at(visit.dock) <= plugs_in_at
       or @bumped(visit.dock, plugs_in_at, visit.robot) is not none)
     and @site.rules.min_charge_minutes <= visit.minutes <= @site.shift.minutes - plugs_in_at
-    and level >= route.cost
-    and battery.charged(route.curve, level - route.cost, visit.minutes) >= route.cost
+    and battery.charged(route.curve, level_in, visit.minutes) >= route.gainful_level(level_in)
 }
 
 // Sends the robot off. If the dock will still be in use when it arrives, that robot is bumped.

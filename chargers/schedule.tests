@@ -41,11 +41,11 @@ test "a visit needs the energy for the drive, and has to fit between the minimum
   expect not schedule.allows(visit(1, 10))
 }
 
-test "a visit needs to leave the energy for the drive back" {
+test "a visit has to gain more than its two drives use" {
   var given = one_dock([30])
   samples.set_travel(edit given, "north", "D1", 30)
   schedule = Schedule(Site(given))
-  expect schedule.allows(visit(0, 15)) and not schedule.allows(visit(0, 14))
+  expect schedule.allows(visit(0, 31)) and not schedule.allows(visit(0, each(14, 15, 30)))
 }
 
 test "a newcomer bumps a robot only once it's nearly full" {
@@ -69,4 +69,24 @@ test "a robot that arrives nearly full still gets its minimum charge" {
   expect not schedule.allows(visit(1, 10))
   schedule.advance()
   expect schedule.allows(visit(1, 10))
+}
+
+test "a newcomer bumps a robot only once its trip has paid for itself" {
+  var given = one_dock([90, 20])
+  samples.set_travel(edit given, "south", "D1", 4)
+  given.robots[0].zone = "south"
+  given.rules.min_charge_minutes = 3
+
+  // In the shorter shift, the drive back ends after it, and still counts in full.
+  given.shift.minutes = each(120, 24)
+  var schedule = Schedule(Site(given))
+  schedule.book(visit(0, 20))
+  schedule.advance_to(18)
+  expect not schedule.allows(visit(1, 3))
+  schedule.advance()
+  expect schedule.allows(visit(1, 3))
+
+  schedule.book(visit(1, 3))
+  first = schedule.bookings[0]
+  expect (first.unplugs_at, first.back_at, first.level_in, first.level_out) == (21, 25, 86, 94.5)
 }

@@ -110,6 +110,10 @@ pub fn Site.useful_level(self, robot: Size, route: Route) -> Level {
   min(route.cost + @robots[robot].drain.working + @stopping_level(robot), battery.full)
 }
 
+// Returns the lowest level at which a charge from `level_in` has gained more than the drive there
+// and the drive back use. That's above full if no charge is enough.
+pub fn Route.gainful_level(self, level_in: Level) -> Percent { level_in + @cost * 2 + 0.001 }
+
 // A robot with no dock has no drive to save energy for, so it works down to its reserve.
 fn Site.stopping_level(self, robot: Size) -> Percent {
   @rules.reserve + (@robots[robot].cheapest_drive else 0)
