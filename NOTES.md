@@ -1,22 +1,13 @@
 # Notes
 
 ## Open questions
-The spec is a brief, so these were decided without the owner.
-- **Is the minimum charge a time or a level?** It's a time on the dock, `min_charge_minutes`, and
-  every booking gets it. A bump also needs the robot to be nearly full, so there's a floor in level too.
-- **May a robot work into its reserve when robots are short?** No. It stops and waits for a dock,
-  and the missing work shows as a shortfall.
-- **Do robots rest when fewer are needed?** No. Every robot that can work is predicted to work, which
-  errs toward low batteries.
-- **Can a plan start with robots already on docks?** No. Every robot starts in its zone, and every
-  dock is empty at the start and at the end of the shift.
-- **Which matters more, the reserve or the rush?** The reserve. A plan with fewer robots below
-  reserve wins, however much more work it misses.
+None.
 
 ## Rules that must always hold
 1. A dock holds one robot at a time, and only a robot that it can charge.
 2. No robot is sent to a dock that it lacks the energy to reach, or left without the energy to drive back.
-3. No robot is bumped, or otherwise unplugged, before its minimum charge.
+3. No robot is bumped, or otherwise unplugged, before its minimum charge. That's a time on the dock,
+   `min_charge_minutes`, and every booking gets it.
 4. Only a nearly full robot whose charging has slowed is bumped.
 5. No robot is booked in two places at once.
 6. Every robot that's predicted to fall below reserve is named, and no other.
@@ -26,8 +17,13 @@ The spec is a brief, so these were decided without the owner.
    drive back counts, even if it ends after the shift.
 9. A nearly full robot whose charging has slowed can be bumped, once it has had its minimum charge
    and its trip has paid for itself.
+10. No robot works into its reserve, even when too few are working.
+11. Every dock is empty at the start and at the end of a plan.
 
 ## Other rules
+- The reserve outranks the rush. A plan with fewer robots below reserve wins, however much more work
+  it misses.
+- Every robot that can work is predicted to work, even when fewer are needed.
 - A robot stops work when another minute would leave it unable to reach its nearest dock with its
   reserve. It then waits in its zone, and its `waiting` drain can still take it below reserve.
 - A robot that can still work isn't sent to a dock if it's nearly full, or would arrive below
