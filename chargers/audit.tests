@@ -27,6 +27,18 @@ test "a plan plays out as it predicts, when robots start just short of nearly fu
   audit(given)
 }
 
+// Here a nearly full robot can be too low to work, whether it's the newcomer or the one on the
+// dock.
+test "a plan plays out as it predicts, when the reserve is just short of nearly full" (seed: u32) {
+  var given = generate(seed, is_extreme: false)
+  given.rules.reserve = given.rules.nearly_full - 0.5
+  for i, edit robot in given.robots {
+    robot.level = if i % 2 == 0 { given.rules.nearly_full } else { given.rules.reserve }
+  }
+
+  audit(given)
+}
+
 fn audit(given: Warehouse) {
   made = chargers.plan(given)
   expect made.levels.size == given.shift.minutes + 1
@@ -48,33 +60,44 @@ fn audit_booking(given: Warehouse, made: Plan, each: Booking) {
 
   one_way = model_of(given, each.robot).drain.driving * drive
   expect each.level_out - each.level_in > one_way * 2
-  expect each.level_out - one_way > made.levels[each.leaves_at][each.robot]
+  level_leaving = made.levels[each.leaves_at][each.robot]
+  expect each.level_out - one_way > level_leaving
+  if can_work(given, each.robot, level_leaving) {
+    expect level_leaving < given.rules.nearly_full
+    expect each.level_in >= given.rules.reserve
+  }
 
   match each.ending {
     :full => expect each.level_out == 100
     :shift_over => expect each.unplugs_at == given.shift.minutes
     :needed | :turn_over => expect each.level_out < 100
-    :bumped(newcomer) => {
-      expect each.level_out >= given.rules.nearly_full
-      expect curve_of(given, each).any(step => {
-        step.up_to <= each.level_out and step.per_minute > rate_at(given, each, each.level_out)
-      })
-
-      expect made.bookings.any(next => {
-        next.robot == newcomer and next.dock == each.dock and next.plugs_in_at == each.unplugs_at
-      })
-    }
+    :bumped(newcomer) => audit_bump(given, made, each, newcomer, one_way)
   }
+}
+
+fn audit_bump(given: Warehouse, made: Plan, bumped: Booking, newcomer: Size, one_way: Percent) {
+  expect bumped.level_out >= given.rules.nearly_full
+  expect can_work(given, bumped.robot, bumped.level_out - one_way)
+
+  // It has passed a step that's faster than all of those that are left.
+  curve = curve_of(given, bumped)
+  steps_left = curve.filter(step => step.up_to > bumped.level_out)
+  expect steps_left != []
+  expect curve.any(passed => {
+    passed.up_to <= bumped.level_out and steps_left.all(step => step.per_minute < passed.per_minute)
+  })
+
+  [next] = made.bookings.filter(each => {
+    each.dock == bumped.dock and each.plugs_in_at == bumped.unplugs_at
+  }) else panic("one robot takes over the dock")
+
+  expect next.robot == newcomer
+  expect made.levels[next.leaves_at][newcomer] < given.rules.nearly_full
 }
 
 fn audit_robot(given: Warehouse, made: Plan, robot: Size) {
   drain = model_of(given, robot).drain
   trips = made.bookings.filter(each => each.robot == robot)
-  nearest = List
-    .filled_by(given.docks.size, dock => drive_minutes(given, robot, dock))
-    .filter_map(drive => drive)
-    .min()
-  to_dock = drain.driving * (nearest else 0)
 
   var level: Percent = given.robots[robot].level
   var levels: List<Percent> = [level], stranded_from: Size? = none
@@ -95,8 +118,11 @@ fn audit_robot(given: Warehouse, made: Plan, robot: Size) {
         expect level >= 0
       }
     } else {
-      if stranded_from is none and (nearest is none or level < to_dock) { stranded_from = minute }
-      if level - drain.working - to_dock >= given.rules.reserve {
+      if stranded_from is none and not can_reach_a_dock(given, robot, level) {
+        stranded_from = minute
+      }
+
+      if can_work(given, robot, level) {
         level -= drain.working
       } else {
         activity = :waiting
@@ -156,6 +182,21 @@ fn drive_minutes(given: Warehouse, robot: Size, dock: Size) -> Int? {
   if not model_of(given, robot).curves.has(given.docks[dock].kind) { return none }
   travel = try given.travel_minutes.get(given.robots[robot].zone)
   try travel.get(given.docks[dock].name)
+}
+
+// Returns the energy that the robot needs to reach its nearest dock.
+fn to_nearest_dock(given: Warehouse, robot: Size) -> Percent? {
+  drives = List.filled_by(given.docks.size, dock => drive_minutes(given, robot, dock))
+  model_of(given, robot).drain.driving * try drives.filter_map(drive => drive).min()
+}
+
+fn can_reach_a_dock(given: Warehouse, robot: Size, level: Percent) -> Bool {
+  to_nearest_dock(given, robot) is some(energy) and level >= energy
+}
+
+fn can_work(given: Warehouse, robot: Size, level: Percent) -> Bool {
+  level_after = level - model_of(given, robot).drain.working
+  level_after - (to_nearest_dock(given, robot) else 0) >= given.rules.reserve
 }
 
 fn curve_of(given: Warehouse, trip: Booking) -> List<Step> {

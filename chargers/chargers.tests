@@ -1,4 +1,5 @@
 import json
+import ./battery { Step }
 import ./samples { at, one_dock, set_travel }
 import ./warehouse { Demand, Dock }
 import ./clock
@@ -55,6 +56,16 @@ test "a robot that's still working isn't sent so far that it would fall below re
   expect plan(given).activities[0] == [:driving_to_dock, :working]
 }
 
+test "a robot that can still work isn't sent to a free dock while it's nearly full" {
+  made = plan(one_dock([81]))
+  expect made.levels[made.bookings[0].leaves_at][0] == 79.5
+}
+
+test "a robot that has stopped may spend its reserve on the drive" {
+  first = plan(one_dock([11])).bookings[0]
+  expect (first.leaves_at, first.level_in) == (0, 9)
+}
+
 test "a warehouse with no robots or no docks still gets a plan" {
   var given = one_dock([])
   given.demand[0].robots = 1
@@ -93,6 +104,33 @@ test "a robot whose charging has slowed isn't bumped until it's nearly full" {
 
 test "nobody is bumped for a robot that will last the shift" {
   expect plan(one_dock([22, 75])).bookings[0].ending == :full
+}
+
+test "nobody is bumped for a robot that's nearly full, even one that has had to stop" {
+  var given = one_dock([60, 81])
+  given.rules.reserve = 75
+  set_travel(edit given, "south", "D1", 6)
+  given.robots[1].zone = "south"
+  made = plan_with(Site(given), Strategy { shortest_turn: 35 })
+  expect made.activities[0][1] == :waiting
+  expect made.bookings.first_items(2).map(each => (each.robot, each.plugs_in_at))
+    == [(0, 2), (1, 37)]
+  expect made.bookings[0].ending == :turn_over
+}
+
+test "a robot isn't bumped until it would get back fit to work" {
+  var given = one_dock([60, 70])
+  given.rules.reserve = 79
+
+  // It needs 2% to drive back, 0.5% to work for a minute, and 2% to reach the dock again.
+  first = plan_with(Site(given), Strategy { shortest_turn: 35 }).bookings[0]
+  expect (first.ending, first.level_out) == (:bumped(1), 83.5)
+}
+
+test "a robot on a flat curve is never bumped" {
+  var given = one_dock([22, 40])
+  for _, edit model in given.models { model.curves["fast"] = [Step { up_to: 100, per_minute: 2 }] }
+  expect plan(given).bookings[0].ending == :full
 }
 
 test "a robot gives up its dock in time to be back for the rush" {
