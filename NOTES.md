@@ -1,7 +1,9 @@
 # Notes
 
 ## Open questions
-None.
+- **Is one stranded robot worse than several below reserve?** The owner has said that the reserve
+  outranks the rush, but not where stranding comes. The planner has always put it first, since
+  somebody has to fetch that robot. So a plan with more robots below reserve can win.
 
 ## Rules that must always hold
 1. A dock holds one robot at a time, and only a robot that it can charge.
@@ -21,8 +23,8 @@ None.
 11. Every dock is empty at the start and at the end of a plan.
 
 ## Other rules
-- The reserve outranks the rush. A plan with fewer robots below reserve wins, however much more work
-  it misses.
+- The reserve outranks the rush. Of two plans that strand as many robots, the one with fewer below
+  reserve wins, however much more work it misses.
 - Every robot that can work is predicted to work, even when fewer are needed.
 - A robot stops work when another minute would leave it unable to reach its nearest dock with its
   reserve. It then waits in its zone, and its `waiting` drain can still take it below reserve.

@@ -195,6 +195,46 @@ test "the plan is the least harmful of the strategies' plans, when the rush come
   expect harms[0] < plan_with(Site(given), Strategy {}).harm()
 }
 
+// Robots that lose this much in a minute of waiting, with this many needed throughout.
+fn crowded(levels: [Level], waiting: Level, needed: u32) -> Warehouse {
+  var given = one_dock(levels)
+  given.demand[0].robots = needed
+  for _, edit model in given.models { model.drain.waiting = waiting }
+  given
+}
+
+fn minutes_worked(made: Plan) -> Int { made.activities.sum(row => row.count(it => it == :working)) }
+
+test "the reserve outranks the rush" {
+  given = crowded([12, 20, 40], waiting: 0.1, needed: 3)
+  made = plan(given)
+  expect made.below_reserve == [] and made.stranded == []
+
+  // Another plan gets half an hour more work done, at the cost of one robot's reserve.
+  others = strategy.all.map(using => plan_with(made.site, using))
+  expect others.any(other => {
+    other.stranded == []
+      and other.below_reserve.size == 1
+      and minutes_worked(other) >= minutes_worked(made) + 30
+  })
+
+  for other in others.filter(each => each.below_reserve == []) {
+    expect minutes_worked(other) <= minutes_worked(made)
+  }
+}
+
+test "two robots below reserve are better than one that's stranded" {
+  var given = crowded([12, 12, 30], waiting: 0.5, needed: 1)
+  given.rules.min_charge_minutes = 20
+  made = plan(given)
+  expect made.stranded == [] and made.below_reserve.size == 2
+
+  others = strategy.all.map(using => plan_with(made.site, using))
+  expect others.any(other => {
+    other.stranded.size == 1 and other.below_reserve.size == 1 and other.shortfalls == []
+  })
+}
+
 test "robots take just enough for the shift, if that gets them all charged before the rush" {
   var given = one_dock([14, 33, 55])
   given.demand.push(Demand { from: at(60), robots: 3 })
