@@ -35,6 +35,8 @@ pub fn ClockTime.plus(self, minutes: Size) -> ClockTime {
 
 // Returns how long it is until the clock next shows `later`, which may be after midnight.
 pub fn ClockTime.minutes_until(self, later: ClockTime) -> Minutes {
+  claim result < minutes_in_day and @plus(result) == later
+
   (later.since_midnight - @since_midnight).floor_mod(minutes_in_day)
 }
 

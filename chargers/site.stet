@@ -5,7 +5,7 @@ pub module
 
 import ./battery { Curve, Level, Percent }
 import ./clock { ClockTime, Minutes }
-import ./warehouse { Dock, Drain, Rules, Shift, Warehouse }
+import ./warehouse { Demand, Dock, Drain, Rules, Shift, Warehouse }
 
 pub type Site {
   pub readonly shift: Shift,
@@ -153,9 +153,20 @@ fn route_to(dock: Dock, model: warehouse.Model, travel: Map<Text, Minutes>) -> R
   Route { minutes, cost: model.drain.driving * minutes, curve }
 }
 
-fn needed_by_minute(shift: Shift, demand: [warehouse.Demand]) -> List<u32> {
+fn needed_by_minute(shift: Shift, demand: [Demand]) -> List<u32> {
+  claim if succeeds {
+    result.size == shift.minutes and follows_demand(result, shift, demand)
+  }
+
   var changes = Map<Int, u32>()
-  for change in demand {
+  for done, change in demand {
+    invariant every each in demand[..done] { changes.has(shift.starts_at.minutes_until(each.from)) }
+    invariant every from, count in changes {
+      any each in demand[..done] {
+        shift.starts_at.minutes_until(each.from) == from and each.robots == count
+      }
+    }
+
     minute = shift.starts_at.minutes_until(change.from)
     if minute >= shift.minutes { fail Problem.demand_outside_shift(change.from) }
     if changes.has(minute) { fail Problem.repeated_demand(change.from) }
@@ -164,30 +175,58 @@ fn needed_by_minute(shift: Shift, demand: [warehouse.Demand]) -> List<u32> {
 
   var robots = changes.get(0) else fail Problem.no_demand_at_start(shift.starts_at)
   var needed = List<u32>()
+  spec var since = 0
   for minute in 0..shift.minutes {
-    if changes.get(minute) is some(changed) { robots = changed }
+    invariant 0 <= since <= minute and changes.get(since) == robots
+    invariant every later in since + 1..minute { not changes.has(later) }
+    invariant needed.size == minute and follows_demand(needed, shift, demand)
+
+    if changes.get(minute) is some(changed) {
+      robots = changed
+      spec since = minute
+    }
+
     needed.push(robots)
   }
 
   needed
 }
 
-// The site has the engineer's rules, and the same robots and docks in the same order.
+// The site has the engineer's rules and demand, and the same robots and docks in the same order.
 pub spec fn Site.describes(self, given: Warehouse) -> Bool {
   @shift == given.shift
     and @rules == given.rules
     and @docks == given.docks
+    and follows_demand(@needed, given.shift, given.demand)
     and @robots.size == given.robots.size
     and every i in 0..@robots.size { @robots[i].describes(given, given.robots[i]) }
 }
 
-// Each route leads to a type of dock that the robot's model has a curve for, and costs what the
-// engineer's figures say.
+// Each minute needs as many robots as the latest demand that has begun by then.
+spec fn follows_demand(needed: [u32], shift: Shift, demand: [Demand]) -> Bool {
+  every minute, robots in needed {
+    any latest in demand {
+      latest.robots == robots and is_in_force(latest, minute, shift, demand)
+    }
+  }
+}
+
+spec fn is_in_force(latest: Demand, minute: Int, shift: Shift, demand: [Demand]) -> Bool {
+  began = shift.starts_at.minutes_until(latest.from)
+  began <= minute and every other in demand {
+    not (began < shift.starts_at.minutes_until(other.from) <= minute)
+  }
+}
+
+// The robot has a route to just those docks that its model has a curve for and its zone has a
+// travel time to. Its drains, curves and costs are what the engineer's figures say.
 spec fn Robot.describes(self, given: Warehouse, robot: warehouse.Robot) -> Bool {
   @name == robot.name
     and @level == robot.level
     and given.models.get(robot.model) is some(model)
     and given.travel_minutes.get(robot.zone) is some(travel)
+    and @drain == model.drain
+    and is_cheapest(@cheapest_drive, @routes)
     and @routes.size == given.docks.size
     and every i, dock in given.docks {
       if @routes[i] is some(route) {
@@ -196,6 +235,15 @@ spec fn Robot.describes(self, given: Warehouse, robot: warehouse.Robot) -> Bool 
           and travel.get(dock.name) is some(minutes)
           and route.minutes == minutes
           and route.cost == model.drain.driving * minutes
+      } else {
+        not model.curves.has(dock.kind) or not travel.has(dock.name)
       }
     }
+}
+
+spec fn is_cheapest(cheapest: Cost?, routes: [Route?]) -> Bool {
+  cost = cheapest else return every each in routes { each is none }
+  (any each in routes { each is some(route) and route.cost == cost }) and every each in routes {
+    if each is some(route) { route.cost >= cost }
+  }
 }
