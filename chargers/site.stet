@@ -58,6 +58,7 @@ pub Problem is Shown {
 
 // Fails with a Problem if the parts of the warehouse don't fit together.
 pub fn Site.new(given: Warehouse) -> Site fails Problem {
+  claim succeeds == fits_together(given)
   claim if succeeds { result.describes(given) }
 
   check_names(given)
@@ -120,12 +121,22 @@ fn Site.stopping_level(self, robot: Size) -> Percent {
 }
 
 fn check_names(given: Warehouse) {
+  claim succeeds == names_fit(given)
+
   var robots = Set<Text>(), docks = Set<Text>()
-  for robot in given.robots {
+  for done, robot in given.robots {
+    invariant given.robots[..done].all_distinct(each => each.name)
+    invariant every each in given.robots[..done] { robots.has(each.name) }
+    invariant every name in robots { given.robots[..done].any(each => each.name == name) }
+
     if not robots.add(robot.name) { fail Problem.repeated_robot(robot.name) }
   }
 
-  for dock in given.docks {
+  for done, dock in given.docks {
+    invariant given.docks[..done].all_distinct(each => each.name)
+    invariant every each in given.docks[..done] { docks.has(each.name) }
+    invariant every name in docks { given.docks[..done].any(each => each.name == name) }
+
     if not docks.add(dock.name) { fail Problem.repeated_dock(dock.name) }
   }
 
@@ -137,6 +148,7 @@ fn check_names(given: Warehouse) {
 }
 
 fn look_up(given: Warehouse, robot: warehouse.Robot) -> Robot {
+  claim succeeds == (given.models.has(robot.model) and given.travel_minutes.has(robot.zone))
   claim if succeeds { result.describes(given, robot) }
 
   model = given.models.get(robot.model) else fail Problem.unknown_model(robot.name, robot.model)
@@ -154,6 +166,7 @@ fn route_to(dock: Dock, model: warehouse.Model, travel: Map<Text, Minutes>) -> R
 }
 
 fn needed_by_minute(shift: Shift, demand: [Demand]) -> List<u32> {
+  claim succeeds == demand_fits(shift, demand)
   claim if succeeds {
     result.size == shift.minutes and follows_demand(result, shift, demand)
   }
@@ -190,6 +203,29 @@ fn needed_by_minute(shift: Shift, demand: [Demand]) -> List<u32> {
   }
 
   needed
+}
+
+// The warehouse has none of the faults that a Problem stands for.
+pub spec fn fits_together(given: Warehouse) -> Bool {
+  names_fit(given) and demand_fits(given.shift, given.demand) and every robot in given.robots {
+    given.models.has(robot.model) and given.travel_minutes.has(robot.zone)
+  }
+}
+
+spec fn names_fit(given: Warehouse) -> Bool {
+  given.robots.all_distinct(robot => robot.name)
+    and given.docks.all_distinct(dock => dock.name)
+    and every _, travel in given.travel_minutes {
+      every name, _ in travel {
+        any dock in given.docks { dock.name == name }
+      }
+    }
+}
+
+spec fn demand_fits(shift: Shift, demand: [Demand]) -> Bool {
+  demand.all_distinct(each => each.from)
+    and (any each in demand { each.from == shift.starts_at })
+    and every each in demand { shift.starts_at.minutes_until(each.from) < shift.minutes }
 }
 
 // The site has the engineer's rules and demand, and the same robots and docks in the same order.
