@@ -41,14 +41,16 @@ pub fn drained(level: Level, energy: Percent) -> Level {
 // Returns the level after charging for `minutes`.
 pub fn charged(curve: Curve, from: Level, minutes: Size) -> Level {
   claim result >= from
-  claim result.units == units_after(curve, from.units, minutes)
+  claim result == after_minutes(curve, from, minutes)
 
   var level = from, minutes_left = minutes
   for done, step in curve {
-    invariant units_after(curve[done..], level.units, minutes_left)
-      == units_after(curve, from.units, minutes)
+    invariant 0 <= minutes_left <= minutes
+    invariant level == after_minutes(curve, from, minutes - minutes_left)
+    invariant minutes_left == 0 or every earlier in curve[..done] { earlier.up_to <= level }
 
     spent = min(minutes_left, step.minutes_between(level, step.up_to))
+    proof rate_is_steady(curve, done, from, minutes - minutes_left, spent)
     level = step.after(level, spent)
     minutes_left -= spent
   }
@@ -73,7 +75,8 @@ pub fn minutes_to_reach(curve: Curve, from: Level, target: Level) -> Size {
 pub fn slows_at(curve: Curve) -> Level {
   claim any before in curve {
     before.up_to == result and every step in curve {
-      if step.up_to > result { step.per_minute < before.per_minute }
+      step.per_minute <= before.per_minute
+        and if step.up_to > result { step.per_minute < before.per_minute }
     }
   }
 
@@ -87,32 +90,38 @@ fn Step.minutes_between(self, from: Level, to: Level) -> Size {
 
 fn Step.after(self, from: Level, minutes: Size) -> Level { min(from + @per_minute * minutes, full) }
 
+// What a curve means: a minute gains the rate at the level where it began, up to a full battery.
+pub spec fn after_a_minute(curve: Curve, level: Level) -> Level {
+  step = curve.first_where(each => level < each.up_to) else return level
+  min(level + step.per_minute, full)
+}
+
+// The level after charging a minute at a time, which `charged` works out a step at a time.
+pub spec fn after_minutes(curve: Curve, from: Level, minutes: Int) -> Level {
+  claim result >= from
+
+  if minutes <= 0 {
+    from
+  } else {
+    after_a_minute(curve, after_minutes(curve, from, minutes - 1))
+  }
+}
+
 pub proof fn longer_charge_is_no_lower(curve: Curve, from: Level, shorter: Size, longer: Size) {
   require shorter <= longer
-  claim charged(curve, from, shorter) <= charged(curve, from, longer)
-
-  units_rise_with_time(curve, from.units, shorter, longer)
+  claim after_minutes(curve, from, shorter) <= after_minutes(curve, from, longer)
 }
 
-// What `charged` returns, in thousandths of a percent, and in a form that suits induction.
-spec fn units_after(steps: [Step], from: Int, minutes: Int) -> Int {
-  claim if from <= full.units and minutes >= 0 { result >= from }
-  claim if from <= full.units and minutes == 0 { result == from }
+// The rate stays the same for as long as each minute begins in the same step.
+proof fn rate_is_steady(curve: Curve, position: Size, from: Level, elapsed: Size, more: Size) {
+  spec level = after_minutes(curve, from, elapsed)
 
-  step = steps.first() else return from
-  spent = min(minutes, max(step.up_to.units - from, 0).ceil_div(step.per_minute.units))
-  units_after(steps[1..], min(from + step.per_minute.units * spent, full.units), minutes - spent)
-}
+  require position < curve.size
+  require more == 0 or every earlier in curve[..position] { earlier.up_to <= level }
+  require more <= curve[position].minutes_between(level, curve[position].up_to)
 
-proof fn units_rise_with_time(steps: [Step], from: Int, shorter: Int, longer: Int) {
-  require from <= full.units, 0 <= shorter <= longer
-  claim units_after(steps, from, shorter) <= units_after(steps, from, longer)
+  claim after_minutes(curve, from, elapsed + more).units
+    == min(level.units + curve[position].per_minute.units * more, full.units)
 
-  if steps.first() is some(step) {
-    spent = max(step.up_to.units - from, 0).ceil_div(step.per_minute.units)
-    if spent <= shorter {
-      next = min(from + step.per_minute.units * spent, full.units)
-      units_rise_with_time(steps[1..], next, shorter - spent, longer - spent)
-    }
-  }
+  if more > 0 { rate_is_steady(curve, position, from, elapsed, more - 1) }
 }
