@@ -27,6 +27,12 @@ pub type Ending =
   | turn_over  // Other robots need the dock before they run low.
   | bumped(by: Size)
 
+pub spec fn is_away(bookings: [Booking], robot: Int, minute: Int) -> Bool {
+  any each in bookings {
+    each.robot == robot and each.leaves_at <= minute < each.back_at
+  }
+}
+
 pub spec fn docks_hold_one_robot(bookings: [Booking]) -> Bool {
   every j in 0..bookings.size {
     every i in 0..j {

@@ -5,6 +5,7 @@ pub module
 import ./battery { Level }
 import ./booking { Booking }
 import ./dispatch
+import ./forecast
 import ./ranking { Rank }
 import ./schedule { Activity, Schedule }
 import ./site { Site }
@@ -71,6 +72,8 @@ fn plan_with(checked: Site, using: Strategy) -> Plan {
 
 spec fn keeps_the_rules(made: Plan) -> Bool {
   keeps_booking_rules(made)
+    and forecast.starts_as_given(made.site, made.levels)
+    and forecast.follows_work(made.site, made.bookings, made.levels, made.activities)
     and schedule.work_spares_the_reserve(made.site, made.levels, made.activities)
     and names_robots_below_reserve(made)
     and reports_shortfalls(made)

@@ -5,6 +5,7 @@ pub module
 
 import ./battery { Level }
 import ./booking { Booking, Ending }
+import ./forecast
 import ./site { Route, Site }
 
 // A robot waits in its zone when more work would cut into its reserve.
@@ -20,8 +21,9 @@ pub type Schedule {
   latest_at_dock: List<Size?>,
   latest_of_robot: List<Size?>,
 }
-  claim @levels.size == @activities.size + 1
-  claim every row in @levels { row.size == @site.robots.size }
+  claim forecast.is_complete(@site, @levels, @activities)
+  claim forecast.starts_as_given(@site, @levels)
+  claim forecast.follows_work(@site, @bookings, @levels, @activities)
   claim booking.docks_hold_one_robot(@bookings)
   claim booking.robots_make_one_trip_at_a_time(@bookings)
   claim every each in @bookings { booking.follows_a_route(@site, each) }

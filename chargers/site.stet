@@ -85,9 +85,18 @@ pub fn Site.route(self, robot: Size, dock: Size) -> read Route? {
   @robots[robot].routes[dock]
 }
 
+// After a minute's work from `level`, the robot could still reach its nearest dock with its
+// reserve.
+pub spec fn Site.can_work(self, robot: Size, level: Percent) -> Bool {
+  @robots.get(robot) is some(details)
+    and level >= details.drain.working + (details.cheapest_drive else 0) + @rules.reserve
+}
+
 // Returns how long the robot can work from `level`, and still reach its nearest dock with its
 // reserve.
 pub fn Site.minutes_of_work(self, robot: Size, level: Level) -> Size {
+  claim (result > 0) == @can_work(robot, level)
+
   usable = level - @stopping_level(robot)
   if usable <= 0 { 0 } else { usable.units / @robots[robot].drain.working.units }
 }
