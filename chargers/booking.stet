@@ -67,6 +67,12 @@ pub spec fn is_within_reach(site: Site, levels: [List<Level>], booking: Booking)
     and booking.level_in == levels[booking.leaves_at][booking.robot] - route.cost
 }
 
+pub spec fn follows_its_curve(site: Site, booking: Booking) -> Bool {
+  minutes = booking.unplugs_at - booking.plugs_in_at
+  site.route(booking.robot, booking.dock) is some(route)
+    and booking.level_out == battery.after_minutes(route.curve, booking.level_in, minutes)
+}
+
 pub spec fn gets_minimum_charge(site: Site, booking: Booking) -> Bool {
   booking.plugs_in_at + site.rules.min_charge_minutes <= booking.unplugs_at <= site.shift.minutes
 }

@@ -72,8 +72,7 @@ fn plan_with(checked: Site, using: Strategy) -> Plan {
 
 spec fn keeps_the_rules(made: Plan) -> Bool {
   keeps_booking_rules(made)
-    and forecast.starts_as_given(made.site, made.levels)
-    and forecast.follows_work(made.site, made.bookings, made.levels, made.activities)
+    and predicts_the_shift(made)
     and schedule.work_spares_the_reserve(made.site, made.levels, made.activities)
     and names_robots_below_reserve(made)
     and reports_shortfalls(made)
@@ -85,10 +84,20 @@ spec fn keeps_booking_rules(made: Plan) -> Bool {
     and every each in made.bookings {
       booking.follows_a_route(made.site, each)
         and booking.is_within_reach(made.site, made.levels, each)
+        and booking.follows_its_curve(made.site, each)
         and booking.gets_minimum_charge(made.site, each)
         and booking.pays_for_itself(made.site, each)
         and booking.gets_back_with_more(made.site, made.levels, each)
         and booking.is_bumped_fairly(made.site, each)
+    }
+}
+
+spec fn predicts_the_shift(made: Plan) -> Bool {
+  made.activities.size == made.site.shift.minutes
+    and forecast.starts_as_given(made.site, made.levels)
+    and forecast.follows_work(made.site, made.bookings, made.levels, made.activities)
+    and every trip in made.bookings {
+      forecast.follows_trip(made.site, trip, made.levels, made.activities)
     }
 }
 

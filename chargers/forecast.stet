@@ -59,3 +59,50 @@ pub spec fn works_or_waits(
     activity is :waiting and to == max(from - details.drain.waiting, 0)
   }
 }
+
+// For as much of the trip as has been played, the robot does what its booking says.
+pub spec fn follows_trip(
+  site: Site,
+  trip: Booking,
+  levels: [List<Level>],
+  activities: [List<Activity>],
+) -> Bool {
+  route = site.route(trip.robot, trip.dock) else return false
+  driving = site.robots[trip.robot].drain.driving
+  is_complete(site, levels, activities)
+    and (every minute, row in activities {
+      if trip.leaves_at <= minute < trip.back_at { row[trip.robot] == activity_on(trip, minute) }
+    })
+    and every minute, row in levels {
+      if trip.leaves_at <= minute <= trip.back_at {
+        is_level_on(trip, route, driving, minute, row[trip.robot])
+      }
+    }
+}
+
+pub spec fn activity_on(trip: Booking, minute: Int) -> Activity {
+  if minute < trip.plugs_in_at {
+    :driving_to_dock
+  } else if minute < trip.unplugs_at {
+    :charging
+  } else {
+    :driving_back
+  }
+}
+
+// Every minute of a drive is paid for in full, so no battery runs flat on the way.
+pub spec fn is_level_on(
+  trip: Booking,
+  route: Route,
+  driving: Level,
+  minute: Int,
+  level: Level,
+) -> Bool {
+  if minute < trip.plugs_in_at {
+    level == trip.level_in + driving * (trip.plugs_in_at - minute)
+  } else if minute < trip.unplugs_at {
+    level == battery.after_minutes(route.curve, trip.level_in, minute - trip.plugs_in_at)
+  } else {
+    level == trip.level_out - driving * (minute - trip.unplugs_at)
+  }
+}

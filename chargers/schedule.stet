@@ -24,10 +24,12 @@ pub type Schedule {
   claim forecast.is_complete(@site, @levels, @activities)
   claim forecast.starts_as_given(@site, @levels)
   claim forecast.follows_work(@site, @bookings, @levels, @activities)
+  claim every each in @bookings { forecast.follows_trip(@site, each, @levels, @activities) }
   claim booking.docks_hold_one_robot(@bookings)
   claim booking.robots_make_one_trip_at_a_time(@bookings)
   claim every each in @bookings { booking.follows_a_route(@site, each) }
   claim every each in @bookings { booking.is_within_reach(@site, @levels, each) }
+  claim every each in @bookings { booking.follows_its_curve(@site, each) }
   claim every each in @bookings { booking.gets_minimum_charge(@site, each) }
   claim every each in @bookings { booking.pays_for_itself(@site, each) }
   claim every each in @bookings { booking.gets_back_with_more(@site, @levels, each) }

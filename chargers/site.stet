@@ -15,6 +15,11 @@ pub type Site {
   pub readonly needed: List<u32>,  // How many robots have to be working in each minute.
 }
   claim @needed.size == @shift.minutes
+  claim every robot in @robots {
+    every each in robot.routes {
+      if each is some(route) { route.cost == robot.drain.driving * route.minutes }
+    }
+  }
 
 pub data Robot {
   name: Text,
