@@ -50,6 +50,21 @@ fn audit(given: Warehouse) {
 
   for robot in 0..given.robots.size { audit_robot(given, made, robot) }
   expect made.shortfalls == expected_shortfalls(given, made)
+  audit_ranking(given, made)
+}
+
+fn audit_ranking(given: Warehouse, made: Plan) {
+  expect made.ranking.map(rank => rank.robot).sorted() == List.filled_by(given.robots.size, i => i)
+  expect made.ranking.map(rank => (rank.minutes_left else -1, rank.robot)).is_sorted()
+  for rank in made.ranking {
+    level = given.robots[rank.robot].level
+    working = model_of(given, rank.robot).drain.working
+    expect (rank.minutes_left is not none) == can_reach_a_dock(given, rank.robot, level)
+    if rank.minutes_left is some(minutes) {
+      expect can_reach_a_dock(given, rank.robot, level - working * minutes)
+      expect not can_reach_a_dock(given, rank.robot, level - working * (minutes + 1))
+    }
+  }
 }
 
 fn audit_booking(given: Warehouse, made: Plan, each: Booking) {

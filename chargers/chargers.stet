@@ -73,6 +73,7 @@ fn plan_with(checked: Site, using: Strategy) -> Plan {
 spec fn keeps_the_rules(made: Plan) -> Bool {
   keeps_booking_rules(made)
     and predicts_the_shift(made)
+    and ranks_every_robot(made)
     and schedule.work_spares_the_reserve(made.site, made.levels, made.activities)
     and names_robots_below_reserve(made)
     and reports_shortfalls(made)
@@ -98,6 +99,15 @@ spec fn predicts_the_shift(made: Plan) -> Bool {
     and forecast.follows_work(made.site, made.bookings, made.levels, made.activities)
     and every trip in made.bookings {
       forecast.follows_trip(made.site, trip, made.levels, made.activities)
+    }
+}
+
+spec fn ranks_every_robot(made: Plan) -> Bool {
+  ranking.is_in_order(made.ranking)
+    and (every robot in 0..made.site.robots.size { made.ranking.any(each => each.robot == robot) })
+    and every each in made.ranking {
+      made.site.robots.get(each.robot) is some(robot)
+        and ranking.is_time_left(robot, robot.level, each.minutes_left)
     }
 }
 
