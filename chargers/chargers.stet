@@ -113,6 +113,7 @@ spec fn ranks_every_robot(made: Plan) -> Bool {
 
 spec fn names_robots_below_reserve(made: Plan) -> Bool {
   (every row in made.levels { row.size == made.site.robots.size })
+    and (every low in made.below_reserve { low.is_accurate(made.site.rules.reserve, made.levels) })
     and every robot in 0..made.site.robots.size {
       made.below_reserve.any(named => named.robot == robot)
         == made.levels.any(row => row[robot] < made.site.rules.reserve)
@@ -120,8 +121,11 @@ spec fn names_robots_below_reserve(made: Plan) -> Bool {
 }
 
 spec fn reports_shortfalls(made: Plan) -> Bool {
-  made.activities.size == made.site.needed.size and every minute in 0..made.site.needed.size {
-    warnings.is_reported(made.shortfalls, minute)
-      == (made.activities[minute].count(it => it == :working) < made.site.needed[minute])
-  }
+  warnings.are_apart(made.shortfalls)
+    and (every period in made.shortfalls { period.is_accurate(made.site.needed, made.activities) })
+    and made.activities.size == made.site.needed.size
+    and every minute in 0..made.site.needed.size {
+      warnings.is_reported(made.shortfalls, minute)
+        == (made.activities[minute].count(it => it == :working) < made.site.needed[minute])
+    }
 }

@@ -23,12 +23,41 @@ pub spec fn is_reported(shortfalls: [Shortfall], minute: Int) -> Bool {
   any period in shortfalls { period.from <= minute < period.until }
 }
 
+// The periods are in order, and none of them overlaps or touches another.
+pub spec fn are_apart(periods: [Shortfall]) -> Bool {
+  every j in 0..periods.size {
+    every i in 0..j { periods[i].until < periods[j].from }
+  }
+}
+
+spec fn missing_in(minute: Int, needed: [u32], activities: [List<Activity>]) -> Int {
+  row = activities.get(minute) else return 0
+  max(Int(needed.get(minute) else 0) - row.count(it => it == :working), 0)
+}
+
+pub spec fn Shortfall.is_accurate(self, needed: [u32], activities: [List<Activity>]) -> Bool {
+  @from < @until <= needed.size
+    and @robot_minutes
+      == range_list(@from, @until).sum(minute => missing_in(minute, needed, activities))
+    and (any minute in @from..@until { missing_in(minute, needed, activities) == @most_missing })
+    and every minute in @from..@until { missing_in(minute, needed, activities) <= @most_missing }
+}
+
+pub spec fn BelowReserve.is_accurate(self, reserve: Level, levels: [List<Level>]) -> Bool {
+  (every row in levels { @robot < row.size and row[@robot] >= @lowest })
+    and (any row in levels { row[@robot] == @lowest })
+    and @from < levels.size
+    and every minute in 0..=@from { (levels[minute][@robot] < reserve) == (minute == @from) }
+}
+
 // Both parameters are by minute.
 pub fn shortfalls(needed: [u32], activities: [List<Activity>]) -> List<Shortfall> {
   require needed.size == activities.size
   claim every minute in 0..needed.size {
     is_reported(result, minute) == (activities[minute].count(it => it == :working) < needed[minute])
   }
+
+  claim are_apart(result) and every period in result { period.is_accurate(needed, activities) }
 
   var periods = List<Shortfall>()
   for minute, row in activities {
@@ -57,6 +86,8 @@ pub fn below_reserve(played: Schedule) -> List<BelowReserve> {
     result.any(named => named.robot == robot)
       == played.levels.any(row => row[robot] < played.site.rules.reserve)
   }
+
+  claim every low in result { low.is_accurate(played.site.rules.reserve, played.levels) }
 
   var named = List<BelowReserve>()
   for robot in 0..played.site.robots.size {
