@@ -4,6 +4,9 @@
 - **Is one stranded robot worse than several below reserve?** The owner has said that the reserve
   outranks the rush, but not where stranding comes. The planner has always put it first, since
   somebody has to fetch that robot. So a plan with more robots below reserve can win.
+- **Is a robot stranded if it drops out of reach just as the shift ends?** Today it isn't listed,
+  since it could reach a dock at the start of every minute. One that drops below reserve at that
+  moment is named.
 
 ## Rules that must always hold
 1. A dock holds one robot at a time, and only a robot that it can charge.

@@ -77,6 +77,7 @@ spec fn keeps_the_rules(made: Plan) -> Bool {
     and schedule.work_spares_the_reserve(made.site, made.levels, made.activities)
     and names_robots_below_reserve(made)
     and reports_shortfalls(made)
+    and warnings.lists_stranded(made.stranded, made.site, made.bookings, made.levels)
 }
 
 spec fn keeps_booking_rules(made: Plan) -> Bool {

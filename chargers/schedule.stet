@@ -146,8 +146,14 @@ pub fn Schedule.book(edit self, visit: Visit) {
     ending: visit.ending,
   }
 
+  // So far, the new trip has only the level that it leaves with.
+  prove forecast.follows_trip(@site, made, @levels, @activities)
+
   if @bumped(visit.dock, plugs_in_at, visit.robot) is some(shortened) {
     position = @latest_at_dock[visit.dock] else panic("the bumped robot has a booking")
+
+    // A bump changes only minutes that haven't been played.
+    prove forecast.follows_trip(@site, shortened, @levels, @activities)
     @bookings[position] = shortened
   }
 

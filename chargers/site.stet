@@ -15,6 +15,7 @@ pub type Site {
   pub readonly needed: List<u32>,  // How many robots have to be working in each minute.
 }
   claim @needed.size == @shift.minutes
+  claim every robot in @robots { is_cheapest(robot.cheapest_drive, robot.routes) }
   claim every robot in @robots {
     every each in robot.routes {
       if each is some(route) { route.cost == robot.drain.driving * route.minutes }

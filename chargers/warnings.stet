@@ -3,7 +3,9 @@
 pub module
 
 import ./battery { Level }
+import ./booking { Booking }
 import ./schedule { Activity, Schedule }
+import ./site { Site }
 
 // A period with too few robots working, which ends just before `until`.
 pub data Shortfall {
@@ -48,6 +50,41 @@ pub spec fn BelowReserve.is_accurate(self, reserve: Level, levels: [List<Level>]
     and (any row in levels { row[@robot] == @lowest })
     and @from < levels.size
     and every minute in 0..=@from { (levels[minute][@robot] < reserve) == (minute == @from) }
+}
+
+// The robot begins this minute in its zone, and has the energy for none of its routes.
+spec fn is_out_of_reach(
+  site: Site,
+  bookings: [Booking],
+  levels: [List<Level>],
+  robot: Size,
+  minute: Int,
+) -> Bool {
+  details = site.robots.get(robot) else return false
+  level = levels.get(minute)?.get(robot) else return false
+  not booking.is_away(bookings, robot, minute) and every each in details.routes {
+    if each is some(route) { level < route.cost }
+  }
+}
+
+// Just those robots are listed that begin a minute of the shift out of reach, each from the first.
+pub spec fn lists_stranded(
+  named: [Stranded],
+  site: Site,
+  bookings: [Booking],
+  levels: [List<Level>],
+) -> Bool {
+  (every each in named {
+    each.from < levels.size - 1 and is_out_of_reach(site, bookings, levels, each.robot, each.from)
+  })
+    and every robot in 0..site.robots.size {
+      every minute in 0..levels.size - 1 {
+        if is_out_of_reach(site, bookings, levels, robot, minute) {
+          any each in named { each.robot == robot and each.from <= minute }
+        }
+      }
+    }
+    and named.all_distinct(each => each.robot)
 }
 
 // Both parameters are by minute.
@@ -100,6 +137,10 @@ pub fn below_reserve(played: Schedule) -> List<BelowReserve> {
 }
 
 pub fn stranded(played: Schedule) -> List<Stranded> {
+  claim if played.now() > 0 {
+    lists_stranded(result, played.site, played.bookings, played.levels)
+  }
+
   var named = List<Stranded>()
   for robot in 0..played.site.robots.size {
     if first_minute_stranded(played, robot) is some(from) { named.push(Stranded { robot, from }) }
@@ -109,6 +150,15 @@ pub fn stranded(played: Schedule) -> List<Stranded> {
 }
 
 fn first_minute_stranded(played: Schedule, robot: Size) -> Size? {
+  claim if played.now() > 0 and result is some(from) {
+    from < played.now()
+      and is_out_of_reach(played.site, played.bookings, played.levels, robot, from)
+  }
+
+  claim every minute in 0..(result else played.now()) {
+    not is_out_of_reach(played.site, played.bookings, played.levels, robot, minute)
+  }
+
   cost = played.site.robots[robot].cheapest_drive else return 0
   for minute, row in played.activities {
     if row[robot] is :waiting and played.levels[minute][robot] < cost { return minute }

@@ -29,6 +29,15 @@ test "a robot that waits too long falls below reserve, and then is stranded" {
   expect stranded(played) == [Stranded { robot: 0, from: 81 }]
 }
 
+test "a robot is stranded only if it begins a minute of the shift out of reach" {
+  var given = one_dock([12])
+  for _, edit model in given.models { model.drain.waiting = 0.125 }
+  given.shift.minutes = 82
+  expect stranded(without_charging(given)) == [Stranded { robot: 0, from: 81 }]
+  given.shift.minutes = 81
+  expect stranded(without_charging(given)) == []
+}
+
 test "a robot with no compatible dock is stranded from the start" {
   var given = one_dock([100])
   given.docks[0].kind = "pallet"
