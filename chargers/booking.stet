@@ -96,5 +96,6 @@ pub spec fn is_bumped_fairly(site: Site, booking: Booking) -> Bool {
     site.route(booking.robot, booking.dock) is some(route)
       and booking.level_out >= site.rules.nearly_full
       and booking.level_out >= battery.slows_at(route.curve)
+      and battery.slows_at(route.curve) < battery.full
   }
 }

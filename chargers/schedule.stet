@@ -105,6 +105,9 @@ pub fn Schedule.bumped(self, dock: Size, minute: Size, newcomer: Size) -> Bookin
     return none
   }
 
+  // A full battery gets past the test above even on a curve that never slows.
+  if level_out == battery.full and battery.slows_at(route.curve) == battery.full { return none }
+
   Booking {
     ..held,
     unplugs_at: minute,

@@ -1,3 +1,4 @@
+import ./battery { Step }
 import ./samples { one_dock }
 
 fn visit(robot: Size, minutes: Size) -> Visit { Visit { robot, dock: 0, minutes, ending: :full } }
@@ -60,6 +61,16 @@ test "a newcomer bumps a robot only once it's nearly full" {
   first = schedule.bookings[0]
   expect (first.unplugs_at, first.back_at, first.level_out, first.ending)
     == (17, 19, 80, :bumped(1))
+}
+
+test "a robot on a flat curve isn't bumped, even once it's full" {
+  var given = one_dock([82, 50])
+  for _, edit model in given.models { model.curves["fast"] = [Step { up_to: 100, per_minute: 2 }] }
+  var schedule = Schedule(Site(given))
+  schedule.book(visit(0, 40))
+  schedule.advance_to(20)
+  expect schedule.level(0) == 100
+  expect not schedule.allows(visit(1, 10))
 }
 
 test "a robot that arrives nearly full still gets its minimum charge" {
