@@ -99,3 +99,27 @@ pub spec fn is_bumped_fairly(site: Site, booking: Booking) -> Bool {
       and battery.slows_at(route.curve) < battery.full
   }
 }
+
+// No robot is bumped for nothing: the one that it gives way to plugs in there in that very minute.
+pub spec fn bumps_hand_over(bookings: [Booking]) -> Bool {
+  every bumped in bookings {
+    if bumped.ending is :bumped(newcomer) {
+      any next in bookings {
+        next.robot == newcomer
+          and next.dock == bumped.dock
+          and next.plugs_in_at == bumped.unplugs_at
+      }
+    }
+  }
+}
+
+// The booking would keep every rule if a bump cut it short at this minute.
+pub spec fn may_be_bumped(site: Site, held: Booking, minute: Size) -> Bool {
+  route = site.route(held.robot, held.dock) else return false
+  level_out = battery.after_minutes(route.curve, held.level_in, minute - held.plugs_in_at)
+  cut_short = Booking { ..held, unplugs_at: minute, level_out, ending: :bumped(0) }
+  minute < held.unplugs_at
+    and gets_minimum_charge(site, cut_short)
+    and pays_for_itself(site, cut_short)
+    and is_bumped_fairly(site, cut_short)
+}

@@ -26,6 +26,7 @@ pub type Schedule {
   claim forecast.follows_work(@site, @bookings, @levels, @activities)
   claim every each in @bookings { forecast.follows_trip(@site, each, @levels, @activities) }
   claim booking.docks_hold_one_robot(@bookings)
+  claim booking.bumps_hand_over(@bookings)
   claim booking.robots_make_one_trip_at_a_time(@bookings)
   claim every each in @bookings { booking.follows_a_route(@site, each) }
   claim every each in @bookings { booking.is_within_reach(@site, @levels, each) }
@@ -94,6 +95,9 @@ pub fn Schedule.free_at(self, dock: Size) -> Size { @latest_at(dock)?.unplugs_at
 // Returns the dock's latest booking as it would be if its robot gave way to `newcomer` at `minute`,
 // or none if it mustn't be bumped then.
 pub fn Schedule.bumped(self, dock: Size, minute: Size, newcomer: Size) -> Booking? {
+  claim (result is not none)
+    == (@latest_at(dock) is some(latest) and booking.may_be_bumped(@site, latest, minute))
+
   held = try @latest_at(dock)
   if not (held.plugs_in_at + @site.rules.min_charge_minutes <= minute < held.unplugs_at) {
     return none
