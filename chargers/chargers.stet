@@ -32,10 +32,15 @@ pub data Plan {
 pub fn plan(given: Warehouse) -> Plan fails site.Problem {
   claim succeeds == site.fits_together(given)
   claim if succeeds { result.site.describes(given) and keeps_the_rules(result) }
+  claim if succeeds {
+    every using in strategy.all { not is_better(plan_with(result.site, using), result) }
+  }
 
   checked = Site(given)
   var best = plan_with(checked, strategy.all[0])
-  for using in strategy.all[1..] {
+  for done, using in strategy.all[1..] {
+    invariant every i in 0..=done { not is_better(plan_with(checked, strategy.all[i]), best) }
+
     other = plan_with(checked, using)
     if other.harm() < best.harm() { best = other }
   }
@@ -67,6 +72,19 @@ fn plan_with(checked: Site, using: Strategy) -> Plan {
     shortfalls: warnings.shortfalls(current.site.needed, current.activities),
     below_reserve: warnings.below_reserve(current),
     stranded: warnings.stranded(current),
+  }
+}
+
+// Stranding outranks the reserve, and the reserve outranks the rush. This checks `Plan.harm`, so it
+// mustn't call it.
+spec fn is_better(one: Plan, other: Plan) -> Bool {
+  if one.stranded.size != other.stranded.size {
+    one.stranded.size < other.stranded.size
+  } else if one.below_reserve.size != other.below_reserve.size {
+    one.below_reserve.size < other.below_reserve.size
+  } else {
+    one.shortfalls.sum(each => each.robot_minutes)
+      < other.shortfalls.sum(each => each.robot_minutes)
   }
 }
 
@@ -115,6 +133,7 @@ spec fn ranks_every_robot(made: Plan) -> Bool {
 
 spec fn names_robots_below_reserve(made: Plan) -> Bool {
   (every row in made.levels { row.size == made.site.robots.size })
+    and made.below_reserve.all_distinct(low => low.robot)
     and (every low in made.below_reserve { low.is_accurate(made.site.rules.reserve, made.levels) })
     and every robot in 0..made.site.robots.size {
       made.below_reserve.any(named => named.robot == robot)

@@ -124,6 +124,7 @@ pub fn below_reserve(played: Schedule) -> List<BelowReserve> {
       == played.levels.any(row => row[robot] < played.site.rules.reserve)
   }
 
+  claim result.all_distinct(low => low.robot)
   claim every low in result { low.is_accurate(played.site.rules.reserve, played.levels) }
 
   var named = List<BelowReserve>()
