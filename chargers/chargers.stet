@@ -39,6 +39,7 @@ pub fn plan(given: Warehouse) -> Plan fails site.Problem {
   checked = Site(given)
   var best = plan_with(checked, strategy.all[0])
   for done, using in strategy.all[1..] {
+    // None of the strategies that have been tried does better.
     invariant every i in 0..=done { not is_better(plan_with(checked, strategy.all[i]), best) }
 
     other = plan_with(checked, using)

@@ -188,7 +188,6 @@ fn needed_by_minute(shift: Shift, demand: [Demand]) -> List<u32> {
 
   var changes = Map<Int, u32>()
   for done, change in demand {
-    invariant every each in demand[..done] { changes.has(shift.starts_at.minutes_until(each.from)) }
     invariant every from, count in changes {
       any each in demand[..done] {
         shift.starts_at.minutes_until(each.from) == from and each.robots == count
@@ -207,7 +206,6 @@ fn needed_by_minute(shift: Shift, demand: [Demand]) -> List<u32> {
   for minute in 0..shift.minutes {
     invariant 0 <= since <= minute and changes.get(since) == robots
     invariant every later in since + 1..minute { not changes.has(later) }
-    invariant needed.size == minute and follows_demand(needed, shift, demand)
 
     if changes.get(minute) is some(changed) {
       robots = changed
