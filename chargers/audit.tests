@@ -42,6 +42,7 @@ test "a plan plays out as it predicts, when the reserve is just short of nearly 
 fn audit(given: Warehouse) {
   made = chargers.plan(given)
   expect made.levels.size == given.shift.minutes + 1
+  expect made.bookings.map(each => each.leaves_at).is_sorted()
   for each in made.bookings { audit_booking(given, made, each) }
   for minute in 0..given.shift.minutes {
     plugged_in = made.bookings.filter(each => each.plugs_in_at <= minute < each.unplugs_at)

@@ -42,6 +42,12 @@ test "a visit needs the energy for the drive, and has to fit between the minimum
   expect not schedule.allows(visit(1, 10))
 }
 
+test "a visit needs a dock that the robot can use" {
+  var given = one_dock([50])
+  given.docks[0].kind = "pallet"
+  expect not Schedule(Site(given)).allows(Visit { ..visit(0, 10), dock: each(0, 1) })
+}
+
 test "a visit has to gain more than its two drives use" {
   var given = one_dock([30])
   samples.set_travel(edit given, "north", "D1", 30)

@@ -58,6 +58,30 @@ test "a mistake in the input is refused, with where and why" with scenarios {
   })
 }
 
+test "parts that don't fit together are refused, with which ones" with scenarios {
+  with_tool(() => {
+    expect_refusal(
+      `"docks": [`,
+      `"docks": [{ "name": "D1", "type": "slow" },`,
+      "two docks are named D1",
+    )
+    expect_refusal(`"tote": {`, `"cart": {`, "robot Bolek is of model tote, which isn't in models")
+    expect_refusal(
+      `"north": {`,
+      `"south": {`,
+      "robot Bolek is in zone north, which isn't in travel_minutes",
+    )
+    expect_refusal(`"D1": 2`, `"D2": 2`, "zone north has a travel time to D2, which isn't in docks")
+    expect_refusal(
+      `"from": "13:00"`,
+      `"from": "13:01"`,
+      "there's no demand from 13:00, when the shift starts",
+    )
+    expect_refusal(`"14:00"`, `"13:00"`, "there are two demands from 13:00")
+    expect_refusal(`"14:00"`, `"15:00"`, "the demand from 15:00 is outside the shift")
+  })
+}
+
 test "a missing file is refused" with scenarios {
   with_tool(() => {
     expect run_command("x")

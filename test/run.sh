@@ -28,5 +28,10 @@ diff "$here/warehouse.txt" out
 expect_exit 2 "$PROGRAM" missing
 expect_text err 'no such file or folder'
 
+if [ -e /dev/full ]; then
+  expect_exit 3 sh -c '"$PROGRAM" > /dev/full' < "$here/../examples/three-robots.json"
+  expect_text err 'the output is incomplete'
+fi
+
 expect_exit 0 "$PROGRAM" --help
 expect_text out usage
