@@ -97,22 +97,53 @@ docks take about 20 s for a whole day.
 
 ## What's proved, and what's tested
 
-These are proved of every plan that the library returns:
+These are proved of every plan that the library returns. The claims are on `plan`, in
+[chargers/chargers.stet](chargers/chargers.stet).
 
-- A dock holds one robot at a time, and only one whose model has a curve for that type of dock.
-- A robot's predicted level when it leaves covers the drive to its dock, and the level that it's
-  booked to charge to covers the drive back.
-- Every booking, bumped or not, gains more than its two drives use. The level that it ends at, less
-  the whole drive back, is above the robot's predicted level when it leaves.
-- Every booking, bumped or not, lasts at least the minimum charge, and a robot's trips never overlap.
-- A bumped robot's booking ends nearly full, and past the fastest part of its curve.
-- A robot is named as below reserve exactly when one of its predicted levels is. A minute of work
-  never takes it there.
+**The input**
+- The plan uses the engineer's shift, rules, demand, starting levels, drains, curves and travel
+  times. A robot can use just those docks that its model has a curve for and its zone has a drive to.
+- A `Warehouse` is refused exactly when a name is repeated or refers to nothing, or when its demand
+  repeats a time, lies outside the shift or doesn't start with it.
+
+**The bookings**
+- A dock holds one robot at a time, and only one that can use it. A robot's trips never overlap.
+- A robot has the energy for the drive to its dock, and for the drive back.
+- A booking's level out is what its curve gives, a minute at a time, from its level in.
+- Every booking, bumped or not, gains more than its two drives use, lasts at least the minimum
+  charge, and is off the dock by the end of the shift.
+- A bumped robot is nearly full, and past the fastest part of a curve that slows. The robot that it
+  gives way to plugs in there in that very minute.
+
+**The predictions**
+- Every predicted level and activity follows from the input and the bookings. A robot on a trip is
+  driving or charging as its booking says, and never counts as working.
+- Any other robot works exactly when it could still reach its nearest dock with its reserve
+  afterward, and otherwise waits. So work never takes it below reserve.
+- The ranking has every robot once, with the minutes that it could work and still reach a dock. The
+  most urgent is first, and ties keep the input's order.
+
+**The warnings**
+- A robot is named as below reserve exactly when one of its predicted levels is, with the first such
+  minute and its lowest level.
 - A minute is in a shortfall exactly when fewer robots are predicted to work than are needed then.
+  Short minutes in a row make one period, with its worst minute's figure and its total.
+- A robot is listed as stranded exactly when it begins a minute of the shift in its zone and unable
+  to reach any dock, with the first such minute.
+- None of the 24 settings gives a better plan, going by stranded robots, then robots below reserve,
+  then missing work.
 
-The rest is only tested. Generated warehouses are played out on a separate model of the floor, to
-test that the predicted levels and activities follow from the bookings, drains and curves, and to
-test the demand in each minute, the figures in each warning and the list of stranded robots.
-Examples test the ranking, the choice of who charges and for how long, that a robot is bumped as
-soon as it may be, the refusal of bad input, and the text and JSON that the command prints. Overflow
-and indexes are checked at run time.
+**Where the proofs stop.** They don't say that the bookings are good ones, and a planner that booked
+nobody would meet them. The schedule is proved to let a robot be bumped in every minute that the
+rules above allow, but not the planner to ask for it. Nor is it proved that planning ends or never
+panics: overflow and indexes are checked at run time.
+
+**Only tested.** Generated warehouses are played out on a separate model of the floor. That tests
+the bookings, predictions and warnings again, and these rules too:
+- A robot that can still work isn't sent to a dock if it's nearly full, or would arrive below reserve.
+- Nobody is bumped for a nearly full robot, and a bumped robot gets back fit to work.
+- Bookings are in order of leaving, and one that's said to end full, or with the shift, does.
+
+Examples test the choice of who charges and for how long, the other reasons given for ending a
+charge, that a robot is bumped as soon as it may be, the reading of JSON and clock times, and the
+text, JSON and exit codes that the command gives.
