@@ -130,13 +130,13 @@ These are proved of every plan that the library returns. The claims are on `plan
   Short minutes in a row make one period, with its worst minute's figure and its total.
 - A robot is listed as stranded exactly when it begins a minute of the shift in its zone and unable
   to reach any dock, with the first such minute.
-- None of the 24 settings gives a better plan, going by stranded robots, then robots below reserve,
-  then missing work.
+- No setting in chargers/strategy.stet gives a better plan, going by stranded robots, then robots
+  below reserve, then missing work.
 
 **Where the proofs stop.** They don't say that the bookings are good ones, and a planner that booked
-nobody would meet them. The schedule is proved to let a robot be bumped in every minute that the
-rules above allow, but not the planner to ask for it. Nor is it proved that planning ends or never
-panics: overflow and indexes are checked at run time.
+nobody would meet them. `Schedule.bumped` is proved to offer a bump in every minute that the rules
+above allow, but it's only tested that the planner takes it. Nor is it proved that planning ends or
+never panics: overflow and indexes are checked at run time.
 
 **Only tested.** Generated warehouses are played out on a separate model of the floor. That tests
 the bookings, predictions and warnings again, and these rules too:
