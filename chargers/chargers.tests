@@ -223,6 +223,13 @@ test "the reserve outranks the rush" {
   }
 }
 
+test "a robot isn't kept at work until it's too late for the charge that would save its reserve" {
+  // It has to stop after 116 minutes, and no charge fits if it leaves after 78.
+  var given = crowded([70], waiting: 0.6, needed: 1)
+  given.rules.min_charge_minutes = 40
+  expect plan(given).below_reserve == []
+}
+
 test "two robots below reserve are better than one that's stranded" {
   var given = crowded([12, 12, 30], waiting: 0.5, needed: 1)
   given.rules.min_charge_minutes = 20
