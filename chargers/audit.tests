@@ -39,6 +39,23 @@ test "a plan plays out as it predicts, when the reserve is just short of nearly 
   audit(given)
 }
 
+// Whatever bookings can be made when no robot is needed can also be made in a rush.
+test "no demand makes a plan worse for stranding or for the reserve" (seed: u32) {
+  set_time_limit(120s)
+  var given = generate(seed, is_extreme: false)
+
+  // With a long minimum charge, a robot that leaves it late may not get a turn at all.
+  given.rules.min_charge_minutes += each(0, 45)
+  quiet = chargers.plan(Warehouse { ..given, demand: [Demand { from: at(0), robots: 0 }] })
+
+  everyone: List<Demand> = [Demand { from: at(0), robots: u32(given.robots.size) }]
+  for demand in [given.demand, everyone] {
+    busy = chargers.plan(Warehouse { ..given, demand })
+    expect (busy.stranded.size, busy.below_reserve.size)
+      <= (quiet.stranded.size, quiet.below_reserve.size)
+  }
+}
+
 fn audit(given: Warehouse) {
   made = chargers.plan(given)
   expect made.levels.size == given.shift.minutes + 1
