@@ -90,8 +90,11 @@ It plays the shift a minute at a time. In each minute:
 4. It's bumped if it's nearly full, its charging has slowed, and a robot that won't last the shift
    arrives. But first it gets its minimum charge, and gains more than its two drives use.
 
-It plays the shift with 24 settings, and keeps the plan with the fewest stranded robots, then the
-fewest below reserve, then the least missing work. This is a heuristic, so a shortfall doesn't prove
+It plays the shift with 32 settings, and keeps the plan with the fewest stranded robots, then the
+fewest below reserve, then the least missing work. Eight of the settings book as if no robot were
+needed, so a plan gives up the rush if that saves a robot's reserve.
+
+This is a heuristic, so a shortfall doesn't prove
 that no better plan exists. Sixty robots take about 0.1 s for eight hours, and 600 robots with 90
 docks take about 20 s for a whole day.
 

@@ -17,7 +17,7 @@ data Offer {
 
 // Books the robots that should leave in the current minute.
 pub fn dispatch(edit current: Schedule, using: Strategy) {
-  var is_claimed = List.filled(current.site.docks.size, false), ahead = Outlook(current)
+  var is_claimed = List.filled(current.site.docks.size, false), ahead = Outlook(current, using)
   for rank in ranking.rank(current) {
     opening = best_opening(current, ahead, using, rank.robot, is_claimed) else continue
 
@@ -26,7 +26,7 @@ pub fn dispatch(edit current: Schedule, using: Strategy) {
     is_claimed[opening.dock] = true
     if opening.leaves_at == current.now() {
       current.book(grant.visit(current, ahead, using, opening))
-      ahead = Outlook(current)
+      ahead = Outlook(current, using)
     }
   }
 }

@@ -111,7 +111,7 @@ fn to_last_the_shift(current: Schedule, opening: Opening) -> Int {
 
 // Returns how long the robot can charge before it has to let others have a turn, if it ever does.
 fn turn_over_after(current: Schedule, ahead: Outlook, using: Strategy, opening: Opening) -> Int? {
-  fair = try fair_turn(current, ahead, opening)
+  fair = try fair_turn(current, ahead, using, opening)
   turn = max(fair * using.turn_percent / 100, using.shortest_turn)
   if using.is_sparing { min(turn, to_last_the_shift(current, opening)) } else { turn }
 }
@@ -119,7 +119,7 @@ fn turn_over_after(current: Schedule, ahead: Outlook, using: Strategy, opening: 
 // Returns the longest turn that this robot and each one behind it could have, if they're all to
 // start charging before they have to stop work. That's none if no other robot needs the dock in
 // this shift.
-fn fair_turn(current: Schedule, ahead: Outlook, opening: Opening) -> Int? {
+fn fair_turn(current: Schedule, ahead: Outlook, using: Strategy, opening: Opening) -> Int? {
   site = current.site
   var rivals = List<Size>()
   for robot in 0..site.robots.size {
@@ -134,7 +134,7 @@ fn fair_turn(current: Schedule, ahead: Outlook, opening: Opening) -> Int? {
   var turns = 0.0, usable_minutes = 0.0, minute = opening.plugs_in_at, turn = F64.infinity()
   for rival in rivals {
     while minute < ahead.stops_at(rival) {
-      usable_minutes += usable_share(site, minute)
+      usable_minutes += usable_share(site, using, minute)
       minute += 1
     }
 
@@ -153,7 +153,7 @@ fn will_want(current: Schedule, ahead: Outlook, robot: Size, dock: Size) -> Bool
 }
 
 // Returns the share of the docks that can be in use in this minute, leaving enough robots at work.
-fn usable_share(site: Site, minute: Size) -> F64 {
-  spare_robots = max(site.robots.size - site.needed[minute], 0)
+fn usable_share(site: Site, using: Strategy, minute: Size) -> F64 {
+  spare_robots = max(site.robots.size - using.kept_at_work(site.needed[minute]), 0)
   min(F64(spare_robots) / F64(site.docks.size), 1.0)
 }

@@ -2,6 +2,7 @@
 // dispatcher's choices. What a plan reports comes from playing the shift out.
 import ./battery
 import ./schedule { Schedule }
+import ./strategy { Strategy }
 
 // The minutes in which a robot will work, which end just before `until`.
 data Stint { from: Size, until: Size }
@@ -11,7 +12,7 @@ pub type Outlook {
   spare: List<Int>,     // The robots working minus those needed, by minute.
 }
 
-pub fn Outlook.new(current: Schedule) -> Outlook {
+pub fn Outlook.new(current: Schedule, using: Strategy) -> Outlook {
   site = current.site
   stints = List.filled_by(site.robots.size, robot => next_stint(current, robot))
 
@@ -24,7 +25,7 @@ pub fn Outlook.new(current: Schedule) -> Outlook {
   var spare = List<Int>(), working = 0
   for minute, needed in site.needed {
     working += changes[minute]
-    spare.push(working - needed)
+    spare.push(working - using.kept_at_work(needed))
   }
 
   Outlook { stints, spare }

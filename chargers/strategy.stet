@@ -10,18 +10,28 @@ pub data Strategy {
   shortest_turn: Size = 0,
   // Whether a robot takes only enough to last the shift, while others still need the dock.
   is_sparing: Bool = false,
+  // Whether robots are kept at work for the demand. If not, they charge as if none were needed.
+  heeds_demand: Bool = true,
 }
 
-// The first one wins a tie.
-pub const all: List<Strategy> = combinations()
+// Returns how many robots the dispatcher tries to keep at work, when this many are needed.
+pub fn Strategy.kept_at_work(self, needed: u32) -> u32 {
+  if @heeds_demand { needed } else { 0 }
+}
 
-fn combinations() -> List<Strategy> {
+// The first one wins a tie. The last few set the demand aside, because the reserve outranks it.
+pub const all: List<Strategy> = [
+  Strategy { notice_minutes: 10 },
+  Strategy { notice_minutes: 3 },
+  Strategy { notice_minutes: 30 },
+  Strategy { heeds_demand: false },
+].flat_map(base => with_each_turn(base))
+
+fn with_each_turn(base: Strategy) -> List<Strategy> {
   var strategies = List<Strategy>()
-  for notice_minutes in [10, 3, 30] {
-    for (turn_percent, shortest_turn) in [(100, 0), (70, 0), (100, 20), (100, 35)] {
-      for is_sparing in [false, true] {
-        strategies.push(Strategy { notice_minutes, turn_percent, shortest_turn, is_sparing })
-      }
+  for (turn_percent, shortest_turn) in [(100, 0), (70, 0), (100, 20), (100, 35)] {
+    for is_sparing in [false, true] {
+      strategies.push(Strategy { ..base, turn_percent, shortest_turn, is_sparing })
     }
   }
 
