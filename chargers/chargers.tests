@@ -157,6 +157,33 @@ test "a robot that can't last goes in the rush, and takes only what the shift ne
   expect only.ending == :needed and only.level_out < 50
 }
 
+test "a charge isn't cut short for a rush that will be over before the robot is back" {
+  var given = one_dock([11])
+  given.demand = [Demand { from: at(0), robots: 1 }, Demand { from: at(10), robots: 0 }]
+  expect plan(given).bookings[0].ending == :full
+
+  // It does come back for the next one.
+  given.demand.push(Demand { from: at(50), robots: 1 })
+  expect plan(given).bookings.map(each => (each.back_at, each.ending)) == [(50, :needed)]
+}
+
+test "a charge isn't cut short for work if the robot can't be back before the shift ends" {
+  var given = one_dock([11])
+  given.shift.minutes = each(12..=14)
+  given.demand[0].robots = 1
+  expect plan(given).bookings.map(trip => (trip.unplugs_at, trip.ending))
+    == [(given.shift.minutes, :shift_over)]
+}
+
+test "a charge is cut short for another robot only if that one's minimum charge would fit" {
+  var given = one_dock([12, 12])
+  given.shift.minutes = 22
+  expect turns(given) == [(0, 2, 12), (1, 12, 22)]
+
+  given.shift.minutes = 21
+  expect plan(given).bookings.map(each => (each.unplugs_at, each.ending)) == [(21, :shift_over)]
+}
+
 test "robots that run low together take short turns, so that none has to stop" {
   made = plan(one_dock([25, 25, 25]))
   expect made.bookings.first_items(2).map(each => each.ending) == [:turn_over, :turn_over]
