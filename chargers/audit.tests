@@ -103,7 +103,15 @@ fn audit_booking(given: Warehouse, made: Plan, each: Booking) {
   match each.ending {
     :full => expect each.level_out == 100
     :shift_over => expect each.unplugs_at == given.shift.minutes
-    :needed | :turn_over => expect each.level_out < 100
+    :needed => {
+      expect each.level_out < 100
+      expect each.back_at < given.shift.minutes and needed_at(given, each.back_at) > 0
+      expect can_work(given, each.robot, each.level_out - one_way)
+    }
+    :turn_over => {
+      expect each.level_out < 100
+      expect each.unplugs_at + given.rules.min_charge_minutes <= given.shift.minutes
+    }
     :bumped(newcomer) => audit_bump(given, made, each, newcomer, one_way)
   }
 }
@@ -180,14 +188,9 @@ fn audit_robot(given: Warehouse, made: Plan, robot: Size) {
 }
 
 fn expected_shortfalls(given: Warehouse, made: Plan) -> List<Shortfall> {
-  var missing = List<Int>(), needed = 0
-  for minute in 0..given.shift.minutes {
-    if given.demand.first_where(each => each.from == at(minute)) is some(change) {
-      needed = change.robots
-    }
-
-    missing.push(needed - made.activities[minute].count(activity => activity == :working))
-  }
+  missing = List.filled_by(given.shift.minutes, minute => {
+    needed_at(given, minute) - made.activities[minute].count(activity => activity == :working)
+  })
 
   var periods = List<Shortfall>(), from = 0
   for run in missing.chunks_by(count => count > 0) {
@@ -205,6 +208,16 @@ fn expected_shortfalls(given: Warehouse, made: Plan) -> List<Shortfall> {
   }
 
   periods
+}
+
+fn needed_at(given: Warehouse, minute: Size) -> Int {
+  for since in reverse 0..=minute {
+    if given.demand.first_where(each => each.from == at(since)) is some(change) {
+      return change.robots
+    }
+  }
+
+  panic("a demand starts with the shift")
 }
 
 fn model_of(given: Warehouse, robot: Size) -> read Model {
