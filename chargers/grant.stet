@@ -89,7 +89,12 @@ fn needed_after(current: Schedule, ahead: Outlook, opening: Opening) -> Int? {
   // can use the energy in this shift.
   until_slow =
     battery.minutes_to_reach(route.curve, opening.level_in, battery.slows_at(route.curve))
-  min(until_slow, to_last_the_shift(current, opening))
+  stay = max(min(until_slow, to_last_the_shift(current, opening)), opening.shortest)
+
+  // By the time that it could be back, the rush or the shift may be over.
+  back_at = opening.plugs_in_at + stay + route.minutes
+  wanted_at = try ahead.first_missed(opening.robot, back_at, site.shift.minutes)
+  wanted_at - route.minutes - opening.plugs_in_at
 }
 
 // Returns the fewest minutes after which the robot wouldn't need another charge in this shift.
@@ -112,8 +117,12 @@ fn to_last_the_shift(current: Schedule, opening: Opening) -> Int {
 // Returns how long the robot can charge before it has to let others have a turn, if it ever does.
 fn turn_over_after(current: Schedule, ahead: Outlook, using: Strategy, opening: Opening) -> Int? {
   fair = try fair_turn(current, ahead, using, opening)
-  turn = max(fair * using.turn_percent / 100, using.shortest_turn)
-  if using.is_sparing { min(turn, to_last_the_shift(current, opening)) } else { turn }
+  var turn = max(max(fair * using.turn_percent / 100, using.shortest_turn), opening.shortest)
+  if using.is_sparing { turn = min(turn, to_last_the_shift(current, opening)) }
+
+  // Nobody can have a turn once a minimum charge no longer fits in the shift.
+  left_for_others = current.site.shift.minutes - (opening.plugs_in_at + turn)
+  if left_for_others >= current.site.rules.min_charge_minutes { turn } else { none }
 }
 
 // Returns the longest turn that this robot and each one behind it could have, if they're all to

@@ -146,7 +146,7 @@ D6    R17    12:56   12:59-13:30  13:33  40.2%   89.0%  it's bumped by R40
 D6    R40    13:25   13:30-13:49  13:54  43.0%   81.0%  it's bumped by R06
 D6    R06    13:48   13:49-13:59  14:00  52.0%   72.0%  it's needed at work
 D6    R36    16:30   16:31-17:02  17:03  19.6%   81.6%  it's bumped by R02
-D6    R02    16:59   17:02-17:59  18:02  20.4%   94.5%  others need a turn
+D6    R02    16:59   17:02-18:00  18:03  20.4%   94.8%  the shift is over
 D7    R18    10:00   10:01-10:34  10:35  28.8%   68.4%  others need a turn
 D7    R11    10:31   10:34-11:04  11:07  26.2%   62.2%  others need a turn
 D7    R26    11:01   11:04-11:31  11:34  26.2%   58.6%  others need a turn
@@ -184,7 +184,7 @@ D9    R52    16:44   16:49-18:00  18:05  27.7%   94.4%  the shift is over
 Predicted levels
 Robot  10:00  11:00  12:00  13:00  14:00  15:00  16:00  17:00  18:00
 R01    63.0%  51.0%  39.0%  77.6%  65.6%  53.6%  41.6%  29.6%  17.6%
-R02    41.0%  29.0%  80.8%  68.8%  56.8%  44.8%  32.8%  20.8%  94.3%
+R02    41.0%  29.0%  80.8%  68.8%  56.8%  44.8%  32.8%  20.8%  94.8%
 R03    72.0%  60.0%  48.0%  69.6%  57.6%  45.6%  33.6%  21.6%  93.6%
 R04    28.0%  75.4%  63.4%  51.4%  68.0%  56.0%  44.0%  32.0%  20.0%
 R05    31.0%  80.6%  68.6%  56.6%  44.6%  32.6%  92.1%  80.1%  68.1%
