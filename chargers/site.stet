@@ -87,6 +87,13 @@ pub fn Site.new(given: Warehouse) -> Site fails Problem {
 
 // Returns none if the robot can't use the dock.
 pub fn Site.route(self, robot: Size, dock: Size) -> read Route? {
+  // Every rule about a booking finds its route here, so a slip would otherwise change them too.
+  claim if @robots.get(robot) is some(details) and dock < details.routes.size {
+    result == details.routes[dock]
+  } else {
+    result is none
+  }
+
   if robot >= @robots.size or dock >= @robots[robot].routes.size { return none }
   @robots[robot].routes[dock]
 }
