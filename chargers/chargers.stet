@@ -30,6 +30,7 @@ pub data Plan {
 // Fails with a site.Problem if the parts of the warehouse don't fit together. Too few docks is no
 // failure: the plan says what will go wrong.
 pub fn plan(given: Warehouse) -> Plan fails site.Problem {
+  claim terminates
   claim succeeds == site.fits_together(given)
   claim if succeeds { result.site.describes(given) and keeps_the_rules(result) }
   claim if succeeds {
