@@ -1,4 +1,5 @@
 import /chargers/samples { one_dock }
+import /chargers/warehouse { Demand }
 
 test "a plan is written with names" {
   var given = one_dock([11, 0.5])
@@ -26,4 +27,14 @@ test "a plan is written with names" {
 
 test "a bumped robot's booking says who it gave way to" {
   expect text(chargers.plan(one_dock([22, 40]))).contains(`"ending":"bumped","bumped_by":"R2"`)
+}
+
+test "each other ending has its name" {
+  var given = one_dock([22])
+  expect text(chargers.plan(given)).contains(`"level_out":100.000,"ending":"full"`)
+
+  given.demand.push(Demand { from: samples.at(30), robots: 1 })
+  expect text(chargers.plan(given)).contains(`"level_out":72.000,"ending":"needed"`)
+
+  expect text(chargers.plan(one_dock([25, 25, 25]))).contains(`"ending":"turn_over"`)
 }
