@@ -7,6 +7,21 @@
 - **Is a robot stranded if it drops out of reach just as the shift ends?** Today it isn't listed,
   since it could reach a dock at the start of every minute. One that drops below reserve at that
   moment is named.
+- **Is there a limit to the work that may be given up for the reserve?** Today there's none. With
+  sixty robots and a 40-minute minimum charge, saving one robot's reserve can cost over 600
+  robot-minutes. The alternative is to accept a small dip below reserve when it saves that much.
+- **Should the ranking allow for robots stopping work?** It counts the minutes as if each went on
+  working, though one at its reserve only waits. So a stopped robot that loses nothing by waiting can
+  get the dock ahead of one that's stranded while it waits. The alternative is to rank by the
+  predicted levels.
+- **Should a robot leave a dock to another that can use no other?** Today each takes the best dock
+  for itself, in order of rank. So the second of two low robots can be stranded, while a dock that
+  only the first could use stays empty.
+- **Should the reason for a partial charge be checked against the finished plan?** "Others need a
+  turn" and "it's needed at work" are what the planner expected when the robot left. The others may
+  then go to another dock, and leave this one empty. Saying so would need a new ending in the output.
+- **Should a robot work if all its docks are too far to reach?** Today it waits all shift, even at
+  85%, while one with no usable dock at all works down to its reserve.
 
 ## Rules that must always hold
 1. A dock holds one robot at a time, and only a robot that it can charge.
@@ -28,6 +43,8 @@
 ## Other rules
 - The reserve outranks the rush. Of two plans that strand as many robots, the one with fewer below
   reserve wins, however much more work it misses.
+- A charge isn't cut short for a rush that will be over before the robot is back, or for a turn that
+  wouldn't fit in the shift.
 - Every robot that can work is predicted to work, even when fewer are needed.
 - A robot stops work when another minute would leave it unable to reach its nearest dock with its
   reserve. It then waits in its zone, and its `waiting` drain can still take it below reserve.

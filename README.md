@@ -94,14 +94,15 @@ It plays the shift with 32 settings, and keeps the plan with the fewest stranded
 fewest below reserve, then the least missing work. Eight of the settings book as if no robot were
 needed, so a plan gives up the rush if that saves a robot's reserve.
 
-This is a heuristic, so a shortfall doesn't prove
-that no better plan exists. Sixty robots take about 0.1 s for eight hours, and 600 robots with 90
-docks take about 20 s for a whole day.
+This is a heuristic, so a shortfall, a robot below reserve or a stranded one doesn't prove that no
+better plan exists. Sixty robots take about 0.2 s for eight hours, and 600 robots with 90 docks take
+about 30 s for a whole day. The time also grows with the steps in a curve: with 100 in each, sixty
+robots take about 2 s.
 
 ## What's proved, and what's tested
 
-These are proved of every plan that the library returns. The claims are on `plan`, in
-[chargers/chargers.stet](chargers/chargers.stet).
+Planning is proved never to loop forever, and the rest is proved of every plan that the library
+returns. The claims are on `plan`, in [chargers/chargers.stet](chargers/chargers.stet).
 
 **The input**
 - The plan uses the engineer's shift, rules, demand, starting levels, drains, curves and travel
@@ -138,14 +139,18 @@ These are proved of every plan that the library returns. The claims are on `plan
 
 **Where the proofs stop.** They don't say that the bookings are good ones, and a planner that booked
 nobody would meet them. `Schedule.bumped` is proved to offer a bump in every minute that the rules
-above allow, but it's only tested that the planner takes it. Nor is it proved that planning ends or
-never panics: overflow and indexes are checked at run time.
+above allow, but it's only tested that the planner takes it. Nor is it proved that planning never
+panics: overflow and indexes are checked at run time.
 
 **Only tested.** Generated warehouses are played out on a separate model of the floor. That tests
 the bookings, predictions and warnings again, and these rules too:
 - A robot that can still work isn't sent to a dock if it's nearly full, or would arrive below reserve.
 - Nobody is bumped for a nearly full robot, and a bumped robot gets back fit to work.
 - Bookings are in order of leaving, and one that's said to end full, or with the shift, does.
+- A robot that's unplugged because it's needed gets back within the shift, fit to work, while there's
+  some demand. One that's unplugged for others leaves time for another minimum charge.
+- A plan is no worse, going by stranded robots and then robots below reserve, than it would be if no
+  robot were needed.
 
 Examples test the choice of who charges and for how long, the other reasons given for ending a
 charge, that a robot is bumped as soon as it may be, the reading of JSON and clock times, and the

@@ -19,7 +19,8 @@ pub data Booking {
   ending: Ending,
 }
 
-// Why the robot is unplugged when it is.
+// Why the robot is unplugged when it is. `needed` and `turn_over` say what the planner expected
+// when the robot left, which later bookings may change.
 pub type Ending =
   | full
   | shift_over

@@ -85,8 +85,8 @@ fn needed_after(current: Schedule, ahead: Outlook, opening: Opening) -> Int? {
   in_time = missed_at - route.minutes - opening.plugs_in_at
   if in_time >= opening.shortest { return in_time }
 
-  // It's missed either way. To save it another trip, it stays for as long as it's charging fast and
-  // can use the energy in this shift.
+  // It's missed either way. To save it another trip, it stays at least while it's charging fast
+  // and can use the energy in this shift.
   until_slow =
     battery.minutes_to_reach(route.curve, opening.level_in, battery.slows_at(route.curve))
   stay = max(min(until_slow, to_last_the_shift(current, opening)), opening.shortest)
