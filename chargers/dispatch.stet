@@ -42,6 +42,9 @@ fn best_opening(
 
   var offers = List<Offer>()
   for dock, claimed in is_claimed {
+    // Any of the offers could be booked, so it doesn't matter to the claim which is best.
+    invariant every each in offers { each.opening.is_bookable_when_due(current) }
+
     if not claimed and offer_at(current, ahead, using, robot, dock) is some(offer) {
       offers.push(offer)
     }
