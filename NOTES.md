@@ -1,15 +1,9 @@
 # Notes
 
 ## Open questions
-- **Is one stranded robot worse than several below reserve?** The owner has said that the reserve
-  outranks the rush, but not where stranding comes. The planner has always put it first, since
-  somebody has to fetch that robot. So a plan with more robots below reserve can win.
 - **Is a robot stranded if it drops out of reach just as the shift ends?** Today it isn't listed,
   since it could reach a dock at the start of every minute. One that drops below reserve at that
   moment is named.
-- **Is there a limit to the work that may be given up for the reserve?** Today there's none. With
-  sixty robots and a 40-minute minimum charge, saving one robot's reserve can cost over 600
-  robot-minutes. The alternative is to accept a small dip below reserve when it saves that much.
 - **Should the ranking allow for robots stopping work?** It counts the minutes as if each went on
   working, though one at its reserve only waits. So a stopped robot that loses nothing by waiting can
   get the dock ahead of one that's stranded while it waits. The alternative is to rank by the
@@ -20,8 +14,6 @@
 - **Should the reason for a partial charge be checked against the finished plan?** "Others need a
   turn" and "it's needed at work" are what the planner expected when the robot left. The others may
   then go to another dock, and leave this one empty. Saying so would need a new ending in the output.
-- **Should a robot work if all its docks are too far to reach?** Today it waits all shift, even at
-  85%, while one with no usable dock at all works down to its reserve.
 
 ## Rules that must always hold
 1. A dock holds one robot at a time, and only a robot that it can charge.
@@ -41,8 +33,10 @@
 11. Every dock is empty at the start and at the end of a plan.
 
 ## Other rules
+- One stranded robot is worse than any number below reserve.
 - The reserve outranks the rush. Of two plans that strand as many robots, the one with fewer below
-  reserve wins, however much more work it misses.
+  reserve wins, however much more work it misses. An engineer who'd accept a dip can set a lower
+  reserve.
 - A charge isn't cut short for a rush that will be over before the robot is back, or for a turn that
   wouldn't fit in the shift.
 - Every robot that can work is predicted to work, even when fewer are needed.
@@ -52,8 +46,9 @@
   reserve. One that has stopped may spend its reserve on the drive.
 - A robot that's driving, charging or waiting doesn't count as working.
 - A level exactly at reserve isn't below it. A robot that starts below reserve is named.
-- A robot that can't reach any dock is listed as stranded, and doesn't stop the plan. One with no
-  usable dock at all is listed from the start, and works down to its reserve.
+- A robot that can't reach any dock is listed as stranded, and doesn't stop the plan. One whose
+  docks are all too far to reach waits. One with no usable dock at all is listed from the start, and
+  works down to its reserve.
 - Robots that rank the same keep the input's order.
 - Charging has slowed once the level is past the curve's last fastest step, so a robot on a flat
   curve is never bumped. A minute's gain is the rate at the level where that minute began.

@@ -90,6 +90,9 @@ It plays the shift a minute at a time. In each minute:
 4. It's bumped if it's nearly full, its charging has slowed, and a robot that won't last the shift
    arrives. But first it gets its minimum charge, and gains more than its two drives use.
 
+"It's needed at work" is what the planner expected when the robot left. Later bookings may mean that
+it could have been spared after all.
+
 It plays the shift with 32 settings, and keeps the plan with the fewest stranded robots, then the
 fewest below reserve, then the least missing work. Eight of the settings book as if no robot were
 needed, so a plan gives up the rush if that saves a robot's reserve.
