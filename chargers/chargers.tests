@@ -1,6 +1,6 @@
 import json
 import ./battery { Step }
-import ./samples { at, one_dock, set_travel }
+import ./samples { at, from_example, one_dock, set_travel }
 import ./warehouse { Demand, Dock }
 import ./clock
 
@@ -278,16 +278,11 @@ test "robots take just enough for the shift, if that gets them all charged befor
   expect plan_with(made.site, Strategy {}).shortfalls != []
 }
 
-const three_robots: Str = embed "../examples/three-robots.json"
-
 // Bolek and Lolek are both just short of nearly full, and neither will last the shift.
 fn nearly_full_pair(drive: clock.Minutes, minimum: warehouse.Period) -> Warehouse {
-  var given = json.decode_strict<Warehouse>(three_robots)
+  var given = from_example([79, 79])
   given.shift.minutes = 180
   given.rules.min_charge_minutes = minimum
-  given.demand = [Demand { from: given.shift.starts_at, robots: 0 }]
-  given.robots.truncate(2)
-  for edit robot in given.robots { robot.level = 79 }
   set_travel(edit given, "north", "D1", drive)
   given
 }
@@ -347,4 +342,15 @@ test "every trip pays for itself when sixty robots start nearly full" {
     driven = (trip.plugs_in_at - trip.leaves_at) + (trip.back_at - trip.unplugs_at)
     expect trip.level_out - trip.level_in > made.site.robots[trip.robot].drain.driving * driven
   }
+}
+
+test "a robot that drops out of reach just as the shift ends is listed as stranded" {
+  var given = from_example([1.04])
+  given.shift.minutes = 5
+  expect plan(given).levels[5] == [0.99]
+  expect plan(given).stranded == [Stranded { robot: 0, from: 5 }]
+
+  given.robots[0].level = 1.05
+  expect plan(given).levels[5] == [1]
+  expect plan(given).stranded == []
 }

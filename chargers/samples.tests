@@ -1,4 +1,5 @@
 // Small warehouses for the tests to start from.
+import json
 import ./battery { Level, Step }
 import ./clock { ClockTime }
 import ./warehouse { Demand, Dock, Drain, Model, Robot, Rules, Shift, Warehouse }
@@ -35,4 +36,15 @@ pub fn one_dock(levels: [Level]) -> Warehouse {
 
 pub fn set_travel(edit given: Warehouse, zone: Str, dock: Str, minutes: clock.Minutes) {
   given.travel_minutes.get_or_insert(zone, Map()).put(dock, minutes)
+}
+
+const three_robots: Str = embed "../examples/three-robots.json"
+
+// The example with just its first robots, Bolek and then Lolek, at these levels. None is needed.
+pub fn from_example(levels: [Level]) -> Warehouse {
+  var given = json.decode_strict<Warehouse>(three_robots)
+  given.demand = [Demand { from: given.shift.starts_at, robots: 0 }]
+  given.robots.truncate(levels.size)
+  for i, level in levels { given.robots[i].level = level }
+  given
 }
