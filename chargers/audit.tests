@@ -39,6 +39,20 @@ test "a plan plays out as it predicts, when the reserve is just short of nearly 
   audit(given)
 }
 
+// No charge fits in these shifts, and the robots drop out of reach a minute apart.
+test "a plan plays out as it predicts, when robots run flat around the shift's end" (seed: u32) {
+  var given = generate(seed, is_extreme: false)
+  given.shift.minutes = each(1..=4)
+  given.rules.min_charge_minutes = 5
+  given.demand.truncate(1)
+  for robot in 0..given.robots.size {
+    drive = to_nearest_dock(given, robot) else continue
+    given.robots[robot].level = drive + model_of(given, robot).drain.waiting * robot
+  }
+
+  audit(given)
+}
+
 // Whatever bookings can be made when no robot is needed can also be made in a rush.
 test "no demand makes a plan worse for stranding or for the reserve" (seed: u32) {
   set_time_limit(120s)
@@ -173,6 +187,11 @@ fn audit_robot(given: Warehouse, made: Plan, robot: Size) {
 
     expect made.activities[minute][robot] == activity
     levels.push(level)
+  }
+
+  ends_in_zone = trips.all(each => each.back_at <= given.shift.minutes)
+  if stranded_from is none and ends_in_zone and not can_reach_a_dock(given, robot, level) {
+    stranded_from = given.shift.minutes
   }
 
   expect made.levels.map(row => Percent(row[robot])) == levels

@@ -52,7 +52,7 @@ pub spec fn BelowReserve.is_accurate(self, reserve: Level, levels: [List<Level>]
     and every minute in 0..=@from { (levels[minute][@robot] < reserve) == (minute == @from) }
 }
 
-// The robot begins this minute in its zone, and has the energy for none of its routes.
+// At this time the robot is in its zone, and has the energy for none of its routes.
 spec fn is_out_of_reach(
   site: Site,
   bookings: [Booking],
@@ -67,7 +67,8 @@ spec fn is_out_of_reach(
   }
 }
 
-// Just those robots are listed that begin a minute of the shift out of reach, each from the first.
+// Just those robots are listed that are out of reach at the start of a minute of the shift or at
+// its end, each from the first such time.
 pub spec fn lists_stranded(
   named: [Stranded],
   site: Site,
@@ -75,10 +76,10 @@ pub spec fn lists_stranded(
   levels: [List<Level>],
 ) -> Bool {
   (every each in named {
-    each.from < levels.size - 1 and is_out_of_reach(site, bookings, levels, each.robot, each.from)
+    each.from < levels.size and is_out_of_reach(site, bookings, levels, each.robot, each.from)
   })
     and every robot in 0..site.robots.size {
-      every minute in 0..levels.size - 1 {
+      every minute in 0..levels.size {
         if is_out_of_reach(site, bookings, levels, robot, minute) {
           any each in named { each.robot == robot and each.from <= minute }
         }
