@@ -1,9 +1,6 @@
 # Notes
 
 ## Open questions
-- **Is a robot stranded if it drops out of reach just as the shift ends?** Today it isn't listed,
-  since it could reach a dock at the start of every minute. One that drops below reserve at that
-  moment is named.
 - **Should the ranking allow for robots stopping work?** It counts the minutes as if each went on
   working, though one at its reserve only waits. So a stopped robot that loses nothing by waiting can
   get the dock ahead of one that's stranded while it waits. The alternative is to rank by the
@@ -31,6 +28,8 @@
    and its trip has paid for itself.
 10. No robot works into its reserve, even when too few are working.
 11. Every dock is empty at the start and at the end of a plan.
+12. A robot is listed as stranded exactly when it's in its zone and unable to reach any dock, at the
+    start of a minute of the shift or at the shift's end.
 
 ## Other rules
 - One stranded robot is worse than any number below reserve.

@@ -135,8 +135,8 @@ returns. The claims are on `plan`, in [chargers/chargers.stet](chargers/chargers
   minute and its lowest level.
 - A minute is in a shortfall exactly when fewer robots are predicted to work than are needed then.
   Short minutes in a row make one period, with its worst minute's figure and its total.
-- A robot is listed as stranded exactly when it begins a minute of the shift in its zone and unable
-  to reach any dock, with the first such minute.
+- A robot is listed as stranded exactly when it's in its zone and unable to reach any dock, at the
+  start of a minute of the shift or at the shift's end, with the first such time.
 - No setting in chargers/strategy.stet gives a better plan, going by stranded robots, then robots
   below reserve, then missing work.
 

@@ -153,11 +153,11 @@ pub fn stranded(played: Schedule) -> List<Stranded> {
 
 fn first_minute_stranded(played: Schedule, robot: Size) -> Size? {
   claim if played.now() > 0 and result is some(from) {
-    from < played.now()
+    from <= played.now()
       and is_out_of_reach(played.site, played.bookings, played.levels, robot, from)
   }
 
-  claim every minute in 0..(result else played.now()) {
+  claim every minute in 0..(result else played.levels.size) {
     not is_out_of_reach(played.site, played.bookings, played.levels, robot, minute)
   }
 
@@ -166,5 +166,6 @@ fn first_minute_stranded(played: Schedule, robot: Size) -> Size? {
     if row[robot] is :waiting and played.levels[minute][robot] < cost { return minute }
   }
 
-  none
+  // The end of the shift has a level, but no activity.
+  if played.trip(robot) is none and played.level(robot) < cost { played.now() } else { none }
 }

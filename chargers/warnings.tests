@@ -1,4 +1,5 @@
 import ./samples { one_dock }
+import ./schedule { Visit }
 import ./site { Site }
 import ./warehouse { Warehouse }
 
@@ -29,13 +30,21 @@ test "a robot that waits too long falls below reserve, and then is stranded" {
   expect stranded(played) == [Stranded { robot: 0, from: 81 }]
 }
 
-test "a robot is stranded only if it begins a minute of the shift out of reach" {
+test "a robot is stranded only if it's out of reach by the end of the shift" {
   var given = one_dock([12])
   for _, edit model in given.models { model.drain.waiting = 0.125 }
-  given.shift.minutes = 82
+  given.shift.minutes = each(81, 82)
   expect stranded(without_charging(given)) == [Stranded { robot: 0, from: 81 }]
-  given.shift.minutes = 81
+  given.shift.minutes = 80
   expect stranded(without_charging(given)) == []
+}
+
+test "a robot that's on a trip at the end isn't stranded, however low it is" {
+  var played = Schedule(Site(one_dock([2])))
+  played.book(Visit { robot: 0, dock: 0, minutes: 10, ending: :full })
+  played.advance()
+  expect played.level(0) == 1
+  expect stranded(played) == []
 }
 
 test "a robot with no compatible dock is stranded from the start" {
