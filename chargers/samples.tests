@@ -48,3 +48,15 @@ pub fn from_example(levels: [Level]) -> Warehouse {
   for i, level in levels { given.robots[i].level = level }
   given
 }
+
+// The same with a second dock, which is as near as the first but charges more slowly.
+pub fn with_slow_dock(levels: [Level]) -> Warehouse {
+  var given = from_example(levels)
+  given.docks.push(Dock { name: "D2", kind: "standard" })
+  set_travel(edit given, "north", "D2", 2)
+  for _, edit tote in given.models {
+    tote.curves["standard"] = [Step { up_to: 100, per_minute: 1 }]
+  }
+
+  given
+}

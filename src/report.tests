@@ -35,3 +35,12 @@ test "the report leads with shortfalls and with robots in trouble" {
 
     """
 }
+
+test "the report doesn't say that others need a turn when nobody takes one" {
+  // Lolek goes to D2, so the next robot on D1 is Bolek again.
+  report = text(chargers.plan(samples.with_slow_dock([20, 20])))
+  [first, second, ..] =
+    report.lines().filter(line => line.starts_with("D1")) else panic("D1 has two bookings")
+  expect first.contains("Bolek") and second.contains("Bolek")
+  expect first.contains("13:02-13:14") and first.ends_with("others were expected")
+}
