@@ -125,9 +125,17 @@ fn audit_booking(given: Warehouse, made: Plan, each: Booking) {
     :turn_over => {
       expect each.level_out < 100
       expect each.unplugs_at + given.rules.min_charge_minutes <= given.shift.minutes
+      expect is_handed_over(made, each)
     }
     :bumped(newcomer) => audit_bump(given, made, each, newcomer, one_way)
   }
+}
+
+// The next robot to plug in at this booking's dock is another one.
+fn is_handed_over(made: Plan, ended: Booking) -> Bool {
+  later =
+    made.bookings.filter(each => each.dock == ended.dock and each.plugs_in_at >= ended.unplugs_at)
+  later.min_by(each => each.plugs_in_at) is some(next) and next.robot != ended.robot
 }
 
 fn audit_bump(given: Warehouse, made: Plan, bumped: Booking, newcomer: Size, one_way: Percent) {

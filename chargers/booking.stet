@@ -114,6 +114,22 @@ pub spec fn bumps_hand_over(bookings: [Booking]) -> Bool {
   }
 }
 
+// A turn is said to be over only if another robot takes the next one.
+pub spec fn turns_hand_over(bookings: [Booking]) -> Bool {
+  every i, each in bookings {
+    if each.ending is :turn_over { is_followed_by_another(bookings, i) }
+  }
+}
+
+// The next booking on this one's dock is another robot's.
+spec fn is_followed_by_another(bookings: [Booking], position: Size) -> Bool {
+  any next in position + 1..bookings.size {
+    bookings[next].dock == bookings[position].dock
+      and bookings[next].robot != bookings[position].robot
+      and every between in position + 1..next { bookings[between].dock != bookings[position].dock }
+  }
+}
+
 // The booking would keep every rule if a bump cut it short at this minute.
 pub spec fn may_be_bumped(site: Site, held: Booking, minute: Size) -> Bool {
   route = site.route(held.robot, held.dock) else return false

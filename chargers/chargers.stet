@@ -103,6 +103,7 @@ spec fn keeps_the_rules(made: Plan) -> Bool {
 spec fn keeps_booking_rules(made: Plan) -> Bool {
   booking.docks_hold_one_robot(made.bookings)
     and booking.bumps_hand_over(made.bookings)
+    and booking.turns_hand_over(made.bookings)
     and booking.robots_make_one_trip_at_a_time(made.bookings)
     and every each in made.bookings {
       booking.follows_a_route(made.site, each)

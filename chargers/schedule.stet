@@ -27,6 +27,7 @@ pub type Schedule {
   claim every each in @bookings { forecast.follows_trip(@site, each, @levels, @activities) }
   claim booking.docks_hold_one_robot(@bookings)
   claim booking.bumps_hand_over(@bookings)
+  claim booking.turns_hand_over(@bookings)
   claim booking.robots_make_one_trip_at_a_time(@bookings)
   claim every each in @bookings { booking.follows_a_route(@site, each) }
   claim every each in @bookings { booking.is_within_reach(@site, @levels, each) }
