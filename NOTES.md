@@ -8,9 +8,6 @@
 - **Should a robot leave a dock to another that can use no other?** Today each takes the best dock
   for itself, in order of rank. So the second of two low robots can be stranded, while a dock that
   only the first could use stays empty.
-- **Should the reason for a partial charge be checked against the finished plan?** "Others need a
-  turn" and "it's needed at work" are what the planner expected when the robot left. The others may
-  then go to another dock, and leave this one empty. Saying so would need a new ending in the output.
 
 ## Rules that must always hold
 1. A dock holds one robot at a time, and only a robot that it can charge.
@@ -30,6 +27,7 @@
 11. Every dock is empty at the start and at the end of a plan.
 12. A robot is listed as stranded exactly when it's in its zone and unable to reach any dock, at the
     start of a minute of the shift or at the shift's end.
+13. When a booking ends because others need a turn, the next robot on that dock is another one.
 
 ## Other rules
 - One stranded robot is worse than any number below reserve.

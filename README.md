@@ -90,8 +90,10 @@ It plays the shift a minute at a time. In each minute:
 4. It's bumped if it's nearly full, its charging has slowed, and a robot that won't last the shift
    arrives. But first it gets its minimum charge, and gains more than its two drives use.
 
-"It's needed at work" is what the planner expected when the robot left. Later bookings may mean that
-it could have been spared after all.
+A charge that's cut short for others ends because "others need a turn" (`turn_over` in the JSON and
+the library) if the next booking on that dock is another robot's, and otherwise because "others were
+expected" (`turn_unused`). "It's needed at work" is what the planner expected when the robot left.
+Later bookings may mean that it could have been spared after all.
 
 It plays the shift with 32 settings, and keeps the plan with the fewest stranded robots, then the
 fewest below reserve, then the least missing work. Eight of the settings book as if no robot were
@@ -121,6 +123,8 @@ returns. The claims are on `plan`, in [chargers/chargers.stet](chargers/chargers
   charge, and is off the dock by the end of the shift.
 - A bumped robot is nearly full, and past the fastest part of a curve that slows. The robot that it
   gives way to plugs in there in that very minute.
+- When a booking ends because others need a turn, the next booking on that dock is another robot's.
+  When it ends because others were expected, the next is the same robot's, or there's none.
 
 **The predictions**
 - Every predicted level and activity follows from the input and the bookings. A robot on a trip is

@@ -122,10 +122,10 @@ fn audit_booking(given: Warehouse, made: Plan, each: Booking) {
       expect each.back_at < given.shift.minutes and needed_at(given, each.back_at) > 0
       expect can_work(given, each.robot, each.level_out - one_way)
     }
-    :turn_over => {
+    :turn_over | :turn_unused => {
       expect each.level_out < 100
       expect each.unplugs_at + given.rules.min_charge_minutes <= given.shift.minutes
-      expect is_handed_over(made, each)
+      expect is_handed_over(made, each) == (each.ending == :turn_over)
     }
     :bumped(newcomer) => audit_bump(given, made, each, newcomer, one_way)
   }

@@ -19,13 +19,14 @@ pub data Booking {
   ending: Ending,
 }
 
-// Why the robot is unplugged when it is. `needed` and `turn_over` say what the planner expected
-// when the robot left, which later bookings may change.
+// Why the robot is unplugged when it is. `needed` says what the planner expected when the robot
+// left, which later bookings may change.
 pub type Ending =
   | full
   | shift_over
-  | needed     // Too few robots would be working without it.
-  | turn_over  // Other robots need the dock before they run low.
+  | needed       // Too few robots would be working without it.
+  | turn_over    // It's cut short for other robots, and one of them has the dock next.
+  | turn_unused  // It's cut short for other robots, but none of them has the dock next.
   | bumped(by: Size)
 
 pub spec fn is_away(bookings: [Booking], robot: Int, minute: Int) -> Bool {
@@ -114,10 +115,12 @@ pub spec fn bumps_hand_over(bookings: [Booking]) -> Bool {
   }
 }
 
-// A turn is said to be over only if another robot takes the next one.
+// A turn is said to be over only if another robot takes the next one, and unused only if none does.
 pub spec fn turns_hand_over(bookings: [Booking]) -> Bool {
   every i, each in bookings {
-    if each.ending is :turn_over { is_followed_by_another(bookings, i) }
+    if each.ending is :turn_over | :turn_unused {
+      (each.ending is :turn_over) == is_followed_by_another(bookings, i)
+    }
   }
 }
 

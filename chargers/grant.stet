@@ -68,7 +68,7 @@ pub fn visit(current: Schedule, ahead: Outlook, using: Strategy, opening: Openin
 
   if turn_over_after(current, ahead, using, opening) is some(limit) and limit < minutes {
     minutes = limit
-    ending = :turn_over
+    ending = :turn_unused  // Until another robot books the dock.
   }
 
   minutes = max(min(minutes, to_full), opening.shortest)

@@ -62,7 +62,8 @@ spec fn points_to_latest(latest: [Size?], bookings: [Booking], key: fn(Booking) 
     }
 }
 
-// A request for a robot to leave now, and charge for this many minutes.
+// A request for a robot to leave now, and charge for this many minutes. Only the dock's next
+// booking can make its ending `bumped`, or change it from `turn_unused` to `turn_over`.
 pub data Visit { robot: Size, dock: Size, minutes: Size, ending: Ending }
 
 pub fn Schedule.new(take site: Site) -> Schedule {
@@ -129,6 +130,7 @@ pub fn Schedule.allows(self, visit: Visit) -> Bool {
 
   @trip(visit.robot) is none
     and visit.ending is not :bumped(_)
+    and visit.ending is not :turn_over
     and (@free_at(visit.dock) <= plugs_in_at
       or @bumped(visit.dock, plugs_in_at, visit.robot) is not none)
     and @site.rules.min_charge_minutes <= visit.minutes <= @site.shift.minutes - plugs_in_at
@@ -163,6 +165,10 @@ pub fn Schedule.book(edit self, visit: Visit) {
     // A bump changes only minutes that haven't been played.
     prove forecast.follows_trip(@site, shortened, @levels, @activities)
     @bookings[position] = shortened
+  } else if @latest_at_dock[visit.dock] is some(position)
+      and @bookings[position].ending is :turn_unused
+      and @bookings[position].robot != visit.robot {
+    @bookings[position].ending = :turn_over
   }
 
   @latest_at_dock[visit.dock] = @bookings.size

@@ -85,9 +85,10 @@ fn with_names(plan: Plan, each: booking.Booking) -> Booking {
 }
 
 table ending_name(ending: Ending) -> Str {
-  :full       => "full"
-  :shift_over => "shift_over"
-  :needed     => "needed"
-  :turn_over  => "turn_over"
-  :bumped(_)  => "bumped"
+  :full        => "full"
+  :shift_over  => "shift_over"
+  :needed      => "needed"
+  :turn_over   => "turn_over"
+  :turn_unused => "turn_unused"
+  :bumped(_)   => "bumped"
 }

@@ -37,4 +37,6 @@ test "each other ending has its name" {
   expect text(chargers.plan(given)).contains(`"level_out":72.000,"ending":"needed"`)
 
   expect text(chargers.plan(one_dock([25, 25, 25]))).contains(`"ending":"turn_over"`)
+  expect text(chargers.plan(samples.with_slow_dock([20, 20])))
+    .contains(`"level_out":43.000,"ending":"turn_unused"`)
 }

@@ -99,6 +99,7 @@ fn reason(plan: Plan, ending: Ending) -> Text {
     :shift_over => "the shift is over"
     :needed => "it's needed at work"
     :turn_over => "others need a turn"
+    :turn_unused => "others were expected"
     :bumped(newcomer) => "it's bumped by {name(plan, newcomer)}"
   }
 }
