@@ -1,6 +1,6 @@
 import json
 import ./battery { Step }
-import ./samples { at, from_example, one_dock, set_travel }
+import ./samples { at, from_example, one_dock, set_travel, with_slow_dock }
 import ./warehouse { Demand, Dock }
 import ./clock
 
@@ -353,4 +353,41 @@ test "a robot that drops out of reach just as the shift ends is listed as strand
   given.robots[0].level = 1.05
   expect plan(given).levels[5] == [1]
   expect plan(given).stranded == []
+}
+
+// Makes Lolek a lifter, which is like the example's tote, and so can use only D1.
+fn with_lifter(take given: Warehouse, waiting: Level = 0.01) -> Warehouse {
+  var lifter = from_example([]).models.get("tote") else panic("the example has a tote")
+  lifter.drain.waiting = waiting
+  given.models["lifter"] = lifter
+  given.robots[1].model = "lifter"
+  given
+}
+
+// The robot, the dock, the minute of plugging in and the level then, for those that leave at once.
+fn first_to_leave(made: Plan) -> List<(Size, Size, Size, Level)> {
+  leaving = made.bookings.filter(each => each.leaves_at == 0)
+  leaving.map(each => (each.robot, each.dock, each.plugs_in_at, each.level_in))
+}
+
+test "a robot leaves a dock to one that would be stranded without it" {
+  made = plan(with_lifter(with_slow_dock([1, 1])))
+  expect made.stranded == []
+  expect first_to_leave(made) == [(0, 1, 2, 0), (1, 0, 2, 0)]
+}
+
+test "a robot leaves a dock to one that would fall below reserve without it" {
+  made = plan(with_lifter(with_slow_dock([16, 16])))
+  expect made.below_reserve == []
+  expect first_to_leave(made) == [(0, 1, 2, 15), (1, 0, 2, 15)]
+}
+
+test "a robot leaves a dock to one that's still at work" {
+  var given = with_lifter(with_slow_dock([17, 18]))
+  given.demand[0].robots = 2
+  expect plan(given).below_reserve == []
+}
+
+test "a robot keeps the faster dock if leaving it would make the plan no better" {
+  expect first_to_leave(plan(with_lifter(with_slow_dock([20, 60])))) == [(0, 0, 2, 19)]
 }
