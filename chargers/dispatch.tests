@@ -1,0 +1,61 @@
+// Each of these generated warehouses is built around bookings that save every robot, so the planner
+// has to do as well.
+import random
+import ./battery { Level, Percent, Step }
+import ./chargers
+import ./samples { at, one_dock, set_travel }
+import ./warehouse { Dock, Drain, Model, Robot, Warehouse }
+
+// Adds a robot with a model and a zone of its own, which have its name. It has no dock yet, and its
+// drives use 1% a minute.
+fn add_robot(edit given: Warehouse, name: Str, level: Level, waiting: Level) {
+  given.models[name] = Model { drain: Drain { working: 0.5, driving: 1, waiting }, curves: Map() }
+  given.robots.push(Robot { name, model: name, zone: name, level })
+}
+
+fn set_rate(edit given: Warehouse, name: Str, kind: Str, per_minute: Int) {
+  edit model = given.models.get(name) else panic("the robot has been added")
+  model.curves[kind] = [Step { up_to: 100, per_minute: percent(per_minute) }]
+}
+
+fn percent(whole: Int) -> Percent { Percent.units(whole * 1000) }
+
+type Obstacle = no_curve | no_drive | too_far
+
+// Each robot can use the first few docks, at least up to the one with its own number. None of them
+// can wait for a minute and still get to a dock with `margin` left.
+fn with_a_dock_each(seed: u32, margin: Level) -> Warehouse {
+  var rng = random.new(seed)
+  var given = Warehouse { ..one_dock([]), docks: [], travel_minutes: Map() }
+  given.shift.minutes = 30
+  count = 2 + rng.below(4)
+  given.demand[0].robots = u32(rng.below(count + 1))
+  for dock in 0..count { given.docks.push(Dock { name: "D{dock}", kind: "D{dock}" }) }
+
+  for robot in 0..count {
+    name = "R{robot}"
+    drive = 1 + rng.below(5)
+    last_usable = robot + rng.below(count - robot)
+    add_robot(edit given, name, margin + percent(drive), waiting: 0.2)
+    for dock in 0..count {
+      obstacle: Obstacle? = if dock > last_usable { Obstacle.all[rng.below(3)] } else { none }
+      if obstacle != :no_curve { set_rate(edit given, name, "D{dock}", 1 + rng.below(3)) }
+      if obstacle != :no_drive {
+        set_travel(edit given, name, "D{dock}", if obstacle == :too_far { 16 } else { drive })
+      }
+    }
+  }
+
+  rng.shuffle(edit given.robots)
+  rng.shuffle(edit given.docks)
+  given
+}
+
+test "nobody is stranded when there's a dock for each robot" (seed: u32) {
+  expect chargers.plan(with_a_dock_each(seed, margin: 0)).stranded == []
+}
+
+test "nobody falls below reserve when there's a dock for each robot" (seed: u32) {
+  expect chargers.plan(with_a_dock_each(seed, margin: one_dock([]).rules.reserve)).below_reserve
+    == []
+}
