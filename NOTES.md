@@ -5,9 +5,6 @@
   working, though one at its reserve only waits. So a stopped robot that loses nothing by waiting can
   get the dock ahead of one that's stranded while it waits. The alternative is to rank by the
   predicted levels.
-- **Should a robot leave a dock to another that can use no other?** Today each takes the best dock
-  for itself, in order of rank. So the second of two low robots can be stranded, while a dock that
-  only the first could use stays empty.
 
 ## Rules that must always hold
 1. A dock holds one robot at a time, and only a robot that it can charge.
@@ -46,6 +43,10 @@
 - A robot that can't reach any dock is listed as stranded, and doesn't stop the plan. One whose
   docks are all too far to reach waits. One with no usable dock at all is listed from the start, and
   works down to its reserve.
+- A robot doesn't wait in order to leave a dock to another, but only takes a different one that it can
+  leave for at once. It spends its reserve on that drive only for a robot with no other choice.
+- A robot's choices, when docks are left to it, are those that are free and that it can reach with
+  its reserve. If there are none, they're the free ones that it can reach at all.
 - Robots that rank the same keep the input's order.
 - Charging has slowed once the level is past the curve's last fastest step, so a robot on a flat
   curve is never bumped. A minute's gain is the rate at the level where that minute began.

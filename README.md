@@ -95,9 +95,13 @@ the library) if the next booking on that dock is another robot's, and otherwise 
 expected" (`turn_unused`). "It's needed at work" is what the planner expected when the robot left.
 Later bookings may mean that it could have been spared after all.
 
-It plays the shift with 32 settings, and keeps the plan with the fewest stranded robots, then the
-fewest below reserve, then the least missing work. Eight of the settings book as if no robot were
+It plays the shift with 64 settings, and keeps the plan with the fewest stranded robots, then the
+fewest below reserve, then the least missing work. A quarter of the settings book as if no robot were
 needed, so a plan gives up the rush if that saves a robot's reserve.
+
+Usually each robot takes the dock that's best for itself. But when it makes a better plan, a robot
+with several free docks within reach takes the one that others can best do without, and so leaves a
+dock to a robot that can use no other.
 
 This is a heuristic, so a shortfall, a robot below reserve or a stranded one doesn't prove that no
 better plan exists. Sixty robots take about 0.2 s for eight hours, and 600 robots with 90 docks take

@@ -3,6 +3,7 @@ import ./battery { Level }
 import ./grant { Opening }
 import ./outlook { Outlook }
 import ./ranking
+import ./scarcity
 import ./schedule { Schedule }
 import ./strategy { Strategy }
 
@@ -18,8 +19,10 @@ data Offer {
 // Books the robots that should leave in the current minute.
 pub fn dispatch(edit current: Schedule, using: Strategy) {
   var is_claimed = List.filled(current.site.docks.size, false), ahead = Outlook(current, using)
-  for rank in ranking.rank(current) {
-    opening = best_opening(current, ahead, using, rank.robot, is_claimed) else continue
+  line = ranking.rank(current).map(rank => rank.robot)
+  for place, robot in line {
+    opening =
+      best_opening(current, ahead, using, robot, line[place + 1..], is_claimed) else continue
 
     // A robot claims its dock even if it's too early to leave. Otherwise a less urgent robot with
     // a longer drive would get the dock, just by having to leave sooner.
@@ -36,6 +39,7 @@ fn best_opening(
   ahead: Outlook,
   using: Strategy,
   robot: Size,
+  behind: [Size],
   is_claimed: [Bool],
 ) -> Opening? {
   claim if result is some(opening) { opening.is_bookable_when_due(current) }
@@ -54,7 +58,39 @@ fn best_opening(
     (offer.arrives_below_reserve, offer.opening.leaves_at, offer.bumps, offer.ready_at)
   })
 
-  best.opening
+  if not using.leaves_scarce_docks or best.opening.leaves_at > current.now() { return best.opening }
+
+  free = offers.filter(offer => offer.opening.leaves_at == current.now())
+  least_needed(current, ahead, free, behind, is_claimed)?.opening
+}
+
+// Returns the offer whose dock the other robots can best do without. The robot spends its reserve
+// on a longer drive only for one that has no other dock.
+fn least_needed(
+  current: Schedule,
+  ahead: Outlook,
+  offers: [Offer],
+  behind: [Size],
+  is_claimed: [Bool],
+) -> Offer? {
+  var rivals = copy behind
+  for robot in 0..current.site.robots.size {
+    if current.trip(robot) is not none { rivals.push(robot) }
+  }
+
+  on_offer = offers.map(offer => offer.opening.dock)
+  needs = scarcity.by_dock(current, ahead, rivals, on_offer, is_claimed)
+  offers.min_by(offer => {
+    need = needs[offer.opening.dock]
+    (
+      need.choices == 1,
+      offer.arrives_below_reserve,
+      -need.choices,
+      -need.place,
+      offer.bumps,
+      offer.ready_at,
+    )
+  })
 }
 
 fn offer_at(current: Schedule, ahead: Outlook, using: Strategy, robot: Size, dock: Size) -> Offer? {

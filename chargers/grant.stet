@@ -155,7 +155,7 @@ fn fair_turn(current: Schedule, ahead: Outlook, using: Strategy, opening: Openin
 }
 
 // A robot that's too flat to reach the dock isn't helped by other robots' turns being short.
-fn will_want(current: Schedule, ahead: Outlook, robot: Size, dock: Size) -> Bool {
+pub fn will_want(current: Schedule, ahead: Outlook, robot: Size, dock: Size) -> Bool {
   route = current.site.route(robot, dock) else return false
   can_reach = current.trip(robot) is not none or current.level(robot) >= route.cost
   can_reach and ahead.stops_at(robot) < current.site.shift.minutes

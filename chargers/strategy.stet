@@ -12,6 +12,8 @@ pub data Strategy {
   is_sparing: Bool = false,
   // Whether robots are kept at work for the demand. If not, they charge as if none were needed.
   heeds_demand: Bool = true,
+  // Whether a robot takes the free dock that others need least, and not the best one for itself.
+  leaves_scarce_docks: Bool = false,
 }
 
 // Returns how many robots the dispatcher tries to keep at work, when this many are needed.
@@ -19,8 +21,12 @@ pub fn Strategy.kept_at_work(self, needed: u32) -> u32 {
   if @heeds_demand { needed } else { 0 }
 }
 
-// The first one wins a tie. The last few set the demand aside, because the reserve outranks it.
-pub const all: List<Strategy> = [
+// The first one wins a tie, so a robot gives way to another only if that makes a better plan.
+pub const all: List<Strategy> =
+  basic + basic.map(base => Strategy { ..base, leaves_scarce_docks: true })
+
+// The last few set the demand aside, because the reserve outranks it.
+const basic: List<Strategy> = [
   Strategy { notice_minutes: 10 },
   Strategy { notice_minutes: 3 },
   Strategy { notice_minutes: 30 },
