@@ -95,7 +95,7 @@ the library) if the next booking on that dock is another robot's, and otherwise 
 expected" (`turn_unused`). "It's needed at work" is what the planner expected when the robot left.
 Later bookings may mean that it could have been spared after all.
 
-It plays the shift with 64 settings, and keeps the plan with the fewest stranded robots, then the
+It plays the shift with up to 64 settings, and keeps the plan with the fewest stranded robots, then the
 fewest below reserve, then the least missing work. A quarter of the settings book as if no robot were
 needed, so a plan gives up the rush if that saves a robot's reserve.
 

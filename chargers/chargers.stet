@@ -34,7 +34,9 @@ pub fn plan(given: Warehouse) -> Plan fails site.Problem {
   claim succeeds == site.fits_together(given)
   claim if succeeds { result.site.describes(given) and keeps_the_rules(result) }
   claim if succeeds {
-    every using in strategy.all { not is_better(plan_with(result.site, using), result) }
+    every using in strategy.all {
+      if plan_with(result.site, using) returns other { not is_better(other, result) }
+    }
   }
 
   checked = Site(given)
@@ -43,6 +45,7 @@ pub fn plan(given: Warehouse) -> Plan fails site.Problem {
     // None of the strategies that have been tried does better.
     invariant every i in 0..=done { not is_better(plan_with(checked, strategy.all[i]), best) }
 
+    if best.harm() == (0, 0, 0) { break }
     other = plan_with(checked, using)
     if other.harm() < best.harm() { best = other }
   }
