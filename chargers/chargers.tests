@@ -391,3 +391,16 @@ test "a robot leaves a dock to one that's still at work" {
 test "a robot keeps the faster dock if leaving it would make the plan no better" {
   expect first_to_leave(plan(with_lifter(with_slow_dock([20, 60])))) == [(0, 0, 2, 19)]
 }
+
+test "a robot that waiting would strand goes ahead of one that can wait, and keeps its rank" {
+  made = plan(with_lifter(from_example([2, 2.5]), waiting: 0.2))
+  expect made.stranded == []
+  expect made.bookings[0].robot == 1
+  expect made.ranking == [Rank { robot: 0, minutes_left: 2 }, Rank { robot: 1, minutes_left: 3 }]
+}
+
+test "a robot doesn't go ahead if that would make the plan no better" {
+  made = plan(with_lifter(from_example([2, 6]), waiting: 0.2))
+  expect made.stranded == []
+  expect made.bookings[0].robot == 0
+}
