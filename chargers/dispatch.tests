@@ -59,3 +59,43 @@ test "nobody falls below reserve when there's a dock for each robot" (seed: u32)
   expect chargers.plan(with_a_dock_each(seed, margin: one_dock([]).rules.reserve)).below_reserve
     == []
 }
+
+// Robots that have stopped work share one dock. Each can wait for the shortest useful charges of
+// those that were added before it, and little longer. They lose energy at different rates, though
+// none so fast that it needs a second charge. With `is_alike`, they drive and charge alike.
+fn with_time_for_each(seed: u32, count: Size, is_alike: Bool) -> Warehouse {
+  var rng = random.new(seed), given = one_dock([])
+  given.demand[0].robots = u32(rng.below(count + 1))
+
+  var free_at = 0, drive = 0, rate = 0
+  for robot in 0..count {
+    if robot == 0 or not is_alike {
+      drive = 1 + rng.below(6)
+      rate = 1 + rng.below(3)
+    }
+
+    name = "R{robot}"
+    waiting = Percent.units(1 + rng.below(80))
+    leaves_at = max(free_at - drive, 0)
+    add_robot(edit given, name, percent(drive) + waiting * (leaves_at + rng.below(15)), waiting)
+    set_rate(edit given, name, "fast", rate)
+    set_travel(edit given, name, "D1", drive)
+
+    // That's enough for the reserve, two drives and a minute's work.
+    free_at =
+      leaves_at + drive + max((11 + 2 * drive).ceil_div(rate), given.rules.min_charge_minutes)
+  }
+
+  rng.shuffle(edit given.robots)
+  given
+}
+
+test "nobody is stranded in a queue that has time for each robot" (seed: u32) {
+  expect chargers.plan(with_time_for_each(seed, count: 4, is_alike: true)).stranded == []
+}
+
+test "nobody is stranded behind a longer drive or a slower charge that could have waited" (
+  seed: u32,
+) {
+  expect chargers.plan(with_time_for_each(seed, count: 2, is_alike: false)).stranded == []
+}
