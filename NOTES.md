@@ -1,10 +1,9 @@
 # Notes
 
 ## Open questions
-- **Should the ranking allow for robots stopping work?** It counts the minutes as if each went on
-  working, though one at its reserve only waits. So a stopped robot that loses nothing by waiting can
-  get the dock ahead of one that's stranded while it waits. The alternative is to rank by the
-  predicted levels.
+- **Should a robot also go ahead when waiting would only cost it its reserve?** Today it goes ahead
+  only if waiting would strand it by the end of the shift. So it can fall below reserve behind one
+  that's below already, and that would lose nothing by waiting.
 
 ## Rules that must always hold
 1. A dock holds one robot at a time, and only a robot that it can charge.
@@ -47,6 +46,9 @@
   leave for at once. It spends its reserve on that drive only for a robot with no other choice.
 - A robot's choices, when docks are left to it, are those that are free and that it can reach with
   its reserve. If there are none, they're the free ones that it can reach at all.
+- Waiting would strand a robot if it can reach a dock now, but with no charge couldn't at the end of
+  the shift. Of several, the first to choose is the one that would be back first, if each left at its
+  last moment for its shortest charge at its nearest dock.
 - Robots that rank the same keep the input's order.
 - Charging has slowed once the level is past the curve's last fastest step, so a robot on a flat
   curve is never bumped. A minute's gain is the rate at the level where that minute began.

@@ -83,8 +83,8 @@ A `Warehouse` is a plain record, so you can also build one in code. `Plan` is de
 
 It plays the shift a minute at a time. In each minute:
 
-1. Robots are ranked by how soon they'd be unable to reach a dock, and choose docks in that order.
-   A robot leaves so as to arrive just as its dock comes free.
+1. Robots are ranked by how soon they'd be unable to reach a dock, and usually choose docks in that
+   order. A robot leaves so as to arrive just as its dock comes free.
 2. A robot goes only if enough others will be working while it's away, or it's about to stop anyway.
 3. Its charge is partial if it has to be back for a rush, or others need a turn before they run low.
 4. It's bumped if it's nearly full, its charging has slowed, and a robot that won't last the shift
@@ -95,13 +95,17 @@ the library) if the next booking on that dock is another robot's, and otherwise 
 expected" (`turn_unused`). "It's needed at work" is what the planner expected when the robot left.
 Later bookings may mean that it could have been spared after all.
 
-It plays the shift with up to 64 settings, and keeps the plan with the fewest stranded robots, then the
+It plays the shift with up to 128 settings, and keeps the plan with the fewest stranded robots, then the
 fewest below reserve, then the least missing work. A quarter of the settings book as if no robot were
 needed, so a plan gives up the rush if that saves a robot's reserve.
 
 Usually each robot takes the dock that's best for itself. But when it makes a better plan, a robot
 with several free docks within reach takes the one that others can best do without, and so leaves a
 dock to a robot that can use no other.
+
+Robots choose docks in another order only when that makes a better plan. Then those that waiting
+would strand before the shift is out go ahead of those that can wait, whatever their rank. The
+ranking that's printed and returned stays the same.
 
 This is a heuristic, so a shortfall, a robot below reserve or a stranded one doesn't prove that no
 better plan exists. Sixty robots take about 0.2 s for eight hours, and 600 robots with 90 docks take
@@ -146,7 +150,8 @@ returns. The claims are on `plan`, in [chargers/chargers.stet](chargers/chargers
 - A robot is listed as stranded exactly when it's in its zone and unable to reach any dock, at the
   start of a minute of the shift or at the shift's end, with the first such time.
 - No setting in chargers/strategy.stet gives a better plan, going by stranded robots, then robots
-  below reserve, then missing work.
+  below reserve, then missing work. That leaves out the settings that change the order of choosing,
+  in a warehouse where waiting can strand nobody. It's only tested that they'd change nothing there.
 
 **Where the proofs stop.** They don't say that the bookings are good ones, and a planner that booked
 nobody would meet them. `Schedule.bumped` is proved to offer a bump in every minute that the rules
@@ -163,6 +168,9 @@ the bookings, predictions and warnings again, and these rules too:
 - A plan is no worse, going by stranded robots and then robots below reserve, than it would be if no
   robot were needed.
 
-Examples test the choice of who charges and for how long, the other reasons given for ending a
+Other generated warehouses have a dock for each robot, or a queue with time for each. They test that
+robots leave docks to others and let others go ahead, so that all are saved.
+
+Examples test the choice of who charges and for how long, which reason is given for ending a
 charge, that a robot is bumped as soon as it may be, the reading of JSON and clock times, and the
 text, JSON and exit codes that the command gives.

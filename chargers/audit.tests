@@ -4,8 +4,13 @@ import random
 import ./battery { Level, Percent, Step }
 import ./booking { Booking }
 import ./chargers { Plan }
+import ./dispatch
+import ./ranking
+import ./rescue
 import ./samples { at }
-import ./schedule { Activity }
+import ./schedule { Activity, Schedule }
+import ./site { Site }
+import ./strategy { Strategy }
 import ./warehouse { Demand, Dock, Drain, Model, Robot, Rules, Shift, Warehouse }
 import ./warnings { BelowReserve, Shortfall, Stranded }
 
@@ -67,6 +72,24 @@ test "no demand makes a plan worse for stranding or for the reserve" (seed: u32)
     busy = chargers.plan(Warehouse { ..given, demand })
     expect (busy.stranded.size, busy.below_reserve.size)
       <= (quiet.stranded.size, quiet.below_reserve.size)
+  }
+}
+
+// That's why `plan` needn't try those strategies.
+test "rescuing changes nothing where it's said not to be needed" (seed: u32, is_extreme: Bool) {
+  var current = Schedule(Site(generate(seed, is_extreme)))
+  if rescue.may_be_needed(current.site) { return }
+
+  while current.now() < current.site.shift.minutes {
+    ranked = ranking.rank(current).map(rank => rank.robot)
+    for before in [ranked, ranked.reversed()] {
+      var line = copy before
+      rescue.reorder(edit line, current)
+      expect line == before
+    }
+
+    dispatch.dispatch(edit current, Strategy {})
+    current.advance()
   }
 }
 

@@ -7,6 +7,7 @@ import ./booking { Booking }
 import ./dispatch
 import ./forecast
 import ./ranking { Rank }
+import ./rescue
 import ./schedule { Activity, Schedule }
 import ./site { Site }
 import ./strategy { Strategy }
@@ -35,7 +36,9 @@ pub fn plan(given: Warehouse) -> Plan fails site.Problem {
   claim if succeeds { result.site.describes(given) and keeps_the_rules(result) }
   claim if succeeds {
     every using in strategy.all {
-      if plan_with(result.site, using) returns other { not is_better(other, result) }
+      if plan_with(result.site, using) returns other {
+        is_redundant(using, result.site) or not is_better(other, result)
+      }
     }
   }
 
@@ -43,9 +46,14 @@ pub fn plan(given: Warehouse) -> Plan fails site.Problem {
   var best = plan_with(checked, strategy.all[0])
   for done, using in strategy.all[1..] {
     // None of the strategies that have been tried does better.
-    invariant every i in 0..=done { not is_better(plan_with(checked, strategy.all[i]), best) }
+    invariant every i in 0..=done {
+      if plan_with(checked, strategy.all[i]) returns other {
+        is_redundant(strategy.all[i], checked) or not is_better(other, best)
+      }
+    }
 
     if best.harm() == (0, 0, 0) { break }
+    if using.rescues_first and not rescue.may_be_needed(checked) { continue }
     other = plan_with(checked, using)
     if other.harm() < best.harm() { best = other }
   }
@@ -91,6 +99,11 @@ spec fn is_better(one: Plan, other: Plan) -> Bool {
     one.shortfalls.sum(each => each.robot_minutes)
       < other.shortfalls.sum(each => each.robot_minutes)
   }
+}
+
+// With nobody to rescue, such a strategy would only repeat an earlier one's plan.
+spec fn is_redundant(using: Strategy, checked: Site) -> Bool {
+  using.rescues_first and not rescue.may_be_needed(checked)
 }
 
 spec fn keeps_the_rules(made: Plan) -> Bool {

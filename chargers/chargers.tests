@@ -404,3 +404,9 @@ test "a robot doesn't go ahead if that would make the plan no better" {
   expect made.stranded == []
   expect made.bookings[0].robot == 0
 }
+
+test "one plan can both let a robot go ahead and leave it its dock" {
+  made = plan(with_lifter(with_slow_dock([1, 2.5, 2]), waiting: 0.2))
+  expect made.stranded == []
+  expect first_to_leave(made) == [(0, 1, 2, 0), (1, 0, 2, 1.5)]
+}

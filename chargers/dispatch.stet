@@ -3,6 +3,7 @@ import ./battery { Level }
 import ./grant { Opening }
 import ./outlook { Outlook }
 import ./ranking
+import ./rescue
 import ./scarcity
 import ./schedule { Schedule }
 import ./strategy { Strategy }
@@ -19,7 +20,8 @@ data Offer {
 // Books the robots that should leave in the current minute.
 pub fn dispatch(edit current: Schedule, using: Strategy) {
   var is_claimed = List.filled(current.site.docks.size, false), ahead = Outlook(current, using)
-  line = ranking.rank(current).map(rank => rank.robot)
+  var line = ranking.rank(current).map(rank => rank.robot)
+  if using.rescues_first { rescue.reorder(edit line, current) }
   for place, robot in line {
     opening =
       best_opening(current, ahead, using, robot, line[place + 1..], is_claimed) else continue

@@ -1,4 +1,4 @@
-// The order in which robots get to choose a dock.
+// The order in which robots get to choose a dock, unless rescue.stet changes it.
 
 pub module
 

@@ -40,7 +40,8 @@ pub fn set_travel(edit given: Warehouse, zone: Str, dock: Str, minutes: clock.Mi
 
 const three_robots: Str = embed "../examples/three-robots.json"
 
-// The example with just its first robots, Bolek and then Lolek, at these levels. None is needed.
+// The example with just its first robots, of Bolek, Lolek and Tola, at these levels. None is
+// needed.
 pub fn from_example(levels: [Level]) -> Warehouse {
   var given = json.decode_strict<Warehouse>(three_robots)
   given.demand = [Demand { from: given.shift.starts_at, robots: 0 }]

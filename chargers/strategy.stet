@@ -14,6 +14,8 @@ pub data Strategy {
   heeds_demand: Bool = true,
   // Whether a robot takes the free dock that others need least, and not the best one for itself.
   leaves_scarce_docks: Bool = false,
+  // Whether robots that waiting would strand choose their docks first, whatever their rank.
+  rescues_first: Bool = false,
 }
 
 // Returns how many robots the dispatcher tries to keep at work, when this many are needed.
@@ -22,8 +24,10 @@ pub fn Strategy.kept_at_work(self, needed: u32) -> u32 {
 }
 
 // The first one wins a tie, so a robot gives way to another only if that makes a better plan.
-pub const all: List<Strategy> =
-  basic + basic.map(base => Strategy { ..base, leaves_scarce_docks: true })
+pub const all: List<Strategy> = basic
+  + basic.map(base => Strategy { ..base, leaves_scarce_docks: true })
+  + basic.map(base => Strategy { ..base, rescues_first: true })
+  + basic.map(base => Strategy { ..base, leaves_scarce_docks: true, rescues_first: true })
 
 // The last few set the demand aside, because the reserve outranks it.
 const basic: List<Strategy> = [

@@ -1,0 +1,42 @@
+// Another order for choosing docks. The ranking counts minutes of work, but a robot that has
+// stopped work is stranded by its waiting drain.
+import ./grant
+import ./schedule { Schedule }
+import ./site { Site }
+
+// Moves the robots that waiting would strand to the front of the line, with the one that's due back
+// first ahead. The rest keep their order.
+pub fn reorder(edit line: List<Size>, current: Schedule) {
+  line.sort_by_int(robot => due_back_at(current, robot) else Int.max_value())
+}
+
+// Returns when the robot would be back from its shortest charge at its nearest dock, if it left at
+// the last moment. Counting the trip lets a short one go ahead of a long one that can wait for it.
+// That's none if the robot can wait out the shift, or is past saving.
+fn due_back_at(current: Schedule, robot: Size) -> Int? {
+  site = current.site
+  details = site.robots[robot]
+  cost = try details.cheapest_drive
+  level = current.level(robot)
+  level_at_end = site.level_in_zone(robot, level, site.shift.minutes - current.now())
+  if not (level_at_end < cost <= level) { return none }
+
+  working = site.minutes_of_work(robot, level)
+  waiting = (site.level_in_zone(robot, level, working) - cost).units / details.drain.waiting.units
+  nearest = try details.routes.find_min_by(each => Int(each?.minutes else Int.max_value()))
+  route = current.route(robot, nearest)
+  charging =
+    try grant.shortest_charge(site, robot, route, level - cost, current.now() + route.minutes)
+  current.now() + working + waiting + charging + 2 * route.minutes
+}
+
+// A robot stops work with its reserve to spare, unless it starts with less. If a whole shift of
+// waiting can't use that up for any robot, `reorder` never changes the line.
+pub fn may_be_needed(site: Site) -> Bool {
+  site.robots.any(robot => {
+    robot.cheapest_drive is some(cost)
+      and 0
+        <= min(robot.level - cost, site.rules.reserve)
+        < robot.drain.waiting * site.shift.minutes
+  })
+}
