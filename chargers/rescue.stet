@@ -7,7 +7,8 @@ import ./site { Site }
 // Moves the robots that waiting would strand to the front of the line, with the one that's due back
 // first ahead. The rest keep their order.
 pub fn reorder(edit line: List<Size>, current: Schedule) {
-  line.sort_by_int(robot => due_back_at(current, robot) else Int.max_value())
+  due = List.filled_by(current.site.robots.size, robot => due_back_at(current, robot))
+  line.sort_by_int(robot => due[robot] else Int.max_value())
 }
 
 // Returns when the robot would be back from its shortest charge at its nearest dock, if it left at
@@ -34,9 +35,8 @@ fn due_back_at(current: Schedule, robot: Size) -> Int? {
 // waiting can't use that up for any robot, `reorder` never changes the line.
 pub fn may_be_needed(site: Site) -> Bool {
   site.robots.any(robot => {
-    robot.cheapest_drive is some(cost)
-      and 0
-        <= min(robot.level - cost, site.rules.reserve)
-        < robot.drain.waiting * site.shift.minutes
+    cost = robot.cheapest_drive else return false
+    spare = min(robot.level - cost, site.rules.reserve)
+    0 <= spare < robot.drain.waiting * site.shift.minutes
   })
 }
