@@ -95,9 +95,9 @@ the library) if the next booking on that dock is another robot's, and otherwise 
 expected" (`turn_unused`). "It's needed at work" is what the planner expected when the robot left.
 Later bookings may mean that it could have been spared after all.
 
-It plays the shift with up to 128 settings, and keeps the plan with the fewest stranded robots, then the
-fewest below reserve, then the least missing work. A quarter of the settings book as if no robot were
-needed, so a plan gives up the rush if that saves a robot's reserve.
+It plays the shift with up to 128 settings, and keeps the plan with the fewest stranded robots, then
+the fewest below reserve, then the least missing work. A quarter of the settings book as if no robot
+were needed, so a plan gives up the rush if that saves a robot's reserve.
 
 Usually each robot takes the dock that's best for itself. But when it makes a better plan, a robot
 with several free docks within reach takes the one that others can best do without, and so leaves a
@@ -108,9 +108,12 @@ would strand before the shift is out go ahead of those that can wait, whatever t
 ranking that's printed and returned stays the same.
 
 This is a heuristic, so a shortfall, a robot below reserve or a stranded one doesn't prove that no
-better plan exists. Sixty robots take about 0.2 s for eight hours, and 600 robots with 90 docks take
-about 30 s for a whole day. The time also grows with the steps in a curve: with 100 in each, sixty
-robots take about 2 s.
+better plan exists.
+
+Planning stops at the first plan in which nothing goes wrong, so the sixty-robot example takes about
+0.02 s. If there's no such plan, sixty robots take about 0.5 s for eight hours, or twice that if
+waiting could strand one of them. In that slowest case, they take about 11 s with 100 steps in each
+curve, and 600 robots with 90 docks take about four minutes for a whole day.
 
 ## What's proved, and what's tested
 
