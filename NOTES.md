@@ -1,15 +1,13 @@
 # Notes
 
 ## Open questions
-- **Should a robot also go ahead when waiting would only cost it its reserve?** Today it goes ahead
-  only if waiting would strand it by the end of the shift. So it can fall below reserve behind one
-  that's below already, and that would lose nothing by waiting.
+None.
 
 ## Rules that must always hold
 1. A dock holds one robot at a time, and only a robot that it can charge.
 2. No robot is sent to a dock that it lacks the energy to reach, or left without the energy to drive back.
 3. No robot is bumped, or otherwise unplugged, before its minimum charge. That's a time on the dock,
-   `min_charge_minutes`, and every booking gets it.
+   `min_charge_minutes`, and every booking gets it, counting any minutes before the plan.
 4. Only a nearly full robot whose charging has slowed is bumped.
 5. No robot is booked in two places at once.
 6. Every robot that's predicted to fall below reserve is named, and no other.
@@ -18,20 +16,28 @@
    The trip has to pay for itself: it gains strictly more than its two drives use, and the whole
    drive back counts, even if it ends after the shift.
 9. A nearly full robot whose charging has slowed can be bumped, once it has had its minimum charge
-   and its trip has paid for itself.
+   and its trip has paid for itself. For one that starts on a dock, that's once rule 15 is met.
 10. No robot works into its reserve, even when too few are working.
-11. Every dock is empty at the start and at the end of a plan.
+11. Every dock is empty at the end of a plan, and at the start unless a robot is given as on it.
 12. A robot is listed as stranded exactly when it's in its zone and unable to reach any dock, at the
     start of a minute of the shift or at the shift's end.
 13. When a booking ends because others need a turn, the next robot on that dock is another one.
+14. No robot is on a dock in a minute when it's closed.
+15. A robot that starts on a dock has it to itself until it has had its minimum charge, counting the
+    minutes before the plan, and can drive to its zone and to that dock again.
+16. A booking ends because the dock closes exactly when it ends as its dock closes, and the robot
+    isn't full.
+17. A warehouse that uses neither `closed` nor `on_dock` gets exactly the plan that it got before
+    those fields were added.
 
 ## Other rules
 - One stranded robot is worse than any number below reserve.
 - The reserve outranks the rush. Of two plans that strand as many robots, the one with fewer below
   reserve wins, however much more work it misses. An engineer who'd accept a dip can set a lower
   reserve.
+- A robot doesn't go ahead of a more urgent one merely to save its reserve.
 - A charge isn't cut short for a rush that will be over before the robot is back, or for a turn that
-  wouldn't fit in the shift.
+  wouldn't fit before the dock closes or the shift ends.
 - Every robot that can work is predicted to work, even when fewer are needed.
 - A robot stops work when another minute would leave it unable to reach its nearest dock with its
   reserve. It then waits in its zone, and its `waiting` drain can still take it below reserve.
@@ -55,7 +61,13 @@
 - Nobody is bumped for a robot that's nearly full itself.
 - The planner doesn't bump a robot that would get back too low to work.
 - Until a robot may be bumped, the newcomer waits its turn or uses another dock.
-- No charge starts unless its minimum fits in the shift, but the drive back may end after it.
+- No charge starts unless it can have its minimum, and pay for its trip, before the dock next closes
+  or the shift ends. The drive back may end after the shift.
+- A dock that's closed all shift counts as left out, even in the report's count of docks. Any other
+  counts as a dock to reach, for the ranking, for when a robot stops work, and for who's stranded.
+- The part of a closed period that's past the shift's end is ignored, even in a 24-hour shift.
+- A robot that starts on a dock is ranked by its level, and is neither working nor stranded there.
+  That one charge needn't pay for its drives.
 - Robots that can be spared keep charging to the end of the shift, but the plan promises no level
   for the next one.
 - Clock times are the start plus the minutes elapsed, with no allowance for a change to or from
