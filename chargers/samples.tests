@@ -2,7 +2,7 @@
 import json
 import ./battery { Level, Step }
 import ./clock { ClockTime }
-import ./warehouse { Demand, Dock, Drain, Model, Robot, Rules, Shift, Warehouse }
+import ./warehouse { Closure, Demand, Dock, Drain, Model, Robot, Rules, Shift, Warehouse }
 
 // Returns the time at this minute of the sample shift, which starts at 12:00.
 pub fn at(minute: Size) -> ClockTime { ClockTime { since_midnight: 12 * 60 }.plus(minute) }
@@ -36,6 +36,10 @@ pub fn one_dock(levels: [Level]) -> Warehouse {
 
 pub fn set_travel(edit given: Warehouse, zone: Str, dock: Str, minutes: clock.Minutes) {
   given.travel_minutes.get_or_insert(zone, Map()).put(dock, minutes)
+}
+
+pub fn close(edit given: Warehouse, dock: Size, from: Size, minutes: warehouse.Period) {
+  given.docks[dock].closed.push(Closure { from: given.shift.starts_at.plus(from), minutes })
 }
 
 const three_robots: Str = embed "../examples/three-robots.json"

@@ -5,16 +5,20 @@ pub module
 
 import ./battery { Curve, Level, Percent }
 import ./clock { ClockTime, Minutes }
+import ./hours { Hours }
 import ./warehouse { Demand, Dock, Drain, Rules, Shift, Warehouse }
 
 pub type Site {
   pub readonly shift: Shift,
   pub readonly rules: Rules,
   pub readonly docks: List<Dock>,
+  pub readonly hours: List<Hours>,  // By dock.
   pub readonly robots: List<Robot>,
   pub readonly needed: List<u32>,  // How many robots have to be working in each minute.
 }
   claim @needed.size == @shift.minutes
+  claim @hours.size == @docks.size
+    and every dock, open in @hours { open.shift == @shift and open.dock == @docks[dock] }
   claim every robot in @robots { is_cheapest(robot.cheapest_drive, robot.routes) }
   claim every robot in @robots {
     every each in robot.routes {
@@ -46,6 +50,7 @@ pub type Problem =
   | no_demand_at_start(ClockTime)
   | repeated_demand(ClockTime)
   | demand_outside_shift(ClockTime)
+  | closed_outside_shift(dock: Text, from: ClockTime)
 
 pub Problem is Shown {
   fn text(self) -> Text {
@@ -58,6 +63,7 @@ pub Problem is Shown {
       :no_demand_at_start(time) => "there's no demand from {time}, when the shift starts"
       :repeated_demand(time) => "there are two demands from {time}"
       :demand_outside_shift(time) => "the demand from {time} is outside the shift"
+      :closed_outside_shift(dock, time) => "dock {dock} is closed from {time}, outside the shift"
     }
   }
 }
@@ -68,6 +74,8 @@ pub fn Site.new(given: Warehouse) -> Site fails Problem {
   claim if succeeds { result.describes(given) }
 
   check_names(given)
+  check_closures(given)
+  open = given.docks.map(dock => Hours(given.shift, dock, given.rules.min_charge_minutes))
   var robots = List<Robot>()
   for done, robot in given.robots {
     invariant robots.size == done
@@ -80,6 +88,7 @@ pub fn Site.new(given: Warehouse) -> Site fails Problem {
     shift: given.shift,
     rules: given.rules,
     docks: given.docks,
+    hours: open,
     robots,
     needed: needed_by_minute(given.shift, given.demand),
   }
@@ -169,6 +178,18 @@ fn check_names(given: Warehouse) {
   }
 }
 
+fn check_closures(given: Warehouse) {
+  claim succeeds == closures_fit(given)
+
+  for dock in given.docks {
+    for period in dock.closed {
+      if given.shift.starts_at.minutes_until(period.from) >= given.shift.minutes {
+        fail Problem.closed_outside_shift(dock.name, period.from)
+      }
+    }
+  }
+}
+
 fn look_up(given: Warehouse, robot: warehouse.Robot) -> Robot {
   claim succeeds == (given.models.has(robot.model) and given.travel_minutes.has(robot.zone))
   claim if succeeds { result.describes(given, robot) }
@@ -227,9 +248,12 @@ fn needed_by_minute(shift: Shift, demand: [Demand]) -> List<u32> {
 
 // The warehouse has none of the faults that a Problem stands for.
 pub spec fn fits_together(given: Warehouse) -> Bool {
-  names_fit(given) and demand_fits(given.shift, given.demand) and every robot in given.robots {
-    given.models.has(robot.model) and given.travel_minutes.has(robot.zone)
-  }
+  names_fit(given)
+    and closures_fit(given)
+    and demand_fits(given.shift, given.demand)
+    and every robot in given.robots {
+      given.models.has(robot.model) and given.travel_minutes.has(robot.zone)
+    }
 }
 
 spec fn names_fit(given: Warehouse) -> Bool {
@@ -240,6 +264,14 @@ spec fn names_fit(given: Warehouse) -> Bool {
         any dock in given.docks { dock.name == name }
       }
     }
+}
+
+spec fn closures_fit(given: Warehouse) -> Bool {
+  every dock in given.docks {
+    every each in dock.closed {
+      given.shift.starts_at.minutes_until(each.from) < given.shift.minutes
+    }
+  }
 }
 
 spec fn demand_fits(shift: Shift, demand: [Demand]) -> Bool {

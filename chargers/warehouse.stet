@@ -42,7 +42,11 @@ pub data Model {
 // The percentage of the battery that's used in a minute.
 pub data Drain { working: Rate, driving: Level, waiting: Level }
 
-pub data Dock { name: Name, kind: Text }
+pub data Dock { name: Name, kind: Text, closed: List<Closure> = [] }
+
+// A time when a dock is out of service. It may overlap another, or run past the end of the shift.
+pub data Closure { from: ClockTime, minutes: Period }
+
 pub data Robot { name: Name, model: Text, zone: Text, level: Level }
 
 pub Warehouse is Json

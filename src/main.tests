@@ -82,6 +82,31 @@ test "parts that don't fit together are refused, with which ones" with scenarios
   })
 }
 
+const fast = `"type": "fast"`
+
+// What to put in place of `fast`, to close D1.
+fn closed(from: Str, minutes: Int) -> Text {
+  "{fast}, \"closed\": [\{ \"from\": \"{from}\", \"minutes\": {minutes} }]"
+}
+
+test "a closed period has to begin in the shift, and last from a minute to a day" with scenarios {
+  with_tool(() => {
+    for from in ["12:59", "15:00"] {
+      expect_refusal(fast, closed(from, 30), "dock D1 is closed from {from}, outside the shift")
+    }
+
+    for minutes in [0, 1441] {
+      expect_refusal(
+        fast,
+        closed("13:20", minutes),
+        `"docks[0].closed[0].minutes": must be 1 to 1440`,
+      )
+    }
+
+    expect run_command("", input: three_robots.replace(fast, closed("14:59", 1440))).exit_code == 0
+  })
+}
+
 test "a missing file is refused" with scenarios {
   with_tool(() => {
     expect run_command("x")

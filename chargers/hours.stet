@@ -1,0 +1,74 @@
+// When a dock is open. The planner asks for every robot in every minute, so the answers are worked
+// out once, however many periods the dock is closed for.
+
+pub module
+
+import ./clock { Minutes }
+import ./warehouse { Dock, Period, Shift }
+
+pub type Hours {
+  pub readonly shift: Shift,
+  pub readonly dock: Dock,
+  // Both are by minute of the shift.
+  closings: List<Minutes>,
+  waits: List<Minutes>,
+}
+  claim @closings.size == @shift.minutes
+  claim every minute, closing in @closings { is_next_closing(@shift, @dock, minute, closing) }
+
+pub fn Hours.new(shift: Shift, dock: Dock, min_charge_minutes: Period) -> Hours {
+  claim result.shift == shift and result.dock == dock
+
+  var closings = List<Minutes>.filled(shift.minutes, 0), closing: Minutes = shift.minutes
+  var waits = List<Minutes>.filled(shift.minutes, 0), start: Minutes = shift.minutes
+  for minute in reverse 0..shift.minutes {
+    invariant closings.size == shift.minutes and is_next_closing(shift, dock, minute, closing)
+    invariant every later in minute..shift.minutes {
+      is_next_closing(shift, dock, later, closings[later])
+    }
+
+    if dock.closed.any(
+      each => 0 <= minute - shift.starts_at.minutes_until(each.from) < each.minutes
+    ) {
+      closing = minute
+    } else if closing == shift.minutes or closing - minute >= min_charge_minutes {
+      start = minute
+    }
+
+    closings[minute] = closing
+    waits[minute] = start - minute
+  }
+
+  Hours { shift, dock, closings, waits }
+}
+
+// Returns the first minute from this one on in which the dock is closed, or the end of the shift.
+pub fn Hours.open_until(self, minute: Size) -> Minutes {
+  claim is_next_closing(@shift, @dock, minute, result)
+
+  if minute < @closings.size { @closings[minute] } else { @shift.minutes }
+}
+
+// Returns the first minute from this one on at which a minimum charge wouldn't run into a closed
+// period. It may still run past the end of the shift.
+pub fn Hours.next_start(self, minute: Size) -> Size {
+  if minute < @waits.size { minute + @waits[minute] } else { minute }
+}
+
+// What the engineer's periods mean, for a minute of the shift.
+pub spec fn is_closed(shift: Shift, dock: Dock, minute: Int) -> Bool {
+  minute < shift.minutes and any period in dock.closed {
+    shift.starts_at.minutes_until(period.from)
+      <= minute
+      < shift.starts_at.minutes_until(period.from) + period.minutes
+  }
+}
+
+pub spec fn is_open_between(shift: Shift, dock: Dock, from: Int, until: Int) -> Bool {
+  every minute in from..until { not is_closed(shift, dock, minute) }
+}
+
+pub spec fn is_next_closing(shift: Shift, dock: Dock, from: Int, closing: Int) -> Bool {
+  is_open_between(shift, dock, from, closing)
+    and (closing == shift.minutes or (closing >= from and is_closed(shift, dock, closing)))
+}
