@@ -22,6 +22,10 @@ test "a plan plays out as it predicts, with extreme numbers" (seed: u32) {
   audit(generate(seed, is_extreme: true))
 }
 
+test "a plan plays out as it predicts, when docks close" (seed: u32, is_extreme: Bool) {
+  audit(with_closures(generate(seed, is_extreme), seed))
+}
+
 // These robots could be bumped soon after they plug in, while their trips have gained little.
 test "a plan plays out as it predicts, when robots start just short of nearly full" (seed: u32) {
   var given = generate(seed, is_extreme: false)
@@ -127,6 +131,10 @@ fn audit_booking(given: Warehouse, made: Plan, each: Booking) {
   expect each.plugs_in_at - each.leaves_at == drive and each.back_at - each.unplugs_at == drive
   expect each.unplugs_at - each.plugs_in_at >= given.rules.min_charge_minutes
   expect each.unplugs_at <= given.shift.minutes
+  for minute in each.plugs_in_at..each.unplugs_at { expect is_open(given, each.dock, minute) }
+  ends_at_closing =
+    each.unplugs_at < given.shift.minutes and not is_open(given, each.dock, each.unplugs_at)
+  expect (each.ending == :dock_closes) == (ends_at_closing and each.level_out < 100)
 
   one_way = model_of(given, each.robot).drain.driving * drive
   expect each.level_out - each.level_in > one_way * 2
@@ -140,6 +148,7 @@ fn audit_booking(given: Warehouse, made: Plan, each: Booking) {
   match each.ending {
     :full => expect each.level_out == 100
     :shift_over => expect each.unplugs_at == given.shift.minutes
+    :dock_closes => {}
     :needed => {
       expect each.level_out < 100
       expect each.back_at < given.shift.minutes and needed_at(given, each.back_at) > 0
@@ -148,6 +157,10 @@ fn audit_booking(given: Warehouse, made: Plan, each: Booking) {
     :turn_over | :turn_unused => {
       expect each.level_out < 100
       expect each.unplugs_at + given.rules.min_charge_minutes <= given.shift.minutes
+      for later in 0..given.rules.min_charge_minutes {
+        expect is_open(given, each.dock, each.unplugs_at + later)
+      }
+
       expect is_handed_over(made, each) == (each.ending == :turn_over)
     }
     :bumped(newcomer) => audit_bump(given, made, each, newcomer, one_way)
@@ -270,6 +283,16 @@ fn needed_at(given: Warehouse, minute: Size) -> Int {
   panic("a demand starts with the shift")
 }
 
+fn is_open(given: Warehouse, dock: Size, minute: Size) -> Bool {
+  given.docks[dock].closed.all(period => {
+    for since in 0..min(period.minutes, minute + 1) {
+      if period.from == at(minute - since) { return false }
+    }
+
+    true
+  })
+}
+
 fn model_of(given: Warehouse, robot: Size) -> read Model {
   given.models.get(given.robots[robot].model) else panic("the model exists")
 }
@@ -380,6 +403,18 @@ fn generate(seed: u32, is_extreme: Bool) -> Warehouse {
     robots = u32(dice.number(0, given.robots.size, Int(u32.max_value())))
     given.demand.push(Demand { from: at(minute), robots })
     minute += dice.number(1, 90, 200)
+  }
+
+  given
+}
+
+fn with_closures(take given: Warehouse, seed: u32) -> Warehouse {
+  var dice = Dice { rng: random.new(~seed), is_extreme: true }
+  for dock in 0..given.docks.size {
+    for _ in 0..dice.number(0, 2, 4) {
+      from = dice.number(0, given.shift.minutes - 1, given.shift.minutes - 1)
+      samples.close(edit given, dock, from, minutes: dice.number(1, 40, 1440))
+    }
   }
 
   given

@@ -3,6 +3,7 @@
 pub module
 
 import ./battery { Level }
+import ./hours
 import ./site { Site }
 
 // Times are minutes of the shift. The robot holds the dock from `plugs_in_at` until just before
@@ -24,6 +25,7 @@ pub data Booking {
 pub type Ending =
   | full
   | shift_over
+  | dock_closes  // Its dock closes in that very minute, and it isn't full.
   | needed       // Too few robots would be working without it.
   | turn_over    // It's cut short for other robots, and one of them has the dock next.
   | turn_unused  // It's cut short for other robots, but none of them has the dock next.
@@ -77,6 +79,23 @@ pub spec fn follows_its_curve(site: Site, booking: Booking) -> Bool {
 
 pub spec fn gets_minimum_charge(site: Site, booking: Booking) -> Bool {
   booking.plugs_in_at + site.rules.min_charge_minutes <= booking.unplugs_at <= site.shift.minutes
+}
+
+pub spec fn is_within_open_hours(site: Site, booking: Booking) -> Bool {
+  site.docks.get(booking.dock) is some(dock)
+    and hours.is_open_between(site.shift, dock, booking.plugs_in_at, booking.unplugs_at)
+}
+
+// A booking that ends just as its dock closes says so, unless the robot is full. No other does.
+pub spec fn says_if_dock_closes(site: Site, booking: Booking) -> Bool {
+  dock = site.docks.get(booking.dock) else return false
+  if not hours.is_closed(site.shift, dock, booking.unplugs_at) {
+    booking.ending is not :dock_closes
+  } else if booking.level_out == battery.full {
+    booking.ending is :full
+  } else {
+    booking.ending is :dock_closes
+  }
 }
 
 // The charge gains more than both drives use, even if the drive back ends after the shift.

@@ -126,6 +126,8 @@ spec fn keeps_booking_rules(made: Plan) -> Bool {
         and booking.is_within_reach(made.site, made.levels, each)
         and booking.follows_its_curve(made.site, each)
         and booking.gets_minimum_charge(made.site, each)
+        and booking.is_within_open_hours(made.site, each)
+        and booking.says_if_dock_closes(made.site, each)
         and booking.pays_for_itself(made.site, each)
         and booking.gets_back_with_more(made.site, made.levels, each)
         and booking.is_bumped_fairly(made.site, each)

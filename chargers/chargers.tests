@@ -410,3 +410,64 @@ test "one plan can both let a robot go ahead and leave it its dock" {
   expect made.stranded == []
   expect first_to_leave(made) == [(0, 1, 2, 0), (1, 0, 2, 1.5)]
 }
+
+// The example, with D1 closed from this minute of the shift.
+fn with_closure(levels: [Level], from: Size, minutes: warehouse.Period) -> Warehouse {
+  var given = from_example(levels)
+  samples.close(edit given, dock: 0, from, minutes)
+  given
+}
+
+test "a robot is unplugged as its dock closes, and isn't stranded by that" {
+  made = plan(with_closure([14], from: 20, minutes: 100))
+  expect made.bookings == [
+    Booking {
+      robot: 0,
+      dock: 0,
+      leaves_at: 0,
+      plugs_in_at: 2,
+      unplugs_at: 20,
+      back_at: 22,
+      level_in: 13,
+      level_out: 49,
+      ending: :dock_closes,
+    },
+  ]
+
+  expect made.stranded == []
+
+  var in_two = with_closure([14], from: 60, minutes: 600)
+  samples.close(edit in_two, dock: 0, from: 20, minutes: 50)
+  expect plan(in_two).bookings == made.bookings and plan(in_two).levels == made.levels
+}
+
+test "a robot whose minimum wouldn't fit drives so as to plug in as the dock reopens" {
+  first = plan(with_closure([14], from: 11, minutes: 19)).bookings[0]
+  expect (first.leaves_at, first.plugs_in_at, first.level_in) == (28, 30, 12.72)
+}
+
+test "a minimum charge may end just as the dock closes" {
+  first = plan(with_closure([14], from: 12, minutes: 18)).bookings[0]
+  expect (first.plugs_in_at, first.unplugs_at, first.level_out) == (2, 12, 33)
+}
+
+test "no charge starts that couldn't pay for its trip before the dock closes" {
+  // Its drives use 20%, which ten minutes only just make up for.
+  for (from, plugs_in_at) in [(30, 40), (31, 20)] {
+    var given = with_closure([14], from, minutes: 10)
+    set_travel(edit given, "north", "D1", 20)
+    expect plan(given).bookings[0].plugs_in_at == plugs_in_at
+  }
+}
+
+test "a robot that's full just as its dock closes is said to be full" {
+  for (from, ending) in [(73, booking.Ending.dock_closes), (74, :full)] {
+    first = plan(with_closure([14], from, minutes: 10)).bookings[0]
+    expect (first.unplugs_at, first.ending) == (from, ending)
+  }
+}
+
+test "nobody gives way to a robot whose minimum wouldn't fit before the dock closes" {
+  expect turns(with_closure([14, 14], from: 22, minutes: 100)) == [(0, 2, 12), (1, 12, 22)]
+  expect turns(with_closure([14, 14], from: 21, minutes: 100)) == [(0, 2, 21)]
+}

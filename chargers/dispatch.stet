@@ -114,7 +114,8 @@ fn offer_at(current: Schedule, ahead: Outlook, using: Strategy, robot: Size, doc
     return none
   }
 
-  shortest = try grant.shortest_charge(site, robot, route, level_in, plugs_in_at)
+  minutes_left = site.hours[dock].open_until(plugs_in_at) - plugs_in_at
+  shortest = try grant.shortest_charge(site, robot, route, level_in, minutes_left)
   is_missed =
     ahead.first_missed(robot, leaves_at, plugs_in_at + shortest + route.minutes) is not none
   is_urgent = minutes_of_work <= using.notice_minutes and ahead.stops_at(robot) < site.shift.minutes
@@ -141,7 +142,8 @@ fn earliest_start(
   claim result >= current.free_at(dock) or current.bumped(dock, result, robot) is not none
 
   site = current.site
-  held = current.latest_at(dock) else return arrival
+  open = site.hours[dock]
+  held = current.latest_at(dock) else return open.next_start(arrival)
 
   // Nobody is bumped for a robot that's nearly full itself, or that will last the shift anyway.
   if current.level(robot) < site.rules.nearly_full and ahead.stops_at(robot) < site.shift.minutes {
@@ -149,9 +151,10 @@ fn earliest_start(
     worth_the_trip = max(route.gainful_level(held.level_in), site.useful_level(held.robot, route))
     level = max(site.bumping_level(route), worth_the_trip)
     minutes = battery.minutes_to_reach(route.curve, held.level_in, level)
-    start = max(arrival, held.plugs_in_at + max(minutes, site.rules.min_charge_minutes))
+    start =
+      open.next_start(max(arrival, held.plugs_in_at + max(minutes, site.rules.min_charge_minutes)))
     if current.bumped(dock, start, robot) is not none { return start }
   }
 
-  max(arrival, held.unplugs_at)
+  open.next_start(max(arrival, held.unplugs_at))
 }

@@ -22,25 +22,30 @@ pub spec fn Opening.is_bookable_when_due(self, current: Schedule) -> Bool {
       and @plugs_in_at == @leaves_at + route.minutes
       and @robot < current.levels[current.now()].size
       and @level_in == current.level(@robot) - route.cost
-      and current.allows(Visit { robot: @robot, dock: @dock, minutes: @shortest, ending: :full })
+      and current.trip(@robot) is none
+      and (current.free_at(@dock) <= @plugs_in_at
+        or current.bumped(@dock, @plugs_in_at, @robot) is not none)
+      and @shortest >= current.site.rules.min_charge_minutes
+      and current.site.hours.get(@dock) is some(open)
+      and @plugs_in_at + @shortest <= open.open_until(@plugs_in_at)
+      and battery.after_minutes(route.curve, @level_in, @shortest) >= route.gainful_level(@level_in)
   }
 }
 
 // Returns the fewest minutes that are worth the trip: the minimum charge, and enough for the robot
-// to come back with more than it left with, and fit to work if the shift has time for that.
+// to come back with more than it left with, and fit to work if there's time for that.
 pub fn shortest_charge(
   site: Site,
   robot: Size,
   route: Route,
   level_in: Level,
-  plugs_in_at: Size,
+  minutes_left: Int,
 ) -> Size? {
   claim if result is some(minutes) {
-    site.rules.min_charge_minutes <= minutes <= site.shift.minutes - plugs_in_at
+    site.rules.min_charge_minutes <= minutes <= minutes_left
       and battery.charged(route.curve, level_in, minutes) >= route.gainful_level(level_in)
   }
 
-  minutes_left = site.shift.minutes - plugs_in_at
   if minutes_left < site.rules.min_charge_minutes { return none }
 
   gainful = try Level.of(route.gainful_level(level_in))
@@ -57,9 +62,9 @@ pub fn visit(current: Schedule, ahead: Outlook, using: Strategy, opening: Openin
 
   route = current.route(opening.robot, opening.dock)
   to_full = battery.minutes_to_reach(route.curve, opening.level_in, battery.full)
-  minutes_left = current.site.shift.minutes - opening.plugs_in_at
+  open = current.site.hours[opening.dock]
 
-  var minutes = minutes_left
+  var minutes = open.open_until(opening.plugs_in_at) - opening.plugs_in_at
   var ending = Ending.shift_over
   if needed_after(current, ahead, opening) is some(limit) and limit < minutes {
     minutes = limit
@@ -72,7 +77,12 @@ pub fn visit(current: Schedule, ahead: Outlook, using: Strategy, opening: Openin
   }
 
   minutes = max(min(minutes, to_full), opening.shortest)
-  if minutes >= to_full { ending = :full }
+  if battery.charged(route.curve, opening.level_in, minutes) == battery.full {
+    ending = :full
+  } else if open.is_closed_at(opening.plugs_in_at + minutes) {
+    ending = :dock_closes
+  }
+
   proof battery.longer_charge_is_no_lower(route.curve, opening.level_in, opening.shortest, minutes)
   Visit { robot: opening.robot, dock: opening.dock, minutes, ending }
 }
@@ -120,8 +130,10 @@ fn turn_over_after(current: Schedule, ahead: Outlook, using: Strategy, opening: 
   var turn = max(max(fair * using.turn_percent / 100, using.shortest_turn), opening.shortest)
   if using.is_sparing { turn = min(turn, to_last_the_shift(current, opening)) }
 
-  // Nobody can have a turn once a minimum charge no longer fits in the shift.
-  left_for_others = current.site.shift.minutes - (opening.plugs_in_at + turn)
+  // Nobody can have a turn once a minimum charge no longer fits in the shift, or before the dock
+  // closes.
+  open_until = current.site.hours[opening.dock].open_until(opening.plugs_in_at)
+  left_for_others = open_until - (opening.plugs_in_at + turn)
   if left_for_others >= current.site.rules.min_charge_minutes { turn } else { none }
 }
 

@@ -49,6 +49,12 @@ pub fn Hours.open_until(self, minute: Size) -> Minutes {
   if minute < @closings.size { @closings[minute] } else { @shift.minutes }
 }
 
+pub fn Hours.is_closed_at(self, minute: Size) -> Bool {
+  claim result == is_closed(@shift, @dock, minute)
+
+  minute < @shift.minutes and @open_until(minute) == minute
+}
+
 // Returns the first minute from this one on at which a minimum charge wouldn't run into a closed
 // period. It may still run past the end of the shift.
 pub fn Hours.next_start(self, minute: Size) -> Size {

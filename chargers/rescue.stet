@@ -26,8 +26,8 @@ fn due_back_at(current: Schedule, robot: Size) -> Int? {
   waiting = (site.level_in_zone(robot, level, working) - cost).units / details.drain.waiting.units
   nearest = try details.routes.find_min_by(each => Int(each?.minutes else Int.max_value()))
   route = current.route(robot, nearest)
-  charging =
-    try grant.shortest_charge(site, robot, route, level - cost, current.now() + route.minutes)
+  minutes_left = site.shift.minutes - (current.now() + route.minutes)
+  charging = try grant.shortest_charge(site, robot, route, level - cost, minutes_left)
   current.now() + working + waiting + charging + 2 * route.minutes
 }
 

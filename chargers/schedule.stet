@@ -33,6 +33,8 @@ pub type Schedule {
   claim every each in @bookings { booking.is_within_reach(@site, @levels, each) }
   claim every each in @bookings { booking.follows_its_curve(@site, each) }
   claim every each in @bookings { booking.gets_minimum_charge(@site, each) }
+  claim every each in @bookings { booking.is_within_open_hours(@site, each) }
+  claim every each in @bookings { booking.says_if_dock_closes(@site, each) }
   claim every each in @bookings { booking.pays_for_itself(@site, each) }
   claim every each in @bookings { booking.gets_back_with_more(@site, @levels, each) }
   claim every each in @bookings { booking.is_bumped_fairly(@site, each) }
@@ -127,14 +129,23 @@ pub fn Schedule.allows(self, visit: Visit) -> Bool {
   route = @site.route(visit.robot, visit.dock) else return false
   level_in = Level.of(@level(visit.robot) - route.cost) else return false
   plugs_in_at = @now() + route.minutes
+  minutes_left = @site.hours[visit.dock].open_until(plugs_in_at) - plugs_in_at
+  level_out = battery.charged(route.curve, level_in, visit.minutes)
 
   @trip(visit.robot) is none
-    and visit.ending is not :bumped(_)
-    and visit.ending is not :turn_over
     and (@free_at(visit.dock) <= plugs_in_at
       or @bumped(visit.dock, plugs_in_at, visit.robot) is not none)
-    and @site.rules.min_charge_minutes <= visit.minutes <= @site.shift.minutes - plugs_in_at
-    and battery.charged(route.curve, level_in, visit.minutes) >= route.gainful_level(level_in)
+    and @site.rules.min_charge_minutes <= visit.minutes <= minutes_left
+    and level_out >= route.gainful_level(level_in)
+    and @allows_ending(visit, plugs_in_at + visit.minutes, level_out)
+}
+
+fn Schedule.allows_ending(self, visit: Visit, unplugs_at: Size, level_out: Level) -> Bool {
+  if @site.hours[visit.dock].is_closed_at(unplugs_at) {
+    if level_out == battery.full { visit.ending is :full } else { visit.ending is :dock_closes }
+  } else {
+    visit.ending is :full | :shift_over | :needed | :turn_unused
+  }
 }
 
 // Sends the robot off. If the dock will still be in use when it arrives, that robot is bumped.

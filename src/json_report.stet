@@ -87,6 +87,7 @@ fn with_names(plan: Plan, each: booking.Booking) -> Booking {
 table ending_name(ending: Ending) -> Str {
   :full        => "full"
   :shift_over  => "shift_over"
+  :dock_closes => "dock_closes"
   :needed      => "needed"
   :turn_over   => "turn_over"
   :turn_unused => "turn_unused"

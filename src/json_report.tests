@@ -40,3 +40,9 @@ test "each other ending has its name" {
   expect text(chargers.plan(samples.with_slow_dock([20, 20])))
     .contains(`"level_out":43.000,"ending":"turn_unused"`)
 }
+
+test "a booking that ends as its dock closes says so" {
+  var given = one_dock([22])
+  samples.close(edit given, dock: 0, from: 20, minutes: 100)
+  expect text(chargers.plan(given)).contains(`"level_out":56.000,"ending":"dock_closes"`)
+}

@@ -97,6 +97,7 @@ fn reason(plan: Plan, ending: Ending) -> Text {
   match ending {
     :full => "it's full"
     :shift_over => "the shift is over"
+    :dock_closes => "the dock closes"
     :needed => "it's needed at work"
     :turn_over => "others need a turn"
     :turn_unused => "others were expected"

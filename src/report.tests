@@ -44,3 +44,10 @@ test "the report doesn't say that others need a turn when nobody takes one" {
   expect first.contains("Bolek") and second.contains("Bolek")
   expect first.contains("13:02-13:14") and first.ends_with("others were expected")
 }
+
+test "the report says that the dock closes" {
+  var given = samples.from_example([14])
+  samples.close(edit given, dock: 0, from: 20, minutes: 100)
+  expect text(chargers.plan(given))
+    .contains("D1    Bolek  13:00   13:02-13:20  13:22  13.0%  49.0%  the dock closes\n")
+}
