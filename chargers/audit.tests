@@ -1,5 +1,6 @@
 // Plays each plan out on a model of the floor, for generated warehouses. The model works from the
 // engineer's input and the bookings alone, and shares no code with the planner.
+import json
 import random
 import ./battery { Level, Percent, Step }
 import ./booking { Booking }
@@ -77,6 +78,32 @@ test "no demand makes a plan worse for stranding or for the reserve" (seed: u32)
     expect (busy.stranded.size, busy.below_reserve.size)
       <= (quiet.stranded.size, quiet.below_reserve.size)
   }
+}
+
+fn expect_same_without_first_dock(given: Warehouse) {
+  closed = chargers.plan(given)
+  deleted = chargers.plan(samples.without_first_dock(given))
+  expect closed.bookings == deleted.bookings.map(each => Booking { ..each, dock: each.dock + 1 })
+  expect closed.ranking == deleted.ranking and closed.levels == deleted.levels
+  expect closed.shortfalls == deleted.shortfalls and closed.stranded == deleted.stranded
+  expect closed.below_reserve == deleted.below_reserve
+}
+
+test "a dock that two periods close for the whole shift counts as left out" (seed: u32) {
+  var given = with_closures(generate(seed, is_extreme: false), seed)
+  half = given.shift.minutes / 2
+  samples.close(edit given, dock: 0, from: half, minutes: 1440)
+  samples.close(edit given, dock: 0, from: 0, minutes: max(half, 1))
+  expect_same_without_first_dock(given)
+}
+
+const sixty_robots: Str = embed "../examples/warehouse.json"
+
+test "closing one of nine docks all shift is the same as deleting it" {
+  set_time_limit(120s)
+  var given = json.decode_strict<Warehouse>(sixty_robots)
+  samples.close(edit given, dock: 0, from: 0, minutes: 480)
+  expect_same_without_first_dock(given)
 }
 
 // That's why `plan` needn't try those strategies.
@@ -284,13 +311,17 @@ fn needed_at(given: Warehouse, minute: Size) -> Int {
 }
 
 fn is_open(given: Warehouse, dock: Size, minute: Size) -> Bool {
-  given.docks[dock].closed.all(period => {
-    for since in 0..min(period.minutes, minute + 1) {
-      if period.from == at(minute - since) { return false }
-    }
+  // No generated shift passes midnight.
+  now = at(minute).since_midnight
+  not given.docks[dock].closed.any(period => 0 <= now - period.from.since_midnight < period.minutes)
+}
 
-    true
-  })
+fn is_left_out(given: Warehouse, dock: Size) -> Bool {
+  for minute in 0..given.shift.minutes {
+    if is_open(given, dock, minute) { return false }
+  }
+
+  true
 }
 
 fn model_of(given: Warehouse, robot: Size) -> read Model {
@@ -299,6 +330,7 @@ fn model_of(given: Warehouse, robot: Size) -> read Model {
 
 fn drive_minutes(given: Warehouse, robot: Size, dock: Size) -> Int? {
   if not model_of(given, robot).curves.has(given.docks[dock].kind) { return none }
+  if is_left_out(given, dock) { return none }
   travel = try given.travel_minutes.get(given.robots[robot].zone)
   try travel.get(given.docks[dock].name)
 }

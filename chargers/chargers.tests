@@ -471,3 +471,18 @@ test "nobody gives way to a robot whose minimum wouldn't fit before the dock clo
   expect turns(with_closure([14, 14], from: 22, minutes: 100)) == [(0, 2, 12), (1, 12, 22)]
   expect turns(with_closure([14, 14], from: 21, minutes: 100)) == [(0, 2, 21)]
 }
+
+test "a dock counts as one to reach unless it's closed all shift" {
+  expect plan(with_closure([50], from: each(0, 1), minutes: 119)).stranded == []
+  expect plan(with_closure([50], from: 0, minutes: 120)).stranded
+    == [Stranded { robot: 0, from: 0 }]
+}
+
+test "closing three of nine docks for an hour costs less than doing without them" {
+  set_time_limit(120s)
+  var given = json.decode_strict<Warehouse>(sixty_robots)
+  for dock in 0..3 { samples.close(edit given, dock, from: 60, minutes: 60) }
+  made = plan(given)
+  expect made.stranded == [] and made.below_reserve == []
+  expect made.shortfalls.sum(period => period.robot_minutes) < 772
+}

@@ -176,5 +176,5 @@ pub fn will_want(current: Schedule, ahead: Outlook, robot: Size, dock: Size) -> 
 // Returns the share of the docks that can be in use in this minute, leaving enough robots at work.
 fn usable_share(site: Site, using: Strategy, minute: Size) -> F64 {
   spare_robots = max(site.robots.size - using.kept_at_work(site.needed[minute]), 0)
-  min(F64(spare_robots) / F64(site.docks.size), 1.0)
+  min(F64(spare_robots) / F64(site.docks_in_service), 1.0)
 }

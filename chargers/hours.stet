@@ -9,10 +9,12 @@ import ./warehouse { Dock, Period, Shift }
 pub type Hours {
   pub readonly shift: Shift,
   pub readonly dock: Dock,
+  pub readonly is_ever_open: Bool,
   // Both are by minute of the shift.
   closings: List<Minutes>,
   waits: List<Minutes>,
 }
+  claim @is_ever_open == not is_closed_all_shift(@shift, @dock)
   claim @closings.size == @shift.minutes
   claim every minute, closing in @closings { is_next_closing(@shift, @dock, minute, closing) }
 
@@ -21,6 +23,7 @@ pub fn Hours.new(shift: Shift, dock: Dock, min_charge_minutes: Period) -> Hours 
 
   var closings = List<Minutes>.filled(shift.minutes, 0), closing: Minutes = shift.minutes
   var waits = List<Minutes>.filled(shift.minutes, 0), start: Minutes = shift.minutes
+  var is_ever_open = false
   for minute in reverse 0..shift.minutes {
     invariant closings.size == shift.minutes and is_next_closing(shift, dock, minute, closing)
     invariant every later in minute..shift.minutes {
@@ -35,11 +38,12 @@ pub fn Hours.new(shift: Shift, dock: Dock, min_charge_minutes: Period) -> Hours 
       start = minute
     }
 
+    if closing > minute { is_ever_open = true }
     closings[minute] = closing
     waits[minute] = start - minute
   }
 
-  Hours { shift, dock, closings, waits }
+  Hours { shift, dock, is_ever_open, closings, waits }
 }
 
 // Returns the first minute from this one on in which the dock is closed, or the end of the shift.
@@ -68,6 +72,10 @@ pub spec fn is_closed(shift: Shift, dock: Dock, minute: Int) -> Bool {
       <= minute
       < shift.starts_at.minutes_until(period.from) + period.minutes
   }
+}
+
+pub spec fn is_closed_all_shift(shift: Shift, dock: Dock) -> Bool {
+  every minute in 0..shift.minutes { is_closed(shift, dock, minute) }
 }
 
 pub spec fn is_open_between(shift: Shift, dock: Dock, from: Int, until: Int) -> Bool {

@@ -42,6 +42,12 @@ pub fn close(edit given: Warehouse, dock: Size, from: Size, minutes: warehouse.P
   given.docks[dock].closed.push(Closure { from: given.shift.starts_at.plus(from), minutes })
 }
 
+pub fn without_first_dock(take given: Warehouse) -> Warehouse {
+  gone = given.docks.remove(0)
+  for _, edit travel in given.travel_minutes { _ = travel.swap_remove(gone.name) }
+  given
+}
+
 const three_robots: Str = embed "../examples/three-robots.json"
 
 // The example with just its first robots, of Bolek, Lolek and Tola, at these levels. None is

@@ -12,13 +12,13 @@ pub type Site {
   pub readonly shift: Shift,
   pub readonly rules: Rules,
   pub readonly docks: List<Dock>,
-  pub readonly hours: List<Hours>,  // By dock.
+  pub readonly hours: List<Hours>,      // By dock.
+  pub readonly docks_in_service: Size,  // How many aren't closed all shift.
   pub readonly robots: List<Robot>,
   pub readonly needed: List<u32>,  // How many robots have to be working in each minute.
 }
   claim @needed.size == @shift.minutes
-  claim @hours.size == @docks.size
-    and every dock, open in @hours { open.shift == @shift and open.dock == @docks[dock] }
+  claim are_hours_of(@hours, @shift, @docks)
   claim every robot in @robots { is_cheapest(robot.cheapest_drive, robot.routes) }
   claim every robot in @robots {
     every each in robot.routes {
@@ -30,7 +30,8 @@ pub data Robot {
   name: Text,
   level: Level,  // At the start of the shift.
   drain: Drain,
-  routes: List<Route?>,   // By dock, and none for a dock that it can't use.
+  // By dock, and none for a dock that it can't use, or that's closed all shift.
+  routes: List<Route?>,
   cheapest_drive: Cost?,  // The energy to reach its nearest dock, if it has one.
 }
 
@@ -81,7 +82,7 @@ pub fn Site.new(given: Warehouse) -> Site fails Problem {
     invariant robots.size == done
       and every i in 0..done { robots[i].describes(given, given.robots[i]) }
 
-    robots.push(look_up(given, robot))
+    robots.push(look_up(given, open, robot))
   }
 
   Site {
@@ -89,6 +90,7 @@ pub fn Site.new(given: Warehouse) -> Site fails Problem {
     rules: given.rules,
     docks: given.docks,
     hours: open,
+    docks_in_service: open.count(each => each.is_ever_open),
     robots,
     needed: needed_by_minute(given.shift, given.demand),
   }
@@ -190,21 +192,23 @@ fn check_closures(given: Warehouse) {
   }
 }
 
-fn look_up(given: Warehouse, robot: warehouse.Robot) -> Robot {
+fn look_up(given: Warehouse, open: [Hours], robot: warehouse.Robot) -> Robot {
+  proved require are_hours_of(open, given.shift, given.docks)
   claim succeeds == (given.models.has(robot.model) and given.travel_minutes.has(robot.zone))
   claim if succeeds { result.describes(given, robot) }
 
   model = given.models.get(robot.model) else fail Problem.unknown_model(robot.name, robot.model)
   travel =
     given.travel_minutes.get(robot.zone) else fail Problem.unknown_zone(robot.name, robot.zone)
-  routes = given.docks.map(dock => route_to(dock, model, travel))
+  routes = open.map(each => route_to(each, model, travel))
   cheapest_drive = routes.filter_map(route => route?.cost).min()
   Robot { name: robot.name, level: robot.level, drain: model.drain, routes, cheapest_drive }
 }
 
-fn route_to(dock: Dock, model: warehouse.Model, travel: Map<Text, Minutes>) -> Route? {
-  curve = try model.curves.get(dock.kind)
-  minutes = try travel.get(dock.name)
+fn route_to(open: Hours, model: warehouse.Model, travel: Map<Text, Minutes>) -> Route? {
+  if not open.is_ever_open { return none }
+  curve = try model.curves.get(open.dock.kind)
+  minutes = try travel.get(open.dock.name)
   Route { minutes, cost: model.drain.driving * minutes, curve }
 }
 
@@ -307,7 +311,8 @@ spec fn is_in_force(latest: Demand, minute: Int, shift: Shift, demand: [Demand])
 }
 
 // The robot has a route to just those docks that its model has a curve for and its zone has a
-// travel time to. Its drains, curves and costs are what the engineer's figures say.
+// travel time to, unless they're closed all shift. Its drains, curves and costs are what the
+// engineer's figures say.
 spec fn Robot.describes(self, given: Warehouse, robot: warehouse.Robot) -> Bool {
   @name == robot.name
     and @level == robot.level
@@ -318,15 +323,23 @@ spec fn Robot.describes(self, given: Warehouse, robot: warehouse.Robot) -> Bool 
     and @routes.size == given.docks.size
     and every i, dock in given.docks {
       if @routes[i] is some(route) {
-        model.curves.get(dock.kind) is some(curve)
+        not hours.is_closed_all_shift(given.shift, dock)
+          and model.curves.get(dock.kind) is some(curve)
           and route.curve == curve
           and travel.get(dock.name) is some(minutes)
           and route.minutes == minutes
           and route.cost == model.drain.driving * minutes
       } else {
-        not model.curves.has(dock.kind) or not travel.has(dock.name)
+        not model.curves.has(dock.kind)
+          or not travel.has(dock.name)
+          or hours.is_closed_all_shift(given.shift, dock)
       }
     }
+}
+
+spec fn are_hours_of(open: [Hours], shift: Shift, docks: [Dock]) -> Bool {
+  open.size == docks.size
+    and every dock, each in open { each.shift == shift and each.dock == docks[dock] }
 }
 
 spec fn is_cheapest(cheapest: Cost?, routes: [Route?]) -> Bool {

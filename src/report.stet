@@ -18,7 +18,7 @@ pub fn text(plan: Plan) -> Text {
 
 fn summary(plan: Plan) -> Text {
   robots = plan.site.robots.size.with_noun("robot", "robots")
-  docks = plan.site.docks.size.with_noun("dock", "docks")
+  docks = plan.site.docks_in_service.with_noun("dock", "docks")
   "{robots} and {docks}, from {time(plan, 0)} to {time(plan, plan.site.shift.minutes)}\n"
 }
 

@@ -51,3 +51,9 @@ test "the report says that the dock closes" {
   expect text(chargers.plan(given))
     .contains("D1    Bolek  13:00   13:02-13:20  13:22  13.0%  49.0%  the dock closes\n")
 }
+
+test "a dock that's closed all shift is left out of the report" {
+  var given = samples.with_slow_dock([14, 35, 60])
+  samples.close(edit given, dock: 1, from: 0, minutes: 120)
+  expect text(chargers.plan(given)) == text(chargers.plan(samples.from_example([14, 35, 60])))
+}
