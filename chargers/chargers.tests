@@ -486,3 +486,43 @@ test "closing three of nine docks for an hour costs less than doing without them
   expect made.stranded == [] and made.below_reserve == []
   expect made.shortfalls.sum(period => period.robot_minutes) < 772
 }
+
+test "robots share the time that's left before their dock closes" {
+  made = plan(with_closure([20, 40], from: 30, minutes: 90))
+  expect made.bookings.map(each => (each.robot, each.plugs_in_at, each.unplugs_at))
+    == [(0, 2, 20), (1, 20, 30)]
+}
+
+test "a robot that's waiting for a dock to reopen doesn't keep a nearer one off it until then" {
+  var given = with_closure([14, 16], from: 12, minutes: 30)
+  set_travel(edit given, "south", "D1", 3)
+  given.robots[0].zone = "south"
+  expect turns(given).first_items(2).map(turn => (turn.0, turn.1)) == [(1, 2), (0, 42)]
+}
+
+test "a longer drive doesn't let a robot jump the queue for a dock that reopens" {
+  var given = with_closure([14, 60], from: 11, minutes: 4)
+  set_travel(edit given, "south", "D1", 15)
+  given.robots[1].zone = "south"
+  first = plan(given).bookings[0]
+  expect (first.robot, first.plugs_in_at) == (0, 15)
+}
+
+test "a robot that's needed still goes early, if its dock will be closed when it has to stop" {
+  var given = with_closure([50], from: 40, minutes: 80)
+  given.demand[0].robots = 1
+
+  // That's its two drives, and the eleven minutes that let it last the shift.
+  expect plan(given).shortfalls.map(period => period.robot_minutes) == [15]
+}
+
+test "a robot spends its reserve to leave a dock to one whose other dock is closed" {
+  var given = with_lifter(with_slow_dock([16, 16.2]), waiting: 2)
+  set_travel(edit given, "north", "D2", 3)
+  given.docks.push(Dock { name: "D3", kind: "fast" })
+  set_travel(edit given, "north", "D3", 2)
+  samples.close(edit given, dock: 2, from: 0, minutes: 60)
+  made = plan(given)
+  expect made.stranded == []
+  expect first_to_leave(made) == [(0, 1, 3, 14.5), (1, 0, 2, 15.2)]
+}

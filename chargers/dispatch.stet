@@ -6,6 +6,7 @@ import ./ranking
 import ./rescue
 import ./scarcity
 import ./schedule { Schedule }
+import ./site { Site }
 import ./strategy { Strategy }
 
 // An opening that a robot would accept, with what's needed to compare it with others.
@@ -17,18 +18,41 @@ data Offer {
   ready_at: Size,
 }
 
+// What the robots at the front of the line have claimed in this minute. Both are by dock.
+data Claims {
+  is_claimed: List<Bool>,
+  // A dock that's claimed for after it reopens is still free to others until it closes.
+  claimed_from: List<Size>,
+}
+
+fn Claims.new(site: Site) -> Claims {
+  Claims {
+    is_claimed: List.filled(site.docks.size, false),
+    claimed_from: List<Size>.filled(site.docks.size, site.shift.minutes),
+  }
+}
+
+fn Claims.add(edit self, current: Schedule, opening: Opening) {
+  open = current.site.hours[opening.dock]
+  @is_claimed[opening.dock] = opening.plugs_in_at < open.open_until(open.next_start(current.now()))
+  @claimed_from[opening.dock] = opening.plugs_in_at
+}
+
+fn Claims.leave_room_for(self, site: Site, opening: Opening) -> Bool {
+  site.hours[opening.dock].open_until(opening.plugs_in_at) <= @claimed_from[opening.dock]
+}
+
 // Books the robots that should leave in the current minute.
 pub fn dispatch(edit current: Schedule, using: Strategy) {
-  var is_claimed = List.filled(current.site.docks.size, false), ahead = Outlook(current, using)
+  var claims = Claims(current.site), ahead = Outlook(current, using)
   var line = ranking.rank(current).map(rank => rank.robot)
   if using.rescues_first { rescue.reorder(edit line, current) }
   for place, robot in line {
-    opening =
-      best_opening(current, ahead, using, robot, line[place + 1..], is_claimed) else continue
+    opening = best_opening(current, ahead, using, robot, line[place + 1..], claims) else continue
 
     // A robot claims its dock even if it's too early to leave. Otherwise a less urgent robot with
     // a longer drive would get the dock, just by having to leave sooner.
-    is_claimed[opening.dock] = true
+    claims.add(current, opening)
     if opening.leaves_at == current.now() {
       current.book(grant.visit(current, ahead, using, opening))
       ahead = Outlook(current, using)
@@ -42,16 +66,18 @@ fn best_opening(
   using: Strategy,
   robot: Size,
   behind: [Size],
-  is_claimed: [Bool],
+  claims: Claims,
 ) -> Opening? {
   claim if result is some(opening) { opening.is_bookable_when_due(current) }
 
   var offers = List<Offer>()
-  for dock, claimed in is_claimed {
+  for dock, claimed in claims.is_claimed {
     // Any of the offers could be booked, so it doesn't matter to the claim which is best.
     invariant every each in offers { each.opening.is_bookable_when_due(current) }
 
-    if not claimed and offer_at(current, ahead, using, robot, dock) is some(offer) {
+    if not claimed
+        and offer_at(current, ahead, using, robot, dock) is some(offer)
+        and claims.leave_room_for(current.site, offer.opening) {
       offers.push(offer)
     }
   }
@@ -63,7 +89,7 @@ fn best_opening(
   if not using.leaves_scarce_docks or best.opening.leaves_at > current.now() { return best.opening }
 
   free = offers.filter(offer => offer.opening.leaves_at == current.now())
-  least_needed(current, ahead, free, behind, is_claimed)?.opening
+  least_needed(current, ahead, free, behind, claims.is_claimed)?.opening
 }
 
 // Returns the offer whose dock the other robots can best do without. The robot spends its reserve
@@ -118,8 +144,13 @@ fn offer_at(current: Schedule, ahead: Outlook, using: Strategy, robot: Size, doc
   shortest = try grant.shortest_charge(site, robot, route, level_in, minutes_left)
   is_missed =
     ahead.first_missed(robot, leaves_at, plugs_in_at + shortest + route.minutes) is not none
-  is_urgent = minutes_of_work <= using.notice_minutes and ahead.stops_at(robot) < site.shift.minutes
-  if is_missed and not is_urgent { return none }
+  if is_missed {
+    if ahead.stops_at(robot) >= site.shift.minutes { return none }
+    is_urgent = minutes_of_work <= using.notice_minutes
+      or (using.beats_closings
+        and is_shut_out(site, robot, leaves_at + using.notice_minutes, leaves_at + minutes_of_work))
+    if not is_urgent { return none }
+  }
 
   to_nearly_full = battery.minutes_to_reach(route.curve, level_in, site.rules.nearly_full)
   Offer {
@@ -128,6 +159,16 @@ fn offer_at(current: Schedule, ahead: Outlook, using: Strategy, robot: Size, doc
     bumps: plugs_in_at < current.free_at(dock),
     ready_at: plugs_in_at + to_nearly_full + route.minutes,
   }
+}
+
+// Whichever of these minutes the robot left in, all of its docks would be closed or about to close.
+fn is_shut_out(site: Site, robot: Size, from: Size, until: Size) -> Bool {
+  for dock, open in site.hours {
+    route = site.route(robot, dock) else continue
+    if open.next_start(from + route.minutes) < until + route.minutes { return false }
+  }
+
+  true
 }
 
 // Returns the first minute from `arrival` on at which the robot could have the dock.

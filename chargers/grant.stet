@@ -142,6 +142,7 @@ fn turn_over_after(current: Schedule, ahead: Outlook, using: Strategy, opening: 
 // this shift.
 fn fair_turn(current: Schedule, ahead: Outlook, using: Strategy, opening: Opening) -> Int? {
   site = current.site
+  open = site.hours[opening.dock]
   var rivals = List<Size>()
   for robot in 0..site.robots.size {
     if robot != opening.robot and will_want(current, ahead, robot, opening.dock) {
@@ -155,7 +156,8 @@ fn fair_turn(current: Schedule, ahead: Outlook, using: Strategy, opening: Openin
   var turns = 0.0, usable_minutes = 0.0, minute = opening.plugs_in_at, turn = F64.infinity()
   for rival in rivals {
     while minute < ahead.stops_at(rival) {
-      usable_minutes += usable_share(site, using, minute)
+      // A minute is no use for handing over if no turn could start after it.
+      if open.can_start_at(minute + 1) { usable_minutes += usable_share(site, using, minute) }
       minute += 1
     }
 

@@ -65,6 +65,8 @@ pub fn Hours.next_start(self, minute: Size) -> Size {
   if minute < @waits.size { minute + @waits[minute] } else { minute }
 }
 
+pub fn Hours.can_start_at(self, minute: Size) -> Bool { @next_start(minute) == minute }
+
 // What the engineer's periods mean, for a minute of the shift.
 pub spec fn is_closed(shift: Shift, dock: Dock, minute: Int) -> Bool {
   minute < shift.minutes and any period in dock.closed {

@@ -23,7 +23,8 @@ pub fn by_dock(
     for dock, claimed in is_claimed {
       if claimed or not grant.will_want(current, ahead, rival, dock) { continue }
       arrival = current.now() + current.route(rival, dock).minutes
-      if current.free_at(dock) <= arrival or on_offer.has(dock) { open.push(dock) }
+      is_free = current.free_at(dock) <= arrival and current.site.hours[dock].can_start_at(arrival)
+      if is_free or on_offer.has(dock) { open.push(dock) }
     }
 
     choices = sparing_the_reserve(current, rival, open)
