@@ -2,7 +2,7 @@
 import json
 import ./battery { Level, Step }
 import ./clock { ClockTime }
-import ./warehouse { Closure, Demand, Dock, Drain, Model, Robot, Rules, Shift, Warehouse }
+import ./warehouse { Closure, Demand, Dock, Drain, Model, OnDock, Robot, Rules, Shift, Warehouse }
 
 // Returns the time at this minute of the sample shift, which starts at 12:00.
 pub fn at(minute: Size) -> ClockTime { ClockTime { since_midnight: 12 * 60 }.plus(minute) }
@@ -40,6 +40,10 @@ pub fn set_travel(edit given: Warehouse, zone: Str, dock: Str, minutes: clock.Mi
 
 pub fn close(edit given: Warehouse, dock: Size, from: Size, minutes: warehouse.Period) {
   given.docks[dock].closed.push(Closure { from: given.shift.starts_at.plus(from), minutes })
+}
+
+pub fn put_on_dock(edit given: Warehouse, robot: Size, dock: Size, minutes: clock.Minutes) {
+  given.robots[robot].on_dock = OnDock { dock: given.docks[dock].name, minutes }
 }
 
 pub fn without_first_dock(take given: Warehouse) -> Warehouse {

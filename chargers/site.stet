@@ -19,6 +19,15 @@ pub type Site {
 }
   claim @needed.size == @shift.minutes
   claim are_hours_of(@hours, @shift, @docks)
+  claim every robot in @robots { robot.routes.size == @docks.size }
+  claim every robot in @robots { robot.has_time_to_stay(@rules, @hours) }
+  claim every j in 0..@robots.size {
+    every i in 0..j {
+      if @robots[i].on_dock is some(one) and @robots[j].on_dock is some(other) {
+        one.dock != other.dock
+      }
+    }
+  }
   claim every robot in @robots { is_cheapest(robot.cheapest_drive, robot.routes) }
   claim every robot in @robots {
     every each in robot.routes {
@@ -33,7 +42,11 @@ pub data Robot {
   // By dock, and none for a dock that it can't use, or that's closed all shift.
   routes: List<Route?>,
   cheapest_drive: Cost?,  // The energy to reach its nearest dock, if it has one.
+  on_dock: OnDock?,
 }
+
+// The dock that a robot is on as the plan starts, and how long it has been there.
+pub data OnDock { dock: Size, minutes: Minutes }
 
 // The energy for a drive, which may be more than a whole battery.
 pub type Cost = Percent where 0 <= it <= 144_000
@@ -52,6 +65,29 @@ pub type Problem =
   | repeated_demand(ClockTime)
   | demand_outside_shift(ClockTime)
   | closed_outside_shift(dock: Text, from: ClockTime)
+  | bad_start(robot: Text, dock: Text, fault: StartFault)
+
+// Why a robot can't be on a dock as the plan starts.
+pub type StartFault =
+  | unknown_dock
+  | unusable_dock
+  | closed
+  | taken(by: Text)
+  | stays_past_closing(ClockTime)
+  | stays_past_shift
+
+pub StartFault is Shown {
+  fn text(self) -> Text {
+    match self {
+      :unknown_dock => "which isn't in docks"
+      :unusable_dock => "which it can't use"
+      :closed => "which is closed when the shift starts"
+      :taken(robot) => "and so is robot {robot}"
+      :stays_past_closing(time) => "and would have to stay past its closing at {time}"
+      :stays_past_shift => "and would have to stay past the end of the shift"
+    }
+  }
+}
 
 pub Problem is Shown {
   fn text(self) -> Text {
@@ -65,6 +101,7 @@ pub Problem is Shown {
       :repeated_demand(time) => "there are two demands from {time}"
       :demand_outside_shift(time) => "the demand from {time} is outside the shift"
       :closed_outside_shift(dock, time) => "dock {dock} is closed from {time}, outside the shift"
+      :bad_start(robot, dock, fault) => "robot {robot} is on dock {dock}, {fault}"
     }
   }
 }
@@ -85,6 +122,7 @@ pub fn Site.new(given: Warehouse) -> Site fails Problem {
     robots.push(look_up(given, open, robot))
   }
 
+  check_no_dock_is_shared(given.robots)
   Site {
     shift: given.shift,
     rules: given.rules,
@@ -192,17 +230,64 @@ fn check_closures(given: Warehouse) {
   }
 }
 
+fn check_no_dock_is_shared(robots: [warehouse.Robot]) {
+  claim succeeds == no_dock_is_shared(robots)
+
+  for done, robot in robots {
+    start = robot.on_dock else continue
+    if robots[..done].first_where(each => each.on_dock is some(other) and other.dock == start.dock)
+        is some(first) {
+      fail Problem.bad_start(robot.name, start.dock, :taken(first.name))
+    }
+  }
+}
+
 fn look_up(given: Warehouse, open: [Hours], robot: warehouse.Robot) -> Robot {
   proved require are_hours_of(open, given.shift, given.docks)
-  claim succeeds == (given.models.has(robot.model) and given.travel_minutes.has(robot.zone))
-  claim if succeeds { result.describes(given, robot) }
+  claim succeeds == robot_fits(given, robot)
+  claim if succeeds {
+    result.describes(given, robot) and result.has_time_to_stay(given.rules, open)
+  }
 
   model = given.models.get(robot.model) else fail Problem.unknown_model(robot.name, robot.model)
   travel =
     given.travel_minutes.get(robot.zone) else fail Problem.unknown_zone(robot.name, robot.zone)
   routes = open.map(each => route_to(each, model, travel))
   cheapest_drive = routes.filter_map(route => route?.cost).min()
-  Robot { name: robot.name, level: robot.level, drain: model.drain, routes, cheapest_drive }
+
+  var on_dock: OnDock? = none
+  if robot.on_dock is some(start) {
+    dock = given.docks.find_where(each => each.name == start.dock)
+      else fail Problem.bad_start(robot.name, start.dock, :unknown_dock)
+    minutes_owed = given.rules.min_charge_minutes - start.minutes
+    if start_fault(open[dock], routes[dock], robot.level, minutes_owed) is some(fault) {
+      fail Problem.bad_start(robot.name, start.dock, fault)
+    }
+
+    on_dock = OnDock { dock, minutes: start.minutes }
+  }
+
+  Robot {
+    name: robot.name,
+    level: robot.level,
+    drain: model.drain,
+    routes,
+    cheapest_drive,
+    on_dock,
+  }
+}
+
+fn start_fault(open: Hours, way: Route?, level: Level, minutes_owed: Int) -> StartFault? {
+  if open.is_closed_at(0) { return :closed }
+  route = way else return :unusable_dock
+  until = open.open_until(0)
+  if until >= minutes_owed and battery.charged(route.curve, level, until) >= route.cost * 2 {
+    none
+  } else if until < open.shift.minutes {
+    :stays_past_closing(open.shift.starts_at.plus(until))
+  } else {
+    :stays_past_shift
+  }
 }
 
 fn route_to(open: Hours, model: warehouse.Model, travel: Map<Text, Minutes>) -> Route? {
@@ -255,9 +340,34 @@ pub spec fn fits_together(given: Warehouse) -> Bool {
   names_fit(given)
     and closures_fit(given)
     and demand_fits(given.shift, given.demand)
-    and every robot in given.robots {
-      given.models.has(robot.model) and given.travel_minutes.has(robot.zone)
+    and no_dock_is_shared(given.robots)
+    and every robot in given.robots { robot_fits(given, robot) }
+}
+
+spec fn no_dock_is_shared(robots: [warehouse.Robot]) -> Bool {
+  every j in 0..robots.size {
+    every i in 0..j {
+      if robots[i].on_dock is some(one) and robots[j].on_dock is some(other) {
+        one.dock != other.dock
+      }
     }
+  }
+}
+
+// Its model and zone exist. If it starts on a dock, it can use that for as long as it has to stay.
+spec fn robot_fits(given: Warehouse, robot: warehouse.Robot) -> Bool {
+  model = given.models.get(robot.model) else return false
+  travel = given.travel_minutes.get(robot.zone) else return false
+  start = robot.on_dock else return true
+  dock = given.docks.first_where(each => each.name == start.dock) else return false
+  curve = model.curves.get(dock.kind) else return false
+  drive = travel.get(dock.name) else return false
+  not hours.is_closed(given.shift, dock, 0) and every closing in 0..=given.shift.minutes {
+    if hours.is_next_closing(given.shift, dock, 0, closing) {
+      start.minutes + closing >= given.rules.min_charge_minutes
+        and battery.after_minutes(curve, robot.level, closing) >= model.drain.driving * drive * 2
+    }
+  }
 }
 
 spec fn names_fit(given: Warehouse) -> Bool {
@@ -316,6 +426,12 @@ spec fn is_in_force(latest: Demand, minute: Int, shift: Shift, demand: [Demand])
 spec fn Robot.describes(self, given: Warehouse, robot: warehouse.Robot) -> Bool {
   @name == robot.name
     and @level == robot.level
+    and (@on_dock is none) == (robot.on_dock is none)
+    and (if @on_dock is some(found) and robot.on_dock is some(named) {
+      found.minutes == named.minutes
+        and found.dock < given.docks.size
+        and given.docks[found.dock].name == named.dock
+    })
     and given.models.get(robot.model) is some(model)
     and given.travel_minutes.get(robot.zone) is some(travel)
     and @drain == model.drain
@@ -335,6 +451,16 @@ spec fn Robot.describes(self, given: Warehouse, robot: warehouse.Robot) -> Bool 
           or hours.is_closed_all_shift(given.shift, dock)
       }
     }
+}
+
+// If it starts on a dock, it will be free to leave by the time that closes or the shift ends.
+pub spec fn Robot.has_time_to_stay(self, rules: Rules, open: [Hours]) -> Bool {
+  start = @on_dock else return true
+  until = open.get(start.dock)?.open_until(0) else return false
+  start.dock < @routes.size
+    and @routes[start.dock] is some(route)
+    and start.minutes + until >= rules.min_charge_minutes
+    and battery.after_minutes(route.curve, @level, until) >= route.cost * 2
 }
 
 spec fn are_hours_of(open: [Hours], shift: Shift, docks: [Dock]) -> Bool {

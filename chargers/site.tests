@@ -53,3 +53,28 @@ test "a name has to refer to something" {
   )
   expect Site(Warehouse { ..given, docks: [] }) fails Problem.unknown_dock("north", "D1")
 }
+
+test "a robot on a dock needs the time to gain the energy for both of its drives" {
+  var given = one_dock([0])
+  samples.put_on_dock(edit given, robot: 0, dock: 0, minutes: 30)
+  given.shift.minutes = 2
+  expect Site(given).robots[0].on_dock == OnDock { dock: 0, minutes: 30 }
+  samples.close(edit given, dock: 0, from: 1, minutes: 1)
+  expect Site(given) fails Problem.bad_start("R1", "D1", :stays_past_closing(at(1)))
+}
+
+test "a robot can't start on a dock that a full battery couldn't take it from and back to" {
+  var given = one_dock([100])
+  samples.put_on_dock(edit given, robot: 0, dock: 0, minutes: 30)
+  set_travel(edit given, "north", "D1", 50)
+  expect Site(given).robots[0].on_dock is not none
+  set_travel(edit given, "north", "D1", 51)
+  expect Site(given) fails Problem.bad_start("R1", "D1", :stays_past_shift)
+}
+
+test "a robot can't start on a dock that its zone has no drive to" {
+  var given = one_dock([50])
+  given.docks.push(Dock { name: "D2", kind: "fast" })
+  samples.put_on_dock(edit given, robot: 0, dock: 1, minutes: 30)
+  expect Site(given) fails Problem.bad_start("R1", "D2", :unusable_dock)
+}

@@ -47,7 +47,10 @@ pub data Dock { name: Name, kind: Text, closed: List<Closure> = [] }
 // A time when a dock is out of service. It may overlap another, or run past the end of the shift.
 pub data Closure { from: ClockTime, minutes: Period }
 
-pub data Robot { name: Name, model: Text, zone: Text, level: Level }
+pub data Robot { name: Name, model: Text, zone: Text, level: Level, on_dock: OnDock? = none }
+
+// The dock that a robot is on as the plan starts, and how long it has been there.
+pub data OnDock { dock: Text, minutes: Minutes }
 
 pub Warehouse is Json
 pub Dock is Json { kind as "type" }

@@ -107,6 +107,47 @@ test "a closed period has to begin in the shift, and last from a minute to a day
   })
 }
 
+// The example, with Bolek at 70% after four minutes on D1.
+const mid_charge: Text =
+  three_robots.replace(`"level": 14`, `"level": 70, "on_dock": { "dock": "D1", "minutes": 4 }`)
+
+fn expect_bad_start(right: Str, wrong: Str, message: Str) {
+  expect run_command("", input: mid_charge.replace(right, wrong))
+    == CommandResult { exit_code: 2, stderr: "chargers: {message}\n" }
+}
+
+test "a robot that can't be on its dock is refused, with both of their names" with scenarios {
+  with_tool(() => {
+    expect_bad_start(
+      `"dock": "D1"`,
+      `"dock": "D7"`,
+      "robot Bolek is on dock D7, which isn't in docks",
+    )
+    expect_bad_start(
+      `"level": 35`,
+      `"level": 35, "on_dock": { "dock": "D1", "minutes": 0 }`,
+      "robot Lolek is on dock D1, and so is robot Bolek",
+    )
+
+    on_d1 = "robot Bolek is on dock D1"
+    expect_bad_start(fast, `"type": "standard"`, "{on_d1}, which it can't use")
+    for minutes in [1, 120] {
+      expect_bad_start(
+        fast,
+        closed("13:00", minutes),
+        "{on_d1}, which is closed when the shift starts",
+      )
+    }
+
+    stays_past = "{on_d1}, and would have to stay past"
+    expect_bad_start(fast, closed("13:05", 30), "{stays_past} its closing at 13:05")
+    expect_bad_start(`"minutes": 120`, `"minutes": 5`, "{stays_past} the end of the shift")
+    for wrong in [`"minutes": -1`, `"minutes": 1441`] {
+      expect_bad_start(`"minutes": 4`, wrong, `"robots[0].on_dock.minutes": must be 0 to 1440`)
+    }
+  })
+}
+
 test "a missing file is refused" with scenarios {
   with_tool(() => {
     expect run_command("x")
