@@ -27,6 +27,12 @@ test "a plan plays out as it predicts, when docks close" (seed: u32, is_extreme:
   audit(with_closures(generate(seed, is_extreme), seed))
 }
 
+test "a plan plays out as it predicts, when robots start on docks" (seed: u32, is_extreme: Bool) {
+  given = generate(seed, is_extreme)
+  audit(with_robots_on_docks(given, seed))
+  audit(with_robots_on_docks(with_closures(given, seed), seed))
+}
+
 // These robots could be bumped soon after they plug in, while their trips have gained little.
 test "a plan plays out as it predicts, when robots start just short of nearly full" (seed: u32) {
   var given = generate(seed, is_extreme: false)
@@ -108,11 +114,17 @@ test "closing one of nine docks all shift is the same as deleting it" {
 
 // That's why `plan` needn't try those strategies.
 test "rescuing changes nothing where it's said not to be needed" (seed: u32, is_extreme: Bool) {
-  var current = Schedule(Site(generate(seed, is_extreme)))
+  var given = generate(seed, is_extreme)
+  if each(false, true) {
+    given = with_robots_on_docks(with_closures(given, seed), seed)
+  }
+
+  var current = Schedule(Site(given))
   if rescue.may_be_needed(current.site) { return }
 
   while current.now() < current.site.shift.minutes {
-    ranked = ranking.rank(current).map(rank => rank.robot)
+    ranked =
+      ranking.rank(current).map(rank => rank.robot).filter(robot => current.trip(robot) is none)
     for before in [ranked, ranked.reversed()] {
       var line = copy before
       rescue.reorder(edit line, current)
@@ -127,7 +139,9 @@ test "rescuing changes nothing where it's said not to be needed" (seed: u32, is_
 fn audit(given: Warehouse) {
   made = chargers.plan(given)
   expect made.levels.size == given.shift.minutes + 1
-  expect made.bookings.map(each => each.leaves_at).is_sorted()
+  expect made.bookings.map(each => each.leaves_at else -1).is_sorted()
+  expect made.bookings.filter(each => each.leaves_at is none).map(each => given.robots[each.robot])
+    == given.robots.filter(robot => robot.on_dock is not none)
   for each in made.bookings { audit_booking(given, made, each) }
   for minute in 0..given.shift.minutes {
     plugged_in = made.bookings.filter(each => each.plugs_in_at <= minute < each.unplugs_at)
@@ -155,8 +169,7 @@ fn audit_ranking(given: Warehouse, made: Plan) {
 
 fn audit_booking(given: Warehouse, made: Plan, each: Booking) {
   drive = drive_minutes(given, each.robot, each.dock) else panic("the robot can't use this dock")
-  expect each.plugs_in_at - each.leaves_at == drive and each.back_at - each.unplugs_at == drive
-  expect each.unplugs_at - each.plugs_in_at >= given.rules.min_charge_minutes
+  expect each.back_at - each.unplugs_at == drive
   expect each.unplugs_at <= given.shift.minutes
   for minute in each.plugs_in_at..each.unplugs_at { expect is_open(given, each.dock, minute) }
   ends_at_closing =
@@ -164,12 +177,23 @@ fn audit_booking(given: Warehouse, made: Plan, each: Booking) {
   expect (each.ending == :dock_closes) == (ends_at_closing and each.level_out < 100)
 
   one_way = model_of(given, each.robot).drain.driving * drive
-  expect each.level_out - each.level_in > one_way * 2
-  level_leaving = made.levels[each.leaves_at][each.robot]
-  expect each.level_out - one_way > level_leaving
-  if can_work(given, each.robot, level_leaving) {
-    expect level_leaving < given.rules.nearly_full
-    expect each.level_in >= given.rules.reserve
+  if each.leaves_at is some(left) {
+    expect each.plugs_in_at - left == drive
+    expect each.unplugs_at - each.plugs_in_at >= given.rules.min_charge_minutes
+    expect each.level_out - each.level_in > one_way * 2
+    level_leaving = made.levels[left][each.robot]
+    expect each.level_out - one_way > level_leaving
+    if can_work(given, each.robot, level_leaving) {
+      expect level_leaving < given.rules.nearly_full
+      expect each.level_in >= given.rules.reserve
+    }
+  } else {
+    start = given.robots[each.robot].on_dock else panic("the robot starts on a dock")
+    expect given.docks[each.dock].name == start.dock and each.plugs_in_at == 0
+    expect each.level_in == given.robots[each.robot].level
+    expect each.level_out == made.levels[each.unplugs_at][each.robot]
+    expect start.minutes + each.unplugs_at >= given.rules.min_charge_minutes
+    expect each.level_out >= one_way * 2
   }
 
   match each.ending {
@@ -196,8 +220,9 @@ fn audit_booking(given: Warehouse, made: Plan, each: Booking) {
 
 // The next robot to plug in at this booking's dock is another one.
 fn is_handed_over(made: Plan, ended: Booking) -> Bool {
-  later =
-    made.bookings.filter(each => each.dock == ended.dock and each.plugs_in_at >= ended.unplugs_at)
+  later = made.bookings.filter(
+    each => each != ended and each.dock == ended.dock and each.plugs_in_at >= ended.unplugs_at
+  )
   later.min_by(each => each.plugs_in_at) is some(next) and next.robot != ended.robot
 }
 
@@ -214,11 +239,11 @@ fn audit_bump(given: Warehouse, made: Plan, bumped: Booking, newcomer: Size, one
   })
 
   [next] = made.bookings.filter(each => {
-    each.dock == bumped.dock and each.plugs_in_at == bumped.unplugs_at
+    each != bumped and each.dock == bumped.dock and each.plugs_in_at == bumped.unplugs_at
   }) else panic("one robot takes over the dock")
 
   expect next.robot == newcomer
-  expect made.levels[next.leaves_at][newcomer] < given.rules.nearly_full
+  expect next.leaves_at is some(left) and made.levels[left][newcomer] < given.rules.nearly_full
 }
 
 fn audit_robot(given: Warehouse, made: Plan, robot: Size) {
@@ -228,7 +253,7 @@ fn audit_robot(given: Warehouse, made: Plan, robot: Size) {
   var level: Percent = given.robots[robot].level
   var levels: List<Percent> = [level], stranded_from: Size? = none
   for minute in 0..given.shift.minutes {
-    away = trips.filter(each => each.leaves_at <= minute < each.back_at)
+    away = trips.filter(each => (each.leaves_at else 0) <= minute < each.back_at)
     expect away.size <= 1
 
     var activity = Activity.working
@@ -450,4 +475,39 @@ fn with_closures(take given: Warehouse, seed: u32) -> Warehouse {
   }
 
   given
+}
+
+// Tries a robot on each dock, and expects to be refused just where the model says that it can't
+// stay.
+fn with_robots_on_docks(take given: Warehouse, seed: u32) -> Warehouse {
+  var dice = Dice { rng: random.new(seed ^ 1), is_extreme: true }
+  var robots = List<Size>.filled_by(given.robots.size, robot => robot)
+  dice.rng.shuffle(edit robots)
+  for dock, robot in robots.first_items(given.docks.size) {
+    minutes = dice.number(0, 20, 1440)
+    samples.put_on_dock(edit given, robot, dock, minutes)
+    if not can_stay(given, robot, dock, minutes) {
+      expect Site(given) fails site.Problem.bad_start(_, _, _)
+      given.robots[robot].on_dock = none
+    }
+  }
+
+  given
+}
+
+fn can_stay(given: Warehouse, robot: Size, dock: Size, minutes_had: Size) -> Bool {
+  drive = drive_minutes(given, robot, dock) else return false
+  if not is_open(given, dock, 0) { return false }
+  model = model_of(given, robot)
+  curve = model.curves.get(given.docks[dock].kind) else panic("it's compatible")
+
+  var level: Percent = given.robots[robot].level, minute = 0
+  while minutes_had + minute < given.rules.min_charge_minutes
+      or level < model.drain.driving * drive * 2 {
+    if minute == given.shift.minutes or not is_open(given, dock, minute) { return false }
+    level = min(level + (curve.first_where(step => level < step.up_to)?.per_minute else 0), 100)
+    minute += 1
+  }
+
+  true
 }

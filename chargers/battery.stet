@@ -60,6 +60,8 @@ pub fn charged(curve: Curve, from: Level, minutes: Size) -> Level {
 
 // Returns the fewest minutes of charging that reach `target`.
 pub fn minutes_to_reach(curve: Curve, from: Level, target: Level) -> Size {
+  claim after_minutes(curve, from, result) >= target
+
   var level = from, minutes = 0
   for step in curve {
     spent = step.minutes_between(level, min(step.up_to, target))

@@ -2,16 +2,17 @@
 
 pub module
 
-import ./battery { Level }
+import ./battery { Level, Percent }
 import ./hours
-import ./site { Site }
+import ./site { Route, Site }
 
 // Times are minutes of the shift. The robot holds the dock from `plugs_in_at` until just before
 // `unplugs_at`, and is away from its work from `leaves_at` until just before `back_at`.
+// A robot that starts on the dock has no `leaves_at`, and plugs in at minute 0.
 pub data Booking {
   robot: Size,
   dock: Size,
-  leaves_at: Size,
+  leaves_at: Size?,
   plugs_in_at: Size,
   unplugs_at: Size,
   back_at: Size,
@@ -31,9 +32,28 @@ pub type Ending =
   | turn_unused  // It's cut short for other robots, but none of them has the dock next.
   | bumped(by: Size)
 
+// Returns how much of its minimum charge the robot has yet to have when this booking begins.
+pub fn Booking.minutes_owed(self, site: Site) -> Size {
+  had = if @leaves_at is none and site.robots[@robot].on_dock is some(start) {
+    start.minutes
+  } else {
+    0
+  }
+
+  max(site.rules.min_charge_minutes - had, 0)
+}
+
+// Returns the lowest level at which the robot may be unplugged. One that this plan didn't send only
+// has to be able to drive to its zone and to the dock again.
+pub fn Booking.level_owed(self, route: Route) -> Percent {
+  if @leaves_at is none { route.cost * 2 } else { route.gainful_level(@level_in) }
+}
+
+pub spec fn Booking.away_from(self) -> Size { @leaves_at else 0 }
+
 pub spec fn is_away(bookings: [Booking], robot: Int, minute: Int) -> Bool {
   any each in bookings {
-    each.robot == robot and each.leaves_at <= minute < each.back_at
+    each.robot == robot and each.away_from() <= minute < each.back_at
   }
 }
 
@@ -48,7 +68,7 @@ pub spec fn docks_hold_one_robot(bookings: [Booking]) -> Bool {
 pub spec fn robots_make_one_trip_at_a_time(bookings: [Booking]) -> Bool {
   every j in 0..bookings.size {
     every i in 0..j {
-      if bookings[i].robot == bookings[j].robot { bookings[i].back_at <= bookings[j].leaves_at }
+      if bookings[i].robot == bookings[j].robot { bookings[i].back_at <= bookings[j].away_from() }
     }
   }
 }
@@ -56,7 +76,8 @@ pub spec fn robots_make_one_trip_at_a_time(bookings: [Booking]) -> Bool {
 // The robot can use the dock, and has the time for the drive each way and the energy to drive back.
 pub spec fn follows_a_route(site: Site, booking: Booking) -> Bool {
   site.route(booking.robot, booking.dock) is some(route)
-    and booking.plugs_in_at == booking.leaves_at + route.minutes
+    and booking.plugs_in_at
+      == (if booking.leaves_at is some(left) { left + route.minutes } else { 0 })
     and booking.back_at == booking.unplugs_at + route.minutes
     and booking.level_out >= route.cost
 }
@@ -64,11 +85,41 @@ pub spec fn follows_a_route(site: Site, booking: Booking) -> Bool {
 // The level that's predicted for the robot when it leaves, by minute and then by robot, covers the
 // drive to the dock, and it plugs in with the rest.
 pub spec fn is_within_reach(site: Site, levels: [List<Level>], booking: Booking) -> Bool {
+  left = booking.leaves_at else return true
   site.route(booking.robot, booking.dock) is some(route)
-    and booking.leaves_at < levels.size
-    and booking.robot < levels[booking.leaves_at].size
-    and levels[booking.leaves_at][booking.robot] >= route.cost
-    and booking.level_in == levels[booking.leaves_at][booking.robot] - route.cost
+    and left < levels.size
+    and booking.robot < levels[left].size
+    and levels[left][booking.robot] >= route.cost
+    and booking.level_in == levels[left][booking.robot] - route.cost
+}
+
+// Only a robot that starts on a dock gets there without leaving. It stays until it has the energy
+// to drive to its zone and to that dock again.
+pub spec fn continues_a_charge(site: Site, booking: Booking) -> Bool {
+  if booking.leaves_at is none {
+    site.route(booking.robot, booking.dock) is some(route)
+      and site.robots[booking.robot].on_dock is some(start)
+      and start.dock == booking.dock
+      and booking.level_in == site.robots[booking.robot].level
+      and booking.level_out >= route.cost * 2
+  }
+}
+
+// Each robot that starts on a dock has one booking for that. Those come first, in the robots'
+// order.
+pub spec fn docked_robots_come_first(site: Site, bookings: [Booking]) -> Bool {
+  (every robot, details in site.robots {
+    if details.on_dock is not none {
+      any each in bookings { each.robot == robot and each.leaves_at is none }
+    }
+  })
+    and every j in 0..bookings.size {
+      every i in 0..j {
+        if bookings[j].leaves_at is none {
+          bookings[i].leaves_at is none and bookings[i].robot < bookings[j].robot
+        }
+      }
+    }
 }
 
 pub spec fn follows_its_curve(site: Site, booking: Booking) -> Bool {
@@ -77,8 +128,17 @@ pub spec fn follows_its_curve(site: Site, booking: Booking) -> Bool {
     and booking.level_out == battery.after_minutes(route.curve, booking.level_in, minutes)
 }
 
+// The minutes before the plan count, for a robot that starts on the dock.
 pub spec fn gets_minimum_charge(site: Site, booking: Booking) -> Bool {
-  booking.plugs_in_at + site.rules.min_charge_minutes <= booking.unplugs_at <= site.shift.minutes
+  details = site.robots.get(booking.robot) else return false
+  since = if booking.leaves_at is none and details.on_dock is some(start) {
+    -start.minutes
+  } else {
+    booking.plugs_in_at
+  }
+
+  since + site.rules.min_charge_minutes <= booking.unplugs_at
+    and booking.plugs_in_at <= booking.unplugs_at <= site.shift.minutes
 }
 
 pub spec fn is_within_open_hours(site: Site, booking: Booking) -> Bool {
@@ -98,18 +158,20 @@ pub spec fn says_if_dock_closes(site: Site, booking: Booking) -> Bool {
   }
 }
 
-// The charge gains more than both drives use, even if the drive back ends after the shift.
+// A robot that's sent gains more than both drives use, even if the drive back ends after the shift.
 pub spec fn pays_for_itself(site: Site, booking: Booking) -> Bool {
+  if booking.leaves_at is none { return true }
   site.route(booking.robot, booking.dock) is some(route)
     and booking.level_out - booking.level_in > route.cost * 2
 }
 
 // What's left after the drive back is more than the level that's predicted when the robot leaves.
 pub spec fn gets_back_with_more(site: Site, levels: [List<Level>], booking: Booking) -> Bool {
+  left = booking.leaves_at else return true
   site.route(booking.robot, booking.dock) is some(route)
-    and booking.leaves_at < levels.size
-    and booking.robot < levels[booking.leaves_at].size
-    and booking.level_out - route.cost > levels[booking.leaves_at][booking.robot]
+    and left < levels.size
+    and booking.robot < levels[left].size
+    and booking.level_out - route.cost > levels[left][booking.robot]
 }
 
 pub spec fn is_bumped_fairly(site: Site, booking: Booking) -> Bool {

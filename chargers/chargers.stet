@@ -19,7 +19,7 @@ import ./warnings { BelowReserve, Shortfall, Stranded }
 pub data Plan {
   site: Site,
   ranking: List<Rank>,      // At the start of the shift.
-  bookings: List<Booking>,  // In order of leaving.
+  bookings: List<Booking>,  // Those of robots that start on docks, and then in order of leaving.
   // Both are by minute and then by robot. `levels` has one more row, for the end of the shift.
   levels: List<List<Level>>,
   activities: List<List<Activity>>,
@@ -121,9 +121,11 @@ spec fn keeps_booking_rules(made: Plan) -> Bool {
     and booking.bumps_hand_over(made.bookings)
     and booking.turns_hand_over(made.bookings)
     and booking.robots_make_one_trip_at_a_time(made.bookings)
+    and booking.docked_robots_come_first(made.site, made.bookings)
     and every each in made.bookings {
       booking.follows_a_route(made.site, each)
         and booking.is_within_reach(made.site, made.levels, each)
+        and booking.continues_a_charge(made.site, each)
         and booking.follows_its_curve(made.site, each)
         and booking.gets_minimum_charge(made.site, each)
         and booking.is_within_open_hours(made.site, each)

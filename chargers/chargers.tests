@@ -58,7 +58,7 @@ test "a robot that's still working isn't sent so far that it would fall below re
 
 test "a robot that can still work isn't sent to a free dock while it's nearly full" {
   made = plan(one_dock([81]))
-  expect made.levels[made.bookings[0].leaves_at][0] == 79.5
+  expect made.bookings[0].leaves_at is some(left) and made.levels[left][0] == 79.5
 }
 
 test "a robot that has stopped may spend its reserve on the drive" {
@@ -339,7 +339,8 @@ test "every trip pays for itself when sixty robots start nearly full" {
   made = plan(given)
   expect made.bookings.any(trip => trip.ending is :bumped(_))
   for trip in made.bookings {
-    driven = (trip.plugs_in_at - trip.leaves_at) + (trip.back_at - trip.unplugs_at)
+    left = trip.leaves_at else panic("no robot starts on a dock")
+    driven = (trip.plugs_in_at - left) + (trip.back_at - trip.unplugs_at)
     expect trip.level_out - trip.level_in > made.site.robots[trip.robot].drain.driving * driven
   }
 }
@@ -525,4 +526,42 @@ test "a robot spends its reserve to leave a dock to one whose other dock is clos
   made = plan(given)
   expect made.stranded == []
   expect first_to_leave(made) == [(0, 1, 3, 14.5), (1, 0, 2, 15.2)]
+}
+
+// The example, with Bolek on D1 for this many minutes already.
+fn mid_charge(levels: [Level], minutes: clock.Minutes) -> Warehouse {
+  var given = from_example(levels)
+  samples.put_on_dock(edit given, robot: 0, dock: 0, minutes)
+  given
+}
+
+test "a full robot on a dock is unplugged at once, if it has had its minimum" {
+  made = plan(mid_charge([100], minutes: each(10, 30)))
+  first = made.bookings[0]
+  expect (first.plugs_in_at, first.unplugs_at, first.back_at, first.ending) == (0, 0, 2, :full)
+  expect made.levels[2] == [99]
+  expect turns(mid_charge([100], minutes: 9))[0] == (0, 0, 1)
+}
+
+test "a robot on a dock gives way once it has had its minimum, counting what it's had" {
+  [first, second, ..] =
+    plan(mid_charge([85, 14], minutes: 4)).bookings else panic("both are booked")
+  expect (first.robot, first.unplugs_at, first.level_out) == (0, 6, 88)
+  expect (second.robot, second.leaves_at, second.plugs_in_at, second.level_in) == (1, 4, 6, 12.96)
+
+  // That charge hasn't paid for two drives.
+  sooner = plan(mid_charge([85, 14], minutes: 30)).bookings[1]
+  expect (sooner.robot, sooner.plugs_in_at) == (1, 2)
+}
+
+test "a robot on a dock may finish its minimum just as the dock closes" {
+  var given = mid_charge([70], minutes: 4)
+  samples.close(edit given, dock: 0, from: 6, minutes: 30)
+  first = plan(given).bookings[0]
+  expect (first.unplugs_at, first.level_out, first.ending) == (6, 80.5, :dock_closes)
+}
+
+test "a robot on a dock is ranked by its level" {
+  expect plan(mid_charge([35, 14, 60], minutes: 4)).ranking
+    == plan(from_example([35, 14, 60])).ranking
 }

@@ -46,6 +46,7 @@ fn Claims.leave_room_for(self, site: Site, opening: Opening) -> Bool {
 pub fn dispatch(edit current: Schedule, using: Strategy) {
   var claims = Claims(current.site), ahead = Outlook(current, using)
   var line = ranking.rank(current).map(rank => rank.robot)
+  line.retain(robot => current.trip(robot) is none)
   if using.rescues_first { rescue.reorder(edit line, current) }
   for place, robot in line {
     opening = best_opening(current, ahead, using, robot, line[place + 1..], claims) else continue
@@ -189,11 +190,10 @@ fn earliest_start(
   // Nobody is bumped for a robot that's nearly full itself, or that will last the shift anyway.
   if current.level(robot) < site.rules.nearly_full and ahead.stops_at(robot) < site.shift.minutes {
     route = current.route(held.robot, dock)
-    worth_the_trip = max(route.gainful_level(held.level_in), site.useful_level(held.robot, route))
+    worth_the_trip = max(held.level_owed(route), site.useful_level(held.robot, route))
     level = max(site.bumping_level(route), worth_the_trip)
     minutes = battery.minutes_to_reach(route.curve, held.level_in, level)
-    start =
-      open.next_start(max(arrival, held.plugs_in_at + max(minutes, site.rules.min_charge_minutes)))
+    start = open.next_start(max(arrival, held.plugs_in_at + max(minutes, held.minutes_owed(site))))
     if current.bumped(dock, start, robot) is not none { return start }
   }
 

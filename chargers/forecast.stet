@@ -71,10 +71,10 @@ pub spec fn follows_trip(
   driving = site.robots[trip.robot].drain.driving
   is_complete(site, levels, activities)
     and (every minute, row in activities {
-      if trip.leaves_at <= minute < trip.back_at { row[trip.robot] == activity_on(trip, minute) }
+      if trip.away_from() <= minute < trip.back_at { row[trip.robot] == activity_on(trip, minute) }
     })
     and every minute, row in levels {
-      if trip.leaves_at <= minute <= trip.back_at {
+      if trip.away_from() <= minute <= trip.back_at {
         is_level_on(trip, route, driving, minute, row[trip.robot])
       }
     }

@@ -77,12 +77,8 @@ pub fn visit(current: Schedule, ahead: Outlook, using: Strategy, opening: Openin
   }
 
   minutes = max(min(minutes, to_full), opening.shortest)
-  if battery.charged(route.curve, opening.level_in, minutes) == battery.full {
-    ending = :full
-  } else if open.is_closed_at(opening.plugs_in_at + minutes) {
-    ending = :dock_closes
-  }
-
+  level_out = battery.charged(route.curve, opening.level_in, minutes)
+  ending = schedule.evident_ending(open, opening.plugs_in_at + minutes, level_out) else ending
   proof battery.longer_charge_is_no_lower(route.curve, opening.level_in, opening.shortest, minutes)
   Visit { robot: opening.robot, dock: opening.dock, minutes, ending }
 }

@@ -10,12 +10,10 @@ import ./site { Robot }
 // reserve. It's none if the robot already can't reach one.
 pub data Rank { robot: Size, minutes_left: Size? }
 
-// Ranks the robots that are in their zones now, most urgent first. Ties keep the warehouse's order.
+// Ranks all the robots by their levels now, most urgent first. Ties keep the warehouse's order.
 pub fn rank(current: Schedule) -> List<Rank> {
   claim is_in_order(result)
-  claim every robot in 0..current.site.robots.size {
-    result.any(each => each.robot == robot) == (current.trip(robot) is none)
-  }
+  claim every robot in 0..current.site.robots.size { result.any(each => each.robot == robot) }
 
   claim every each in result {
     each.robot < current.site.robots.size
@@ -33,9 +31,7 @@ pub fn rank(current: Schedule) -> List<Rank> {
       every i in 0..j { ranks[i].robot < ranks[j].robot }
     }
 
-    if current.trip(robot) is none {
-      ranks.push(Rank { robot, minutes_left: minutes_left(current, robot) })
-    }
+    ranks.push(Rank { robot, minutes_left: minutes_left(current, robot) })
   }
 
   ranks.sort_by_int(each => each.minutes_left else -1)

@@ -36,7 +36,15 @@ fn due_back_at(current: Schedule, robot: Size) -> Int? {
 pub fn may_be_needed(site: Site) -> Bool {
   site.robots.any(robot => {
     cost = robot.cheapest_drive else return false
-    spare = min(robot.level - cost, site.rules.reserve)
+
+    // One that starts on a dock still has to drive to its zone, but gets there within reach.
+    level = if robot.on_dock is some(start) and robot.routes[start.dock] is some(route) {
+      max(robot.level - route.cost, route.cost)
+    } else {
+      robot.level
+    }
+
+    spare = min(level - cost, site.rules.reserve)
     0 <= spare < robot.drain.waiting * site.shift.minutes
   })
 }

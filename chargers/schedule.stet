@@ -6,6 +6,7 @@ pub module
 import ./battery { Level }
 import ./booking { Booking, Ending }
 import ./forecast
+import ./hours { Hours }
 import ./site { Route, Site }
 
 // A robot waits in its zone when more work would cut into its reserve.
@@ -29,6 +30,8 @@ pub type Schedule {
   claim booking.bumps_hand_over(@bookings)
   claim booking.turns_hand_over(@bookings)
   claim booking.robots_make_one_trip_at_a_time(@bookings)
+  claim booking.docked_robots_come_first(@site, @bookings)
+  claim every each in @bookings { booking.continues_a_charge(@site, each) }
   claim every each in @bookings { booking.follows_a_route(@site, each) }
   claim every each in @bookings { booking.is_within_reach(@site, @levels, each) }
   claim every each in @bookings { booking.follows_its_curve(@site, each) }
@@ -69,14 +72,52 @@ spec fn points_to_latest(latest: [Size?], bookings: [Booking], key: fn(Booking) 
 pub data Visit { robot: Size, dock: Size, minutes: Size, ending: Ending }
 
 pub fn Schedule.new(take site: Site) -> Schedule {
+  var bookings = List<Booking>()
+  var latest_at_dock = List<Size?>.filled(site.docks.size, none)
+  var latest_of_robot = List<Size?>.filled(site.robots.size, none)
+  for robot in 0..site.robots.size {
+    held = charge_under_way(site, robot) else continue
+    latest_at_dock[held.dock] = bookings.size
+    latest_of_robot[robot] = bookings.size
+    bookings.push(held)
+  }
+
   Schedule {
-    bookings: [],
+    bookings,
     levels: [site.robots.map(robot => robot.level)],
     activities: [],
-    latest_at_dock: List.filled(site.docks.size, none),
-    latest_of_robot: List.filled(site.robots.size, none),
+    latest_at_dock,
+    latest_of_robot,
     site,
   }
+}
+
+// Returns the booking of a robot that starts on a dock, if it stayed until it was full.
+fn charge_under_way(site: Site, robot: Size) -> Booking? {
+  start = try site.robots[robot].on_dock
+  route = site.route(robot, start.dock) else panic("a robot can use the dock that it starts on")
+  open = site.hours[start.dock]
+  level_in = site.robots[robot].level
+  to_full = battery.minutes_to_reach(route.curve, level_in, battery.full)
+  minutes = min(max(to_full, site.rules.min_charge_minutes - start.minutes), open.open_until(0))
+  level_out = battery.charged(route.curve, level_in, minutes)
+  Booking {
+    robot,
+    dock: start.dock,
+    leaves_at: none,
+    plugs_in_at: 0,
+    unplugs_at: minutes,
+    back_at: minutes + route.minutes,
+    level_in,
+    level_out,
+    ending: evident_ending(open, minutes, level_out) else :shift_over,
+  }
+}
+
+// Returns the ending that outranks any other reason for unplugging a robot then, if there is one.
+pub fn evident_ending(open: Hours, unplugs_at: Size, level_out: Level) -> Ending? {
+  if level_out == battery.full { return :full }
+  if open.is_closed_at(unplugs_at) { :dock_closes } else { none }
 }
 
 // Returns the first minute that hasn't been played yet.
@@ -103,15 +144,11 @@ pub fn Schedule.bumped(self, dock: Size, minute: Size, newcomer: Size) -> Bookin
     == (@latest_at(dock) is some(latest) and booking.may_be_bumped(@site, latest, minute))
 
   held = try @latest_at(dock)
-  if not (held.plugs_in_at + @site.rules.min_charge_minutes <= minute < held.unplugs_at) {
-    return none
-  }
+  if not (held.plugs_in_at + held.minutes_owed(@site) <= minute < held.unplugs_at) { return none }
 
   route = @route(held.robot, dock)
   level_out = battery.charged(route.curve, held.level_in, minute - held.plugs_in_at)
-  if level_out < @site.bumping_level(route) or level_out < route.gainful_level(held.level_in) {
-    return none
-  }
+  if level_out < @site.bumping_level(route) or level_out < held.level_owed(route) { return none }
 
   // A full battery gets past the test above even on a curve that never slows.
   if level_out == battery.full and battery.slows_at(route.curve) == battery.full { return none }

@@ -27,7 +27,7 @@ data Forecast { robot: Text, levels: List<Level>, activities: List<Activity> }
 data Booking {
   robot: Text,
   dock: Text,
-  leaves_at: Size,
+  leaves_at: Size??,  // The inner none is written as null, where `bumped_by` is left out.
   plugs_in_at: Size,
   unplugs_at: Size,
   back_at: Size,
@@ -69,7 +69,7 @@ fn with_names(plan: Plan, each: booking.Booking) -> Booking {
   Booking {
     robot: plan.site.robots[each.robot].name,
     dock: plan.site.docks[each.dock].name,
-    leaves_at: each.leaves_at,
+    leaves_at: some(each.leaves_at),
     plugs_in_at: each.plugs_in_at,
     unplugs_at: each.unplugs_at,
     back_at: each.back_at,

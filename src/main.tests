@@ -1,5 +1,6 @@
 // These tests run the real main on a simulated machine.
 import server/scenarios { CommandResult, run_command, start_command }
+import /chargers/samples
 
 const three_robots: Str = embed "../examples/three-robots.json"
 const expected_report: Str = embed "../test/three-robots.txt"
@@ -145,6 +146,18 @@ test "a robot that can't be on its dock is refused, with both of their names" wi
     for wrong in [`"minutes": -1`, `"minutes": 1441`] {
       expect_bad_start(`"minutes": 4`, wrong, `"robots[0].on_dock.minutes": must be 0 to 1440`)
     }
+  })
+}
+
+test "a robot that starts on a dock has no time of leaving" with scenarios {
+  with_tool(() => {
+    var given = samples.from_example([70])
+    samples.put_on_dock(edit given, robot: 0, dock: 0, minutes: 30)
+    input = json.encode(given)
+    expect run_command("", input: input).stdout
+      .contains("D1    Bolek  -       13:00-13:45  13:47  70.0%  100.0%  it's full\n")
+    expect run_command("--json", input: input).stdout
+      .contains(`"leaves_at":null,"plugs_in_at":0,"unplugs_at":45,"back_at":47,`)
   })
 }
 

@@ -83,7 +83,7 @@ fn bookings(plan: Plan) -> Text {
     plan.bookings.sorted_by(each => each.dock).map(each => [
       plan.site.docks[each.dock].name,
       name(plan, each.robot),
-      time(plan, each.leaves_at),
+      if each.leaves_at is some(minute) { time(plan, minute) } else { "-" },
       "{time(plan, each.plugs_in_at)}-{time(plan, each.unplugs_at)}",
       time(plan, each.back_at),
       percent(each.level_in),
