@@ -565,3 +565,43 @@ test "a robot on a dock is ranked by its level" {
   expect plan(mid_charge([35, 14, 60], minutes: 4)).ranking
     == plan(from_example([35, 14, 60])).ranking
 }
+
+test "a robot on a dock that's needed has the rest of its minimum, and goes back to work" {
+  var given = mid_charge([70], minutes: 4)
+  given.demand[0].robots = 1
+  made = plan(given)
+  first = made.bookings[0]
+  expect (first.unplugs_at, first.level_out, first.ending) == (6, 80.5, :needed)
+  expect made.activities.find([:working]) == 8
+  expect made.shortfalls == [Shortfall { from: 0, until: 8, most_missing: 1, robot_minutes: 8 }]
+}
+
+test "an empty robot on a dock goes on charging, and isn't stranded" {
+  var given = mid_charge([0], minutes: 30)
+  given.demand[0].robots = 1
+  made = plan(given)
+  expect made.activities[0] == [:charging]
+  expect made.below_reserve == [BelowReserve { robot: 0, from: 0, lowest: 0 }]
+  expect made.stranded == []
+}
+
+test "a robot on a dock is unplugged at once for a short rush that has begun" {
+  var given = mid_charge([40], minutes: 30)
+  given.demand[0].robots = 1
+  given.demand.push(Demand { from: given.shift.starts_at.plus(20), robots: 0 })
+  first = plan(given).bookings[0]
+  expect (first.unplugs_at, first.ending) == (0, :needed)
+}
+
+test "when a rush needs one of two robots on docks, the fuller goes back and the other stays" {
+  var given = with_slow_dock([60, 70])
+  given.demand.push(Demand { from: given.shift.starts_at.plus(20), robots: 1 })
+  for robot in 0..2 { samples.put_on_dock(edit given, robot, dock: robot, minutes: 30) }
+  expect plan(given).bookings.first_items(2).map(each => (each.back_at, each.ending))
+    == [(52, :full), (20, :needed)]
+}
+
+test "a robot on a dock lets another have a turn, though it's far from full" {
+  [first, second, ..] = plan(mid_charge([30, 14], minutes: 4)).bookings else panic("both are booked")
+  expect (first.unplugs_at, first.ending, second.robot, second.plugs_in_at) == (6, :turn_over, 1, 6)
+}

@@ -42,8 +42,22 @@ fn Claims.leave_room_for(self, site: Site, opening: Opening) -> Bool {
   site.hours[opening.dock].open_until(opening.plugs_in_at) <= @claimed_from[opening.dock]
 }
 
-// Books the robots that should leave in the current minute.
+// Makes the choices that are due in the current minute.
 pub fn dispatch(edit current: Schedule, using: Strategy) {
+  if current.now() == 0 {
+    // Of the robots that start on docks, the least urgent is the first to be asked back to work.
+    for rank in ranking.rank(current).reversed() { grant_stay(edit current, using, rank.robot) }
+  }
+
+  send_robots(edit current, using)
+}
+
+fn grant_stay(edit current: Schedule, using: Strategy, robot: Size) {
+  if grant.stay(current, using, robot) is some(stay) { current.change_stay(stay) }
+}
+
+// Books the robots that should leave in the current minute.
+fn send_robots(edit current: Schedule, using: Strategy) {
   var claims = Claims(current.site), ahead = Outlook(current, using)
   var line = ranking.rank(current).map(rank => rank.robot)
   line.retain(robot => current.trip(robot) is none)

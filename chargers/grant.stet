@@ -55,18 +55,36 @@ pub fn shortest_charge(
   if battery.charged(route.curve, level_in, minutes) >= gainful { minutes } else { none }
 }
 
-// Grants a charge that lasts until the first reason to end it, but no less than the shortest.
 pub fn visit(current: Schedule, ahead: Outlook, using: Strategy, opening: Opening) -> Visit {
   proved require opening.leaves_at == current.now() and opening.is_bookable_when_due(current)
   claim current.allows(result)
 
+  charge(current, ahead, using, opening)
+}
+
+// Grants the rest of its charge to a robot that started on a dock, as if it had been sent there.
+pub fn stay(current: Schedule, using: Strategy, robot: Size) -> Visit? {
+  claim if result is some(granted) { current.allows_stay(granted) }
+
+  held = try current.movable_stay(robot)
+  site = current.site
+  route = current.route(robot, held.dock)
+  level: Level = max(held.level_owed(route), site.useful_level(robot, route))
+  useful = battery.minutes_to_reach(route.curve, held.level_in, level)
+  shortest = max(min(useful, site.hours[held.dock].open_until(0)), max(held.minutes_owed(site), current.now()))
+  opening = Opening { robot, dock: held.dock, leaves_at: current.now(), plugs_in_at: 0, level_in: held.level_in, shortest }
+  charge(current, Outlook(current, using), using, opening)
+}
+
+// Grants a charge that lasts until the first reason to end it, but no less than the shortest.
+fn charge(current: Schedule, ahead: Outlook, using: Strategy, opening: Opening) -> Visit {
   route = current.route(opening.robot, opening.dock)
   to_full = battery.minutes_to_reach(route.curve, opening.level_in, battery.full)
   open = current.site.hours[opening.dock]
 
   var minutes = open.open_until(opening.plugs_in_at) - opening.plugs_in_at
   var ending = Ending.shift_over
-  if needed_after(current, ahead, opening) is some(limit) and limit < minutes {
+  if needed_after(current, ahead, using, opening) is some(limit) and limit < minutes {
     minutes = limit
     ending = :needed
   }
@@ -84,7 +102,7 @@ pub fn visit(current: Schedule, ahead: Outlook, using: Strategy, opening: Openin
 }
 
 // Returns how long the robot can charge before it's wanted back at work, if it ever is.
-fn needed_after(current: Schedule, ahead: Outlook, opening: Opening) -> Int? {
+fn needed_after(current: Schedule, ahead: Outlook, using: Strategy, opening: Opening) -> Int? {
   site = current.site
   route = current.route(opening.robot, opening.dock)
   missed_at = try ahead.first_missed(opening.robot, opening.leaves_at, site.shift.minutes)
@@ -95,10 +113,11 @@ fn needed_after(current: Schedule, ahead: Outlook, opening: Opening) -> Int? {
   // and can use the energy in this shift.
   until_slow =
     battery.minutes_to_reach(route.curve, opening.level_in, battery.slows_at(route.curve))
-  stay = max(min(until_slow, to_last_the_shift(current, opening)), opening.shortest)
+  is_recalled = using.recalls_docked and current.movable_stay(opening.robot) is not none
+  worth_staying = if is_recalled { 0 } else { min(until_slow, to_last_the_shift(current, opening)) }
 
   // By the time that it could be back, the rush or the shift may be over.
-  back_at = opening.plugs_in_at + stay + route.minutes
+  back_at = opening.plugs_in_at + max(worth_staying, opening.shortest) + route.minutes
   wanted_at = try ahead.first_missed(opening.robot, back_at, site.shift.minutes)
   wanted_at - route.minutes - opening.plugs_in_at
 }

@@ -67,8 +67,8 @@ spec fn points_to_latest(latest: [Size?], bookings: [Booking], key: fn(Booking) 
     }
 }
 
-// A request for a robot to leave now, and charge for this many minutes. Only the dock's next
-// booking can make its ending `bumped`, or change it from `turn_unused` to `turn_over`.
+// A request for a robot to charge for this many minutes. Only the dock's next booking can make
+// its ending `bumped`, or change it from `turn_unused` to `turn_over`.
 pub data Visit { robot: Size, dock: Size, minutes: Size, ending: Ending }
 
 pub fn Schedule.new(take site: Site) -> Schedule {
@@ -222,6 +222,44 @@ pub fn Schedule.book(edit self, visit: Visit) {
   @latest_at_dock[visit.dock] = @bookings.size
   @latest_of_robot[visit.robot] = @bookings.size
   @bookings.push(made)
+}
+
+// Returns the booking of a robot that started on a dock, for as long as its end can be moved. That's
+// until it has been unplugged, or another booking follows.
+pub fn Schedule.movable_stay(self, robot: Size) -> Booking? {
+  position = try @latest_of_robot[robot]
+  held = @bookings[position]
+  is_last = @latest_at_dock[held.dock] == position
+  if held.leaves_at is none and held.unplugs_at >= @now() and is_last { held } else { none }
+}
+
+pub fn Schedule.allows_stay(self, stay: Visit) -> Bool {
+  held = @movable_stay(stay.robot) else return false
+  route = @route(held.robot, held.dock)
+  level_out = battery.charged(route.curve, held.level_in, stay.minutes)
+
+  stay.dock == held.dock
+    and max(held.minutes_owed(@site), @now()) <= stay.minutes <= @site.hours[held.dock].open_until(0)
+    and level_out >= held.level_owed(route)
+    and @allows_ending(stay, stay.minutes, level_out)
+}
+
+// Changes how long a robot stays on the dock that it started on, counting from the plan's start.
+pub fn Schedule.change_stay(edit self, stay: Visit) {
+  proved require @allows_stay(stay)
+
+  position = @latest_of_robot[stay.robot] else panic("the robot has a booking")
+  held = @bookings[position]
+  route = @route(held.robot, held.dock)
+  changed = Booking {
+    ..held,
+    unplugs_at: stay.minutes,
+    back_at: stay.minutes + route.minutes,
+    level_out: battery.charged(route.curve, held.level_in, stay.minutes),
+    ending: stay.ending,
+  }
+
+  @bookings[position] = changed
 }
 
 // Plays the current minute.

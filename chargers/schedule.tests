@@ -1,5 +1,7 @@
 import ./battery { Step }
 import ./samples { one_dock }
+import ./clock
+import ./warehouse
 
 fn visit(robot: Size, minutes: Size) -> Visit { Visit { robot, dock: 0, minutes, ending: :full } }
 
@@ -106,4 +108,35 @@ test "a newcomer bumps a robot only once its trip has paid for itself" {
   schedule.book(visit(1, 3))
   first = schedule.bookings[0]
   expect (first.unplugs_at, first.back_at, first.level_in, first.level_out) == (21, 25, 86, 94.5)
+}
+
+// Two robots at this level, of which the first starts on the dock.
+fn with_one_docked(level: Level, minutes: clock.Minutes) -> warehouse.Warehouse {
+  var given = one_dock([level, level])
+  samples.put_on_dock(edit given, robot: 0, dock: 0, minutes)
+  given
+}
+
+test "a stay covers the rest of the minimum, and the energy for two drives" {
+  (minutes_had, shortest) = each((4, 6), (30, 2))
+  schedule = Schedule(Site(with_one_docked(0, minutes_had)))
+  expect schedule.allows_stay(visit(0, shortest)) and not schedule.allows_stay(visit(0, shortest - 1))
+  expect not schedule.allows_stay(visit(1, 10))
+}
+
+test "a stay can't be moved into the past, or once another robot has booked the dock" {
+  var schedule = Schedule(Site(with_one_docked(50, minutes: 30)))
+  schedule.advance_to(5)
+  expect schedule.allows_stay(visit(0, 5)) and not schedule.allows_stay(visit(0, 4))
+  schedule.change_stay(visit(0, 7))
+  schedule.book(visit(1, 10))
+  expect not schedule.allows_stay(visit(0, 8))
+}
+
+test "a robot that starts on a dock isn't bumped until it could drive to its zone and back" {
+  var given = with_one_docked(85, minutes: 30)
+  samples.set_travel(edit given, "south", "D1", 45)
+  given.robots[0].zone = "south"
+  schedule = Schedule(Site(given))
+  expect schedule.bumped(0, 9, 1) is none and schedule.bumped(0, 10, 1)?.level_out == 90
 }

@@ -7,6 +7,8 @@ pub data Strategy {
   // Whether it also goes that long before its last chance, if its docks will be closed when it
   // stops.
   beats_closings: Bool = true,
+  // Whether a robot that starts on a dock, and is missed already, goes back as soon as it can work.
+  recalls_docked: Bool = false,
   // The part of its fair turn that a robot gets. Less leaves room for the last robot before a rush.
   turn_percent: Size = 100,
   // No turn is cut below this for another robot's sake. Longer turns waste less time on driving.
@@ -35,7 +37,7 @@ pub const all: List<Strategy> = basic
 // The last few set the demand aside, because the reserve outranks it.
 const basic: List<Strategy> = [
   Strategy { notice_minutes: 10 },
-  Strategy { notice_minutes: 3, beats_closings: false },
+  Strategy { notice_minutes: 3, beats_closings: false, recalls_docked: true },
   Strategy { notice_minutes: 30 },
   Strategy { heeds_demand: false },
 ].flat_map(base => with_each_turn(base))
