@@ -596,12 +596,33 @@ test "a robot on a dock is unplugged at once for a short rush that has begun" {
 test "when a rush needs one of two robots on docks, the fuller goes back and the other stays" {
   var given = with_slow_dock([60, 70])
   given.demand.push(Demand { from: given.shift.starts_at.plus(20), robots: 1 })
-  for robot in 0..2 { samples.put_on_dock(edit given, robot, dock: robot, minutes: 30) }
+  for robot in 0..2 {
+    samples.put_on_dock(edit given, robot, dock: robot, minutes: 30)
+  }
+
   expect plan(given).bookings.first_items(2).map(each => (each.back_at, each.ending))
     == [(52, :full), (20, :needed)]
 }
 
 test "a robot on a dock lets another have a turn, though it's far from full" {
-  [first, second, ..] = plan(mid_charge([30, 14], minutes: 4)).bookings else panic("both are booked")
+  [first, second, ..] =
+    plan(mid_charge([30, 14], minutes: 4)).bookings else panic("both are booked")
   expect (first.unplugs_at, first.ending, second.robot, second.plugs_in_at) == (6, :turn_over, 1, 6)
+}
+
+test "a robot stays on its dock if the one that needs a turn has a free dock to go to" {
+  var given = with_slow_dock([30, 14])
+  samples.put_on_dock(edit given, robot: 0, dock: 0, minutes: 30)
+  made = plan(given)
+  expect made.bookings[0].ending == :full
+  expect first_to_leave(made) == [(1, 1, 2, 13)]
+}
+
+test "when one robot needs a turn, only the fuller of two on docks makes way" {
+  var given = with_slow_dock([30, 78, 14])
+  for robot in 0..2 {
+    samples.put_on_dock(edit given, robot, dock: robot, minutes: 30)
+  }
+
+  expect plan(given).bookings.first_items(2).map(each => each.ending) == [:full, :turn_over]
 }

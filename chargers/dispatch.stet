@@ -1,5 +1,6 @@
 // Decides who leaves for which dock, and when.
 import ./battery { Level }
+import ./booking { Booking }
 import ./grant { Opening }
 import ./outlook { Outlook }
 import ./ranking
@@ -13,6 +14,8 @@ import ./strategy { Strategy }
 data Offer {
   opening: Opening,
   arrives_below_reserve: Bool,
+  // How far from full it would leave a robot that started on the dock, and could otherwise stay.
+  cuts_short: Level,
   bumps: Bool,
   // When it could be back nearly full, which weighs a fast dock against a near one.
   ready_at: Size,
@@ -50,6 +53,19 @@ pub fn dispatch(edit current: Schedule, using: Strategy) {
   }
 
   send_robots(edit current, using)
+
+  // Several of them may have made way for the same robot, so those that it didn't take up stay on.
+  for robot in 0..current.site.robots.size {
+    if making_way(current, robot)?.unplugs_at == current.now() {
+      grant_stay(edit current, using, robot)
+    }
+  }
+}
+
+// Returns the booking of a robot that started on a dock, and is leaving it only for others' sake.
+fn making_way(current: Schedule, robot: Size) -> Booking? {
+  held = try current.movable_stay(robot)
+  if held.ending is :turn_unused { held } else { none }
 }
 
 fn grant_stay(edit current: Schedule, using: Strategy, robot: Size) {
@@ -98,7 +114,13 @@ fn best_opening(
   }
 
   best = try offers.min_by(offer => {
-    (offer.arrives_below_reserve, offer.opening.leaves_at, offer.bumps, offer.ready_at)
+    (
+      offer.arrives_below_reserve,
+      offer.opening.leaves_at,
+      offer.cuts_short,
+      offer.bumps,
+      offer.ready_at,
+    )
   })
 
   if not using.leaves_scarce_docks or best.opening.leaves_at > current.now() { return best.opening }
@@ -130,6 +152,7 @@ fn least_needed(
       offer.arrives_below_reserve,
       -need.choices,
       -need.place,
+      offer.cuts_short,
       offer.bumps,
       offer.ready_at,
     )
@@ -171,6 +194,12 @@ fn offer_at(current: Schedule, ahead: Outlook, using: Strategy, robot: Size, doc
   Offer {
     opening: Opening { robot, dock, leaves_at, plugs_in_at, level_in, shortest },
     arrives_below_reserve,
+    cuts_short: if current.latest_at(dock) is some(held)
+        and making_way(current, held.robot) == held {
+      battery.full - held.level_out
+    } else {
+      0
+    },
     bumps: plugs_in_at < current.free_at(dock),
     ready_at: plugs_in_at + to_nearly_full + route.minutes,
   }

@@ -71,8 +71,19 @@ pub fn stay(current: Schedule, using: Strategy, robot: Size) -> Visit? {
   route = current.route(robot, held.dock)
   level: Level = max(held.level_owed(route), site.useful_level(robot, route))
   useful = battery.minutes_to_reach(route.curve, held.level_in, level)
-  shortest = max(min(useful, site.hours[held.dock].open_until(0)), max(held.minutes_owed(site), current.now()))
-  opening = Opening { robot, dock: held.dock, leaves_at: current.now(), plugs_in_at: 0, level_in: held.level_in, shortest }
+  shortest = max(
+    min(useful, site.hours[held.dock].open_until(0)),
+    max(held.minutes_owed(site), current.now()),
+  )
+  opening = Opening {
+    robot,
+    dock: held.dock,
+    leaves_at: current.now(),
+    plugs_in_at: 0,
+    level_in: held.level_in,
+    shortest,
+  }
+
   charge(current, Outlook(current, using), using, opening)
 }
 

@@ -38,7 +38,12 @@ pub fn Outlook.stops_at(self, robot: Size) -> Size { @stints[robot].until }
 pub fn Outlook.first_missed(self, robot: Size, from: Size, until: Size) -> Size? {
   stint = @stints[robot]
   for minute in from..min(until, @spare.size) {
-    spare_without_it = if stint.from <= minute < stint.until { @spare[minute] - 1 } else { @spare[minute] }
+    spare_without_it = if stint.from <= minute < stint.until {
+      @spare[minute] - 1
+    } else {
+      @spare[minute]
+    }
+
     if spare_without_it < 0 { return minute }
   }
 

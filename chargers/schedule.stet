@@ -224,8 +224,8 @@ pub fn Schedule.book(edit self, visit: Visit) {
   @bookings.push(made)
 }
 
-// Returns the booking of a robot that started on a dock, for as long as its end can be moved. That's
-// until it has been unplugged, or another booking follows.
+// Returns the booking of a robot that started on a dock, for as long as its end can be moved.
+// That's until it has been unplugged, or another booking follows.
 pub fn Schedule.movable_stay(self, robot: Size) -> Booking? {
   position = try @latest_of_robot[robot]
   held = @bookings[position]
@@ -239,7 +239,9 @@ pub fn Schedule.allows_stay(self, stay: Visit) -> Bool {
   level_out = battery.charged(route.curve, held.level_in, stay.minutes)
 
   stay.dock == held.dock
-    and max(held.minutes_owed(@site), @now()) <= stay.minutes <= @site.hours[held.dock].open_until(0)
+    and max(held.minutes_owed(@site), @now())
+      <= stay.minutes
+      <= @site.hours[held.dock].open_until(0)
     and level_out >= held.level_owed(route)
     and @allows_ending(stay, stay.minutes, level_out)
 }

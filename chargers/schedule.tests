@@ -120,7 +120,8 @@ fn with_one_docked(level: Level, minutes: clock.Minutes) -> warehouse.Warehouse 
 test "a stay covers the rest of the minimum, and the energy for two drives" {
   (minutes_had, shortest) = each((4, 6), (30, 2))
   schedule = Schedule(Site(with_one_docked(0, minutes_had)))
-  expect schedule.allows_stay(visit(0, shortest)) and not schedule.allows_stay(visit(0, shortest - 1))
+  expect schedule.allows_stay(visit(0, shortest))
+    and not schedule.allows_stay(visit(0, shortest - 1))
   expect not schedule.allows_stay(visit(1, 10))
 }
 
