@@ -37,7 +37,12 @@ fn Claims.new(site: Site) -> Claims {
 
 fn Claims.add(edit self, current: Schedule, opening: Opening) {
   open = current.site.hours[opening.dock]
-  @is_claimed[opening.dock] = opening.plugs_in_at < open.open_until(open.next_start(current.now()))
+  var soonest = current.now()
+  if current.latest_at(opening.dock) is some(held) {
+    soonest = max(soonest, held.plugs_in_at + held.minutes_owed(current.site))
+  }
+
+  @is_claimed[opening.dock] = opening.plugs_in_at < open.open_until(open.next_start(soonest))
   @claimed_from[opening.dock] = opening.plugs_in_at
 }
 
@@ -126,6 +131,7 @@ fn best_opening(
   if not using.leaves_scarce_docks or best.opening.leaves_at > current.now() { return best.opening }
 
   free = offers.filter(offer => offer.opening.leaves_at == current.now())
+  if free.size == 1 { return best.opening }
   least_needed(current, ahead, free, behind, claims.is_claimed)?.opening
 }
 

@@ -152,15 +152,16 @@ fn to_last_the_shift(current: Schedule, opening: Opening) -> Int {
 
 // Returns how long the robot can charge before it has to let others have a turn, if it ever does.
 fn turn_over_after(current: Schedule, ahead: Outlook, using: Strategy, opening: Opening) -> Int? {
-  fair = try fair_turn(current, ahead, using, opening)
-  var turn = max(max(fair * using.turn_percent / 100, using.shortest_turn), opening.shortest)
-  if using.is_sparing { turn = min(turn, to_last_the_shift(current, opening)) }
-
   // Nobody can have a turn once a minimum charge no longer fits in the shift, or before the dock
   // closes.
   open_until = current.site.hours[opening.dock].open_until(opening.plugs_in_at)
-  left_for_others = open_until - (opening.plugs_in_at + turn)
-  if left_for_others >= current.site.rules.min_charge_minutes { turn } else { none }
+  longest = open_until - current.site.rules.min_charge_minutes - opening.plugs_in_at
+  if opening.shortest > longest { return none }
+
+  fair = try fair_turn(current, ahead, using, opening)
+  var turn = max(max(fair * using.turn_percent / 100, using.shortest_turn), opening.shortest)
+  if using.is_sparing { turn = min(turn, to_last_the_shift(current, opening)) }
+  if turn <= longest { turn } else { none }
 }
 
 // Returns the longest turn that this robot and each one behind it could have, if they're all to
