@@ -63,8 +63,12 @@ pub fn minutes_to_reach(curve: Curve, from: Level, target: Level) -> Size {
   claim after_minutes(curve, from, result) >= target
 
   var level = from, minutes = 0
-  for step in curve {
+  for done, step in curve {
+    invariant minutes >= 0 and level == after_minutes(curve, from, minutes)
+    invariant level >= target or every earlier in curve[..done] { earlier.up_to <= level }
+
     spent = step.minutes_between(level, min(step.up_to, target))
+    proof rate_is_steady(curve, done, from, minutes, spent)
     level = step.after(level, spent)
     minutes += spent
   }

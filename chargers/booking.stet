@@ -222,5 +222,6 @@ pub spec fn may_be_bumped(site: Site, held: Booking, minute: Size) -> Bool {
   minute < held.unplugs_at
     and gets_minimum_charge(site, cut_short)
     and pays_for_itself(site, cut_short)
+    and continues_a_charge(site, cut_short)
     and is_bumped_fairly(site, cut_short)
 }

@@ -108,6 +108,7 @@ spec fn is_redundant(using: Strategy, checked: Site) -> Bool {
 
 spec fn keeps_the_rules(made: Plan) -> Bool {
   keeps_booking_rules(made)
+    and leaves_docked_robots_alone(made)
     and predicts_the_shift(made)
     and ranks_every_robot(made)
     and schedule.work_spares_the_reserve(made.site, made.levels, made.activities)
@@ -134,6 +135,22 @@ spec fn keeps_booking_rules(made: Plan) -> Bool {
         and booking.gets_back_with_more(made.site, made.levels, each)
         and booking.is_bumped_fairly(made.site, each)
     }
+}
+
+// Whatever its own booking says, no other robot plugs in at the dock that a robot starts on, until
+// that one has had its minimum and could drive to its zone and back.
+spec fn leaves_docked_robots_alone(made: Plan) -> Bool {
+  every robot, details in made.site.robots {
+    every other in made.bookings {
+      if details.on_dock is some(start) and other.dock == start.dock and other.robot != robot {
+        start.minutes + other.plugs_in_at >= made.site.rules.min_charge_minutes
+          and made.site.route(robot, start.dock) is some(route)
+          and any minute in 0..=other.plugs_in_at {
+            battery.after_minutes(route.curve, details.level, minute) >= route.cost * 2
+          }
+      }
+    }
+  }
 }
 
 spec fn predicts_the_shift(made: Plan) -> Bool {

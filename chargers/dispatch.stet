@@ -52,6 +52,8 @@ fn Claims.leave_room_for(self, site: Site, opening: Opening) -> Bool {
 
 // Makes the choices that are due in the current minute.
 pub fn dispatch(edit current: Schedule, using: Strategy) {
+  claim identical(current.site, old current.site) and current.now() == old current.now()
+
   if current.now() == 0 {
     // Of the robots that start on docks, the least urgent is the first to be asked back to work.
     for rank in ranking.rank(current).reversed() { grant_stay(edit current, using, rank.robot) }

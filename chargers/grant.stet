@@ -32,6 +32,20 @@ pub spec fn Opening.is_bookable_when_due(self, current: Schedule) -> Bool {
   }
 }
 
+// The charge is no shorter than the shortest. If that fits, it does too, and has a true ending.
+spec fn Opening.is_met_by(self, granted: Visit, site: Site) -> Bool {
+  route = site.route(@robot, @dock) else return false
+  open = site.hours.get(@dock) else return false
+  level_out = battery.after_minutes(route.curve, @level_in, granted.minutes)
+  unplugs_at = @plugs_in_at + granted.minutes
+  granted.minutes >= @shortest
+    and level_out >= battery.after_minutes(route.curve, @level_in, @shortest)
+    and if @plugs_in_at + @shortest <= open.open_until(@plugs_in_at) {
+      unplugs_at <= open.open_until(@plugs_in_at)
+        and schedule.allows_ending(granted.ending, open, unplugs_at, level_out)
+    }
+}
+
 // Returns the fewest minutes that are worth the trip: the minimum charge, and enough for the robot
 // to come back with more than it left with, and fit to work if there's time for that.
 pub fn shortest_charge(
@@ -70,11 +84,9 @@ pub fn stay(current: Schedule, using: Strategy, robot: Size) -> Visit? {
   site = current.site
   route = current.route(robot, held.dock)
   level: Level = max(held.level_owed(route), site.useful_level(robot, route))
-  useful = battery.minutes_to_reach(route.curve, held.level_in, level)
-  shortest = max(
-    min(useful, site.hours[held.dock].open_until(0)),
-    max(held.minutes_owed(site), current.now()),
-  )
+  minutes_left = site.hours[held.dock].open_until(0)
+  useful = min(battery.minutes_to_reach(route.curve, held.level_in, level), minutes_left)
+  shortest = max(max(useful, held.minutes_owed(site)), current.now())
   opening = Opening {
     robot,
     dock: held.dock,
@@ -84,11 +96,15 @@ pub fn stay(current: Schedule, using: Strategy, robot: Size) -> Visit? {
     shortest,
   }
 
+  proof battery.longer_charge_is_no_lower(route.curve, held.level_in, useful, shortest)
   charge(current, Outlook(current, using), using, opening)
 }
 
 // Grants a charge that lasts until the first reason to end it, but no less than the shortest.
 fn charge(current: Schedule, ahead: Outlook, using: Strategy, opening: Opening) -> Visit {
+  claim result.robot == opening.robot and result.dock == opening.dock
+  claim opening.is_met_by(result, current.site)
+
   route = current.route(opening.robot, opening.dock)
   to_full = battery.minutes_to_reach(route.curve, opening.level_in, battery.full)
   open = current.site.hours[opening.dock]

@@ -42,6 +42,7 @@ pub type Schedule {
   claim every each in @bookings { booking.gets_back_with_more(@site, @levels, each) }
   claim every each in @bookings { booking.is_bumped_fairly(@site, each) }
   claim work_spares_the_reserve(@site, @levels, @activities)
+  claim @latest_at_dock.size == @site.docks.size and @latest_of_robot.size == @site.robots.size
   claim points_to_latest(@latest_at_dock, @bookings, each => each.dock)
   claim points_to_latest(@latest_of_robot, @bookings, each => each.robot)
 
@@ -72,10 +73,26 @@ spec fn points_to_latest(latest: [Size?], bookings: [Booking], key: fn(Booking) 
 pub data Visit { robot: Size, dock: Size, minutes: Size, ending: Ending }
 
 pub fn Schedule.new(take site: Site) -> Schedule {
+  claim identical(result.site, old site) and result.now() == 0
+
   var bookings = List<Booking>()
   var latest_at_dock = List<Size?>.filled(site.docks.size, none)
   var latest_of_robot = List<Size?>.filled(site.robots.size, none)
   for robot in 0..site.robots.size {
+    invariant latest_at_dock.size == site.docks.size and latest_of_robot.size == site.robots.size
+    invariant points_to_latest(latest_at_dock, bookings, each => each.dock)
+    invariant points_to_latest(latest_of_robot, bookings, each => each.robot)
+    invariant every each in bookings { each.robot < robot and is_under_way(site, each) }
+    invariant every j in 0..bookings.size {
+      every i in 0..j {
+        bookings[i].robot < bookings[j].robot and bookings[i].dock != bookings[j].dock
+      }
+    }
+
+    invariant every earlier in 0..robot {
+      site.robots[earlier].on_dock is none or any each in bookings { each.robot == earlier }
+    }
+
     held = charge_under_way(site, robot) else continue
     latest_at_dock[held.dock] = bookings.size
     latest_of_robot[robot] = bookings.size
@@ -94,6 +111,10 @@ pub fn Schedule.new(take site: Site) -> Schedule {
 
 // Returns the booking of a robot that starts on a dock, if it stayed until it was full.
 fn charge_under_way(site: Site, robot: Size) -> Booking? {
+  require robot < site.robots.size
+  claim (result is none) == (site.robots[robot].on_dock is none)
+  claim if result is some(held) { held.robot == robot and is_under_way(site, held) }
+
   start = try site.robots[robot].on_dock
   route = site.route(robot, start.dock) else panic("a robot can use the dock that it starts on")
   open = site.hours[start.dock]
@@ -101,6 +122,7 @@ fn charge_under_way(site: Site, robot: Size) -> Booking? {
   to_full = battery.minutes_to_reach(route.curve, level_in, battery.full)
   minutes = min(max(to_full, site.rules.min_charge_minutes - start.minutes), open.open_until(0))
   level_out = battery.charged(route.curve, level_in, minutes)
+  proof battery.longer_charge_is_no_lower(route.curve, level_in, min(to_full, minutes), minutes)
   Booking {
     robot,
     dock: start.dock,
@@ -112,6 +134,17 @@ fn charge_under_way(site: Site, robot: Size) -> Booking? {
     level_out,
     ending: evident_ending(open, minutes, level_out) else :shift_over,
   }
+}
+
+spec fn is_under_way(site: Site, held: Booking) -> Bool {
+  held.leaves_at is none
+    and held.ending is :full | :shift_over | :dock_closes
+    and booking.follows_a_route(site, held)
+    and booking.continues_a_charge(site, held)
+    and booking.follows_its_curve(site, held)
+    and booking.gets_minimum_charge(site, held)
+    and booking.is_within_open_hours(site, held)
+    and booking.says_if_dock_closes(site, held)
 }
 
 // Returns the ending that outranks any other reason for unplugging a robot then, if there is one.
@@ -174,14 +207,14 @@ pub fn Schedule.allows(self, visit: Visit) -> Bool {
       or @bumped(visit.dock, plugs_in_at, visit.robot) is not none)
     and @site.rules.min_charge_minutes <= visit.minutes <= minutes_left
     and level_out >= route.gainful_level(level_in)
-    and @allows_ending(visit, plugs_in_at + visit.minutes, level_out)
+    and allows_ending(visit.ending, @site.hours[visit.dock], plugs_in_at + visit.minutes, level_out)
 }
 
-fn Schedule.allows_ending(self, visit: Visit, unplugs_at: Size, level_out: Level) -> Bool {
-  if @site.hours[visit.dock].is_closed_at(unplugs_at) {
-    if level_out == battery.full { visit.ending is :full } else { visit.ending is :dock_closes }
+pub fn allows_ending(ending: Ending, open: Hours, unplugs_at: Size, level_out: Level) -> Bool {
+  if open.is_closed_at(unplugs_at) {
+    if level_out == battery.full { ending is :full } else { ending is :dock_closes }
   } else {
-    visit.ending is :full | :shift_over | :needed | :turn_unused
+    ending is :full | :shift_over | :needed | :turn_unused
   }
 }
 
@@ -243,7 +276,7 @@ pub fn Schedule.allows_stay(self, stay: Visit) -> Bool {
       <= stay.minutes
       <= @site.hours[held.dock].open_until(0)
     and level_out >= held.level_owed(route)
-    and @allows_ending(stay, stay.minutes, level_out)
+    and allows_ending(stay.ending, @site.hours[held.dock], stay.minutes, level_out)
 }
 
 // Changes how long a robot stays on the dock that it started on, counting from the plan's start.
