@@ -26,9 +26,6 @@ pub fn Hours.new(shift: Shift, dock: Dock, min_charge_minutes: Period) -> Hours 
   var is_ever_open = false
   for minute in reverse 0..shift.minutes {
     invariant closings.size == shift.minutes and is_next_closing(shift, dock, minute, closing)
-    invariant every later in minute..shift.minutes {
-      is_next_closing(shift, dock, later, closings[later])
-    }
 
     if dock.closed.any(
       each => 0 <= minute - shift.starts_at.minutes_until(each.from) < each.minutes

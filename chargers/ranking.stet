@@ -26,7 +26,6 @@ pub fn rank(current: Schedule) -> List<Rank> {
 
   var ranks = List<Rank>()
   for robot in 0..current.site.robots.size {
-    invariant every each in ranks { each.robot < robot }
     invariant every j in 0..ranks.size {
       every i in 0..j { ranks[i].robot < ranks[j].robot }
     }

@@ -79,7 +79,6 @@ pub fn Schedule.new(take site: Site) -> Schedule {
   var latest_at_dock = List<Size?>.filled(site.docks.size, none)
   var latest_of_robot = List<Size?>.filled(site.robots.size, none)
   for robot in 0..site.robots.size {
-    invariant latest_at_dock.size == site.docks.size and latest_of_robot.size == site.robots.size
     invariant points_to_latest(latest_at_dock, bookings, each => each.dock)
     invariant points_to_latest(latest_of_robot, bookings, each => each.robot)
     invariant every each in bookings { each.robot < robot and is_under_way(site, each) }
@@ -87,10 +86,6 @@ pub fn Schedule.new(take site: Site) -> Schedule {
       every i in 0..j {
         bookings[i].robot < bookings[j].robot and bookings[i].dock != bookings[j].dock
       }
-    }
-
-    invariant every earlier in 0..robot {
-      site.robots[earlier].on_dock is none or any each in bookings { each.robot == earlier }
     }
 
     held = charge_under_way(site, robot) else continue

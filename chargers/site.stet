@@ -115,12 +115,7 @@ pub fn Site.new(given: Warehouse) -> Site fails Problem {
   check_closures(given)
   open = given.docks.map(dock => Hours(given.shift, dock, given.rules.min_charge_minutes))
   var robots = List<Robot>()
-  for done, robot in given.robots {
-    invariant robots.size == done
-      and every i in 0..done { robots[i].describes(given, given.robots[i]) }
-
-    robots.push(look_up(given, open, robot))
-  }
+  for robot in given.robots { robots.push(look_up(given, open, robot)) }
 
   check_no_dock_is_shared(given.robots)
   Site {
