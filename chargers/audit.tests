@@ -112,6 +112,22 @@ test "closing one of nine docks all shift is the same as deleting it" {
   expect_same_without_first_dock(given)
 }
 
+// The figures come from the planner as it was before it had `closed` and `on_dock`.
+test "a warehouse that uses neither of the mid-shift fields keeps its plan" {
+  set_time_limit(120s)
+  var count = 0, checksum = 0
+  for seed in 0..200 {
+    for trip in chargers.plan(generate(u32(seed), is_extreme: seed % 4 == 0)).bookings {
+      count += 1
+      for byte in "{trip.robot} {trip.dock} {trip.plugs_in_at} {trip.unplugs_at} {trip.ending}".bytes {
+        checksum = (checksum * 31 + byte) % 1_000_000_007
+      }
+    }
+  }
+
+  expect (count, checksum) == (649, 935788971)
+}
+
 // That's why `plan` needn't try those strategies.
 test "rescuing changes nothing where it's said not to be needed" (seed: u32, is_extreme: Bool) {
   var given = generate(seed, is_extreme)

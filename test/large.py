@@ -1,6 +1,7 @@
 #!/usr/bin/env python3
 # Plans a 24-hour shift for several copies of the example warehouse that share all their docks, and
-# checks the main rules on the JSON that's printed. The number of copies is an optional argument.
+# checks the main rules on the JSON that's printed. Then it does so with a robot on every dock, and
+# with docks that close. The number of copies is an optional argument.
 import json
 import os
 import subprocess
@@ -25,23 +26,50 @@ for zone, travel in given["travel_minutes"].items():
         f"{dock}-{n}": minutes for n in range(copies) for dock, minutes in travel.items()
     }
 
-command = [os.environ["PROGRAM"], "--json"]
-plan = json.loads(subprocess.check_output(command, input=json.dumps(given).encode()))
-
 robots = {robot["name"]: robot for robot in given["robots"]}
 dock_types = {dock["name"]: dock["type"] for dock in given["docks"]}
-levels = {robot["robot"]: robot["levels"] for robot in plan["robots"]}
-free_at = dict.fromkeys(dock_types, 0)
-assert len(plan["bookings"]) > len(robots)
-for booking in plan["bookings"]:
-    robot, dock = robots[booking["robot"]], booking["dock"]
-    model = given["models"][robot["model"]]
-    cost = given["travel_minutes"][robot["zone"]][dock] * model["drain"]["driving"]
-    assert dock_types[dock] in model["curves"], booking
-    assert booking["plugs_in_at"] >= free_at[dock], booking
-    assert levels[robot["name"]][booking["leaves_at"]] >= cost, booking
-    assert booking["unplugs_at"] - booking["plugs_in_at"] >= given["rules"]["min_charge_minutes"]
-    free_at[dock] = booking["unplugs_at"]
+closed_minutes = {dock: set() for dock in dock_types}
 
-low = [name for name in robots if min(levels[name]) < given["rules"]["reserve"]]
-assert [named["robot"] for named in plan["below_reserve"]] == low
+
+def check_plan():
+    command = [os.environ["PROGRAM"], "--json"]
+    plan = json.loads(subprocess.check_output(command, input=json.dumps(given).encode()))
+
+    levels = {robot["robot"]: robot["levels"] for robot in plan["robots"]}
+    free_at = dict.fromkeys(dock_types, 0)
+    docked = [name for name in robots if "on_dock" in robots[name]]
+    assert len(plan["bookings"]) > len(robots)
+    for position, booking in enumerate(plan["bookings"]):
+        robot, dock = robots[booking["robot"]], booking["dock"]
+        model = given["models"][robot["model"]]
+        cost = given["travel_minutes"][robot["zone"]][dock] * model["drain"]["driving"]
+        on_dock = range(booking["plugs_in_at"], booking["unplugs_at"])
+        minutes_owed = given["rules"]["min_charge_minutes"]
+        if position < len(docked):
+            assert (robot["name"], booking["leaves_at"]) == (docked[position], None), booking
+            assert dock == robot["on_dock"]["dock"] and booking["level_out"] >= 2 * cost, booking
+            minutes_owed -= robot["on_dock"]["minutes"]
+        else:
+            assert levels[robot["name"]][booking["leaves_at"]] >= cost, booking
+        assert dock_types[dock] in model["curves"], booking
+        assert booking["plugs_in_at"] >= free_at[dock], booking
+        assert len(on_dock) >= minutes_owed and closed_minutes[dock].isdisjoint(on_dock), booking
+        free_at[dock] = booking["unplugs_at"]
+
+    low = [name for name in robots if min(levels[name]) < given["rules"]["reserve"]]
+    assert [named["robot"] for named in plan["below_reserve"]] == low
+
+
+check_plan()
+
+for n, dock in enumerate(given["docks"]):
+    # The shift starts at 10:00, and each dock closes for one of its hours.
+    hour = 1 + n % 23
+    dock["closed"] = [{"from": f"{(10 + hour) % 24}:00", "minutes": 60}]
+    closed_minutes[dock["name"]].update(range(hour * 60, hour * 60 + 60))
+    for robot in given["robots"]:
+        if "on_dock" not in robot and dock["type"] in given["models"][robot["model"]]["curves"]:
+            robot["on_dock"] = {"dock": dock["name"], "minutes": n % 15}
+            break
+
+check_plan()
