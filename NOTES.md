@@ -1,7 +1,9 @@
 # Notes
 
 ## Open questions
-None.
+- **Should a robot that starts on a dock, and is missed already, always be unplugged as soon as it
+  may be?** Today, like any robot that's missed anyway, it stays while it's charging fast and can use
+  the energy, which can save it another trip. It goes back sooner only if that makes a better plan.
 
 ## Rules that must always hold
 1. A dock holds one robot at a time, and only a robot that it can charge.
@@ -50,8 +52,8 @@ None.
   works down to its reserve.
 - A robot doesn't wait in order to leave a dock to another, but only takes a different one that it can
   leave for at once. It spends its reserve on that drive only for a robot with no other choice.
-- A robot's choices, when docks are left to it, are those that are free and that it can reach with
-  its reserve. If there are none, they're the free ones that it can reach at all.
+- A robot's choices, when docks are left to it, are those that are free and open and that it can
+  reach with its reserve. If there are none, they're the free ones that it can reach at all.
 - Waiting would strand a robot if it can reach a dock now, but with no charge couldn't at the end of
   the shift. Of several, the first to choose is the one that would be back first, if each left at its
   last moment for its shortest charge at its nearest dock.
@@ -67,10 +69,17 @@ None.
   counts as a dock to reach, for the ranking, for when a robot stops work, and for who's stranded.
 - The part of a closed period that's past the shift's end is ignored, even in a 24-hour shift.
 - A robot that starts on a dock is ranked by its level, and is neither working nor stranded there.
-  That one charge needn't pay for its drives.
+  That one charge needn't pay for its drives. Like any other, it isn't cut short for work or for a
+  turn until the robot would get back fit to work.
+- A robot that starts on a dock stays on if those that it was to make way for have gone elsewhere.
+  Of docks that it could leave for equally soon, a newcomer takes a free one, or else the one whose
+  robot is fullest.
+- A robot that's waiting for a dock to reopen doesn't keep others off it before it closes.
+- A robot may go early, even if it's missed, when all its docks will be closed as it has to stop.
 - Robots that can be spared keep charging to the end of the shift, but the plan promises no level
   for the next one.
 - Clock times are the start plus the minutes elapsed, with no allowance for a change to or from
   summer time.
-- The text report rounds levels down to a tenth, and shows them by the hour.
+- The text report rounds levels down to a tenth, and shows them by the hour. It lists bookings by
+  dock, so there a robot that starts on a dock comes first among that dock's.
 - An unknown field in the input is refused.

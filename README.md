@@ -56,9 +56,47 @@ percentages of the robot's own battery, with up to three decimal places. Times a
 | `rules` | The `reserve` level, the `nearly_full` level from which a robot may be bumped, and `min_charge_minutes`. |
 | `demand` | How many `robots` have to be working `from` each time. One entry starts with the shift. |
 | `models` | Each model's `drain` per minute while `working`, `driving` and `waiting`, and its charging `curves` by type of dock. It's compatible with just those types. A curve's steps give the gain `per_minute` `up_to` a level, and end at 100. |
-| `docks` | Each dock's `name` and `type`. |
+| `docks` | Each dock's `name` and `type`, and any periods when it's `closed`. |
 | `travel_minutes` | The drive each way from each zone to each dock that it can use. It costs the model's `driving` drain for each minute. |
-| `robots` | Each robot's `name`, `model`, `zone` and starting `level`. |
+| `robots` | Each robot's `name`, `model`, `zone` and starting `level`, and `on_dock` if it's already charging. |
+
+## Planning again mid-shift
+
+1. Start the `shift` now, with the `minutes` that are left. Start the first `demand` now too, and drop
+   the earlier ones.
+2. Give each robot its `level` now.
+3. Give each one that's charging `"on_dock": {"dock": "D1", "minutes": 3}`, with the minutes that it
+   has been there, from 0 to 1,440. A robot that's driving can't be described: give it as in its
+   zone, and the plan takes it to be there.
+4. Give each dock that will be out of service `"closed": [{"from": "13:50", "minutes": 60}]`, which
+   closes it from 13:50 until just before 14:50. `from` has to be within the shift, so use the
+   shift's start for a dock that's closed already. `minutes` is 1 to 1,440. Periods may come in any
+   order, overlap, or run past the shift's end.
+
+[examples/mid-shift.json](examples/mid-shift.json) is the three-robot example at 13:30, when the
+engineer learns that D1 will close for an hour.
+
+    tmp/main examples/mid-shift.json
+
+The new plan misses 17 robot-minutes, names Lolek as below reserve, and has these bookings:
+
+    Dock  Robot  Leaves  On the dock  Back      In    Out  Ends because
+    D1    Lolek  -       13:30-13:40  13:42  27.5%  47.5%  others need a turn
+    D1    Tola   13:38   13:40-13:50  13:52  40.0%  60.0%  the dock closes
+    D1    Lolek  14:48   14:50-15:00  15:02  14.9%  34.9%  the shift is over
+
+A robot that starts on a dock stays until it has had its minimum charge, counting the minutes that
+it's had, and can drive to its zone and to that dock again. Then it's treated like any charging
+robot, so its booking may have no minutes. That booking's `leaves_at` is null in the JSON and none in
+the library, and in both such bookings come first, in the robots' order.
+
+"The dock closes" is `dock_closes` in the JSON and the library. A dock that's closed all shift counts
+as left out. Any other still counts as a dock to reach, so a robot isn't listed as stranded just
+because its dock is closed.
+
+The input is refused if a robot is on a dock that's unknown, that it can't use, that's closed at the
+start or that another robot is on, or if it would have to stay past the dock's closing or the
+shift's end.
 
 ## The library
 
@@ -89,6 +127,8 @@ It plays the shift a minute at a time. In each minute:
 3. Its charge is partial if it has to be back for a rush, or others need a turn before they run low.
 4. It's bumped if it's nearly full, its charging has slowed, and a robot that won't last the shift
    arrives. But first it gets its minimum charge, and gains more than its two drives use.
+5. It doesn't start a charge unless it can have both of those before the dock next closes. It may
+   drive while the dock is closed, to plug in as it reopens.
 
 A charge that's cut short for others ends because "others need a turn" (`turn_over` in the JSON and
 the library) if the next booking on that dock is another robot's, and otherwise because "others were
@@ -113,7 +153,9 @@ better plan exists.
 Planning stops at the first plan in which nothing goes wrong, so the sixty-robot example takes about
 0.02 s. If there's no such plan, sixty robots take about 0.5 s for eight hours, or twice that if
 waiting could strand one of them. In that slowest case, they take about 11 s with 100 steps in each
-curve, and 600 robots with 90 docks take about four minutes for a whole day.
+curve, and 600 robots with 90 docks take about four minutes for a whole day. Closed docks and robots
+on docks make little difference, though sixty robots take about 1.5 s if every dock closes every
+other minute.
 
 ## What's proved, and what's tested
 
@@ -121,17 +163,25 @@ Planning is proved never to loop forever, and the rest is proved of every plan t
 returns. The claims are on `plan`, in [chargers/chargers.stet](chargers/chargers.stet).
 
 **The input**
-- The plan uses the engineer's shift, rules, demand, starting levels, drains, curves and travel
-  times. A robot can use just those docks that its model has a curve for and its zone has a drive to.
-- A `Warehouse` is refused exactly when a name is repeated or refers to nothing, or when its demand
-  repeats a time, lies outside the shift or doesn't start with it.
+- The plan uses the engineer's shift, rules, demand, starting levels, drains, curves, travel times,
+  closed periods and robots on docks. A robot can use just those docks that its model has a curve
+  for, that its zone has a drive to, and that aren't closed all shift.
+- A `Warehouse` is refused exactly when a name is repeated or refers to nothing, when its demand
+  repeats a time, lies outside the shift or doesn't start with it, when a closed period begins outside
+  the shift, or when a robot can't be on its dock for one of the reasons above.
 
 **The bookings**
 - A dock holds one robot at a time, and only one that can use it. A robot's trips never overlap.
 - A robot has the energy for the drive to its dock, and for the drive back.
 - A booking's level out is what its curve gives, a minute at a time, from its level in.
-- Every booking, bumped or not, gains more than its two drives use, lasts at least the minimum
-  charge, and is off the dock by the end of the shift.
+- Every robot that's sent to a dock, bumped or not, gains more than its two drives use and gets at
+  least the minimum charge. Every dock is empty by the end of the shift.
+- No robot is on a dock in a minute when it's closed. A booking ends because the dock closes exactly
+  when it ends just as that happens and the robot isn't full.
+- Each robot that starts on a dock, and no other, has one booking with no time of leaving, from the
+  plan's start and at its given level. Those come first, in the robots' order. It has the dock to
+  itself until it has had its minimum charge, counting the minutes before the plan, and can drive to
+  its zone and to that dock again.
 - A bumped robot is nearly full, and past the fastest part of a curve that slows. The robot that it
   gives way to plugs in there in that very minute.
 - When a booking ends because others need a turn, the next booking on that dock is another robot's.
@@ -167,9 +217,12 @@ the bookings, predictions and warnings again, and these rules too:
 - Nobody is bumped for a nearly full robot, and a bumped robot gets back fit to work.
 - Bookings are in order of leaving, and one that's said to end full, or with the shift, does.
 - A robot that's unplugged because it's needed gets back within the shift, fit to work, while there's
-  some demand. One that's unplugged for others leaves time for another minimum charge.
+  some demand. One that's unplugged for others leaves time for another minimum charge before the dock
+  closes or the shift ends.
 - A plan is no worse, going by stranded robots and then robots below reserve, than it would be if no
   robot were needed.
+- Closing a dock for the whole shift gives the same plan as deleting it.
+- A warehouse with neither `closed` nor `on_dock` gets the bookings that it got before they existed.
 
 Other generated warehouses have a dock for each robot, or a queue with time for each. They test that
 robots leave docks to others and let others go ahead, so that all are saved.

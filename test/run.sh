@@ -25,6 +25,9 @@ diff "$here/three-robots.txt" out
 expect_exit 0 "$PROGRAM" "$here/../examples/warehouse.json"
 diff "$here/warehouse.txt" out
 
+expect_exit 0 "$PROGRAM" "$here/../examples/mid-shift.json"
+diff "$here/mid-shift.txt" out
+
 expect_exit 2 "$PROGRAM" missing
 expect_text err 'no such file or folder'
 
