@@ -66,6 +66,11 @@ pub fn shortest_charge(
   useful =
     battery.minutes_to_reach(route.curve, level_in, max(gainful, site.useful_level(robot, route)))
   minutes = min(max(useful, site.rules.min_charge_minutes), minutes_left)
+  if useful <= minutes {
+    proof battery.longer_charge_is_no_lower(route.curve, level_in, useful, minutes)
+    return minutes
+  }
+
   if battery.charged(route.curve, level_in, minutes) >= gainful { minutes } else { none }
 }
 
