@@ -1,9 +1,9 @@
 # Notes
 
 ## Open questions
-- **Should a robot that starts on a dock, and is missed already, always be unplugged as soon as it
-  may be?** Today, like any robot that's missed anyway, it stays while it's charging fast and can use
-  the energy, which can save it another trip. It goes back sooner only if that makes a better plan.
+- **Should a robot that's at its limit give up the dock before it has had its minimum charge?** Today
+  it doesn't, because rule 3 must always hold. Like a full robot, it stays for the rest of
+  `min_charge_minutes` and gains nothing, even if another robot is waiting.
 
 ## Rules that must always hold
 1. A dock holds one robot at a time, and only a robot that it can charge.
@@ -29,8 +29,12 @@
     minutes before the plan, and can drive to its zone and to that dock again.
 16. A booking ends because the dock closes exactly when it ends as its dock closes, and the robot
     isn't full.
-17. A warehouse that uses neither `closed` nor `on_dock` gets exactly the plan that it got before
-    those fields were added.
+17. A warehouse with no `charge_limit` below 100 gets exactly the plan that it got before that field
+    was added. If it uses neither `closed` nor `on_dock`, that's the plan from before those, too.
+18. No dock raises a robot's level past its model's limit, in a booking or in the predicted levels.
+19. A robot that's at or above its limit gives up the dock as soon as it has had its minimum charge.
+20. A booking ends because the robot is at its limit exactly when it ends at or above that limit,
+    the robot isn't full, and its dock doesn't close just then.
 
 ## Other rules
 - One stranded robot is worse than any number below reserve.
@@ -71,11 +75,16 @@
 - A robot that starts on a dock is ranked by its level, and is neither working nor stranded there.
   That one charge needn't pay for its drives. Like any other, it isn't cut short for work or for a
   turn until the robot would get back fit to work.
+- A robot that starts on a dock, and is missed already, stays while it's charging fast and can use
+  the energy. It goes back sooner only if that makes a better plan.
 - A robot that starts on a dock stays on if those that it was to make way for have gone elsewhere.
   Of docks that it could leave for equally soon, a newcomer takes a free one, or else the one whose
   robot is fullest.
 - A robot that's waiting for a dock to reopen doesn't keep others off it before it closes.
 - A robot may go early, even if it's missed, when all its docks will be closed as it has to stop.
+- A limit doesn't change the level at which charging has slowed, or which of two robots is fuller.
+- A robot that's on a dock at its limit, for the rest of its minimum, has the activity `charging`.
+- A limit below `nearly_full` is refused even if no robot is of that model.
 - Robots that can be spared keep charging to the end of the shift, but the plan promises no level
   for the next one.
 - Clock times are the start plus the minutes elapsed, with no allowance for a change to or from
