@@ -119,13 +119,34 @@ test "a warehouse that uses neither of the mid-shift fields keeps its plan" {
   for seed in 0..200 {
     for trip in chargers.plan(generate(u32(seed), is_extreme: seed % 4 == 0)).bookings {
       count += 1
-      for byte in "{trip.robot} {trip.dock} {trip.plugs_in_at} {trip.unplugs_at} {trip.ending}".bytes {
-        checksum = (checksum * 31 + byte) % 1_000_000_007
-      }
+      checksum = with_booking(checksum, trip)
     }
   }
 
   expect (count, checksum) == (649, 935788971)
+}
+
+// The figures come from the planner as it was before it had `charge_limit`.
+test "a warehouse with no limit keeps its plan, with closed docks and robots on docks" {
+  set_time_limit(120s)
+  var count = 0, checksum = 0
+  for seed in u32(0)..200 {
+    given = with_closures(generate(seed, is_extreme: seed % 4 == 0), seed)
+    for trip in chargers.plan(with_robots_on_docks(given, seed)).bookings {
+      count += 1
+      checksum = with_booking(checksum, trip)
+    }
+  }
+
+  expect (count, checksum) == (657, 340925055)
+}
+
+fn with_booking(take checksum: Int, trip: Booking) -> Int {
+  for byte in "{trip.robot} {trip.dock} {trip.plugs_in_at} {trip.unplugs_at} {trip.ending}".bytes {
+    checksum = (checksum * 31 + byte) % 1_000_000_007
+  }
+
+  checksum
 }
 
 // That's why `plan` needn't try those strategies.
