@@ -46,6 +46,12 @@ pub fn put_on_dock(edit given: Warehouse, robot: Size, dock: Size, minutes: cloc
   given.robots[robot].on_dock = OnDock { dock: given.docks[dock].name, minutes }
 }
 
+// Gives every model this limit.
+pub fn with_limit(take given: Warehouse, limit: Level) -> Warehouse {
+  for _, edit model in given.models { model.charge_limit = limit }
+  given
+}
+
 pub fn without_first_dock(take given: Warehouse) -> Warehouse {
   gone = given.docks.remove(0)
   for _, edit travel in given.travel_minutes { _ = travel.swap_remove(gone.name) }

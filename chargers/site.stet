@@ -61,6 +61,7 @@ pub type Problem =
   | unknown_model(robot: Text, model: Text)
   | unknown_zone(robot: Text, zone: Text)
   | unknown_dock(zone: Text, dock: Text)
+  | limit_below_nearly_full(model: Text)
   | no_demand_at_start(ClockTime)
   | repeated_demand(ClockTime)
   | demand_outside_shift(ClockTime)
@@ -97,6 +98,7 @@ pub Problem is Shown {
       :unknown_model(robot, model) => "robot {robot} is of model {model}, which isn't in models"
       :unknown_zone(robot, zone) => "robot {robot} is in zone {zone}, which isn't in travel_minutes"
       :unknown_dock(zone, dock) => "zone {zone} has a travel time to {dock}, which isn't in docks"
+      :limit_below_nearly_full(model) => "model {model} has a charge_limit below nearly_full"
       :no_demand_at_start(time) => "there's no demand from {time}, when the shift starts"
       :repeated_demand(time) => "there are two demands from {time}"
       :demand_outside_shift(time) => "the demand from {time} is outside the shift"
@@ -113,6 +115,7 @@ pub fn Site.new(given: Warehouse) -> Site fails Problem {
 
   check_names(given)
   check_closures(given)
+  check_limits(given)
   open = given.docks.map(dock => Hours(given.shift, dock, given.rules.min_charge_minutes))
   var robots = List<Robot>()
   for robot in given.robots { robots.push(look_up(given, open, robot)) }
@@ -225,6 +228,14 @@ fn check_closures(given: Warehouse) {
   }
 }
 
+fn check_limits(given: Warehouse) {
+  claim succeeds == limits_fit(given)
+
+  for name, model in given.models {
+    if model.charge_limit < given.rules.nearly_full { fail Problem.limit_below_nearly_full(name) }
+  }
+}
+
 fn check_no_dock_is_shared(robots: [warehouse.Robot]) {
   claim succeeds == no_dock_is_shared(robots)
 
@@ -334,6 +345,7 @@ fn needed_by_minute(shift: Shift, demand: [Demand]) -> List<u32> {
 pub spec fn fits_together(given: Warehouse) -> Bool {
   names_fit(given)
     and closures_fit(given)
+    and limits_fit(given)
     and demand_fits(given.shift, given.demand)
     and no_dock_is_shared(given.robots)
     and every robot in given.robots { robot_fits(given, robot) }
@@ -381,6 +393,10 @@ spec fn closures_fit(given: Warehouse) -> Bool {
       given.shift.starts_at.minutes_until(each.from) < given.shift.minutes
     }
   }
+}
+
+spec fn limits_fit(given: Warehouse) -> Bool {
+  every _, model in given.models { given.rules.nearly_full <= model.charge_limit }
 }
 
 spec fn demand_fits(shift: Shift, demand: [Demand]) -> Bool {

@@ -78,3 +78,9 @@ test "a robot can't start on a dock that its zone has no drive to" {
   samples.put_on_dock(edit given, robot: 0, dock: 1, minutes: 30)
   expect Site(given) fails Problem.bad_start("R1", "D2", :unusable_dock)
 }
+
+test "a limit can't be below nearly full, even in a model that no robot has" {
+  expect Site(samples.with_limit(one_dock([]), 79.999)) fails Problem.limit_below_nearly_full(
+    "tote"
+  )
+}

@@ -37,6 +37,8 @@ pub data Model {
   drain: Drain,
   // By type of dock. The model is compatible with just these types.
   curves: Map<Text, Curve>,
+  // Charging stops here, on every type of dock. It can't be below the rules' `nearly_full`.
+  charge_limit: Level = battery.full,
 }
 
 // The percentage of the battery that's used in a minute.

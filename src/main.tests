@@ -161,6 +161,27 @@ test "a robot that starts on a dock has no time of leaving" with scenarios {
   })
 }
 
+const tote = `"tote": {`
+
+// What to put in place of `tote`, to give it a limit.
+fn limited(limit: Str) -> Text { "{tote} \"charge_limit\": {limit}," }
+
+test "a limit runs from nearly full to 100" with scenarios {
+  with_tool(() => {
+    for limit in ["80", "100"] {
+      expect run_command("", input: three_robots.replace(tote, limited(limit))).exit_code == 0
+    }
+
+    for limit in ["0", "79.9"] {
+      expect_refusal(tote, limited(limit), "model tote has a charge_limit below nearly_full")
+    }
+
+    for limit in ["-1", "100.001", "101"] {
+      expect_refusal(tote, limited(limit), `"models.*.charge_limit, line 6": must be 0 to 100`)
+    }
+  })
+}
+
 test "a missing file is refused" with scenarios {
   with_tool(() => {
     expect run_command("x")
