@@ -235,6 +235,7 @@ fn audit_booking(given: Warehouse, made: Plan, each: Booking) {
 
   match each.ending {
     :full => expect each.level_out == 100
+    :at_limit => expect each.level_out >= model_of(given, each.robot).charge_limit
     :shift_over => expect each.unplugs_at == given.shift.minutes
     :dock_closes => {}
     :needed => {

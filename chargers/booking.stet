@@ -27,6 +27,7 @@ pub type Ending =
   | full
   | shift_over
   | dock_closes  // Its dock closes in that very minute, and it isn't full.
+  | at_limit     // It's at or above its model's limit, but isn't full, and its dock stays open.
   | needed       // Too few robots would be working without it.
   | turn_over    // It's cut short for other robots, and one of them has the dock next.
   | turn_unused  // It's cut short for other robots, but none of them has the dock next.
@@ -125,7 +126,7 @@ pub spec fn docked_robots_come_first(site: Site, bookings: [Booking]) -> Bool {
 pub spec fn follows_its_curve(site: Site, booking: Booking) -> Bool {
   minutes = booking.unplugs_at - booking.plugs_in_at
   site.route(booking.robot, booking.dock) is some(route)
-    and booking.level_out == battery.after_minutes(route.curve, booking.level_in, minutes)
+    and booking.level_out == route.after_minutes(booking.level_in, minutes)
 }
 
 // The minutes before the plan count, for a robot that starts on the dock.
@@ -217,7 +218,7 @@ spec fn is_followed_by_another(bookings: [Booking], position: Size) -> Bool {
 // The booking would keep every rule if a bump cut it short at this minute.
 pub spec fn may_be_bumped(site: Site, held: Booking, minute: Size) -> Bool {
   route = site.route(held.robot, held.dock) else return false
-  level_out = battery.after_minutes(route.curve, held.level_in, minute - held.plugs_in_at)
+  level_out = route.after_minutes(held.level_in, minute - held.plugs_in_at)
   cut_short = Booking { ..held, unplugs_at: minute, level_out, ending: :bumped(0) }
   minute < held.unplugs_at
     and gets_minimum_charge(site, cut_short)

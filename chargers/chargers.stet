@@ -146,7 +146,7 @@ spec fn leaves_docked_robots_alone(made: Plan) -> Bool {
         start.minutes + other.plugs_in_at >= made.site.rules.min_charge_minutes
           and made.site.route(robot, start.dock) is some(route)
           and any minute in 0..=other.plugs_in_at {
-            battery.after_minutes(route.curve, details.level, minute) >= route.cost * 2
+            route.after_minutes(details.level, minute) >= route.cost * 2
           }
       }
     }

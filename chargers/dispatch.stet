@@ -198,7 +198,7 @@ fn offer_at(current: Schedule, ahead: Outlook, using: Strategy, robot: Size, doc
     if not is_urgent { return none }
   }
 
-  to_nearly_full = battery.minutes_to_reach(route.curve, level_in, site.rules.nearly_full)
+  to_nearly_full = route.minutes_toward(level_in, site.rules.nearly_full)
   Offer {
     opening: Opening { robot, dock, leaves_at, plugs_in_at, level_in, shortest },
     arrives_below_reserve,
@@ -243,7 +243,7 @@ fn earliest_start(
     route = current.route(held.robot, dock)
     worth_the_trip = max(held.level_owed(route), site.useful_level(held.robot, route))
     level = max(site.bumping_level(route), worth_the_trip)
-    minutes = battery.minutes_to_reach(route.curve, held.level_in, level)
+    minutes = route.minutes_toward(held.level_in, level)
     start = open.next_start(max(arrival, held.plugs_in_at + max(minutes, held.minutes_owed(site))))
     if current.bumped(dock, start, robot) is not none { return start }
   }

@@ -101,7 +101,7 @@ pub spec fn is_level_on(
   if minute < trip.plugs_in_at {
     level == trip.level_in + driving * (trip.plugs_in_at - minute)
   } else if minute < trip.unplugs_at {
-    level == battery.after_minutes(route.curve, trip.level_in, minute - trip.plugs_in_at)
+    level == route.after_minutes(trip.level_in, minute - trip.plugs_in_at)
   } else {
     level == trip.level_out - driving * (minute - trip.unplugs_at)
   }

@@ -28,7 +28,7 @@ pub spec fn Opening.is_bookable_when_due(self, current: Schedule) -> Bool {
       and @shortest >= current.site.rules.min_charge_minutes
       and current.site.hours.get(@dock) is some(open)
       and @plugs_in_at + @shortest <= open.open_until(@plugs_in_at)
-      and battery.after_minutes(route.curve, @level_in, @shortest) >= route.gainful_level(@level_in)
+      and route.after_minutes(@level_in, @shortest) >= route.gainful_level(@level_in)
   }
 }
 
@@ -36,13 +36,13 @@ pub spec fn Opening.is_bookable_when_due(self, current: Schedule) -> Bool {
 spec fn Opening.is_met_by(self, granted: Visit, site: Site) -> Bool {
   route = site.route(@robot, @dock) else return false
   open = site.hours.get(@dock) else return false
-  level_out = battery.after_minutes(route.curve, @level_in, granted.minutes)
+  level_out = route.after_minutes(@level_in, granted.minutes)
   unplugs_at = @plugs_in_at + granted.minutes
   granted.minutes >= @shortest
-    and level_out >= battery.after_minutes(route.curve, @level_in, @shortest)
+    and level_out >= route.after_minutes(@level_in, @shortest)
     and if @plugs_in_at + @shortest <= open.open_until(@plugs_in_at) {
       unplugs_at <= open.open_until(@plugs_in_at)
-        and schedule.allows_ending(granted.ending, open, unplugs_at, level_out)
+        and schedule.allows_ending(granted.ending, route, open, unplugs_at, level_out)
     }
 }
 
@@ -57,21 +57,22 @@ pub fn shortest_charge(
 ) -> Size? {
   claim if result is some(minutes) {
     site.rules.min_charge_minutes <= minutes <= minutes_left
-      and battery.charged(route.curve, level_in, minutes) >= route.gainful_level(level_in)
+      and route.charged(level_in, minutes) >= route.gainful_level(level_in)
   }
 
   if minutes_left < site.rules.min_charge_minutes { return none }
 
-  gainful = try Level.of(route.gainful_level(level_in))
-  useful =
-    battery.minutes_to_reach(route.curve, level_in, max(gainful, site.useful_level(robot, route)))
+  gainful = route.gainful_level(level_in)
+  if gainful > route.limit { return none }
+
+  useful = route.minutes_toward(level_in, max(gainful, site.useful_level(robot, route)))
   minutes = min(max(useful, site.rules.min_charge_minutes), minutes_left)
   if useful <= minutes {
     proof battery.longer_charge_is_no_lower(route.curve, level_in, useful, minutes)
     return minutes
   }
 
-  if battery.charged(route.curve, level_in, minutes) >= gainful { minutes } else { none }
+  if route.charged(level_in, minutes) >= gainful { minutes } else { none }
 }
 
 pub fn visit(current: Schedule, ahead: Outlook, using: Strategy, opening: Opening) -> Visit {
@@ -90,7 +91,7 @@ pub fn stay(current: Schedule, using: Strategy, robot: Size) -> Visit? {
   route = current.route(robot, held.dock)
   level: Level = max(held.level_owed(route), site.useful_level(robot, route))
   minutes_left = site.hours[held.dock].open_until(0)
-  useful = min(battery.minutes_to_reach(route.curve, held.level_in, level), minutes_left)
+  useful = min(route.minutes_toward(held.level_in, level), minutes_left)
   shortest = max(max(useful, held.minutes_owed(site)), current.now())
   opening = Opening {
     robot,
@@ -111,24 +112,25 @@ fn charge(current: Schedule, ahead: Outlook, using: Strategy, opening: Opening) 
   claim opening.is_met_by(result, current.site)
 
   route = current.route(opening.robot, opening.dock)
-  to_full = battery.minutes_to_reach(route.curve, opening.level_in, battery.full)
+  to_limit = route.minutes_toward(opening.level_in, route.limit)
   open = current.site.hours[opening.dock]
 
   var minutes = open.open_until(opening.plugs_in_at) - opening.plugs_in_at
   var ending = Ending.shift_over
-  if needed_after(current, ahead, using, opening) is some(limit) and limit < minutes {
-    minutes = limit
+  if needed_after(current, ahead, using, opening) is some(sooner) and sooner < minutes {
+    minutes = sooner
     ending = :needed
   }
 
-  if turn_over_after(current, ahead, using, opening) is some(limit) and limit < minutes {
-    minutes = limit
+  if turn_over_after(current, ahead, using, opening) is some(sooner) and sooner < minutes {
+    minutes = sooner
     ending = :turn_unused  // Until another robot books the dock.
   }
 
-  minutes = max(min(minutes, to_full), opening.shortest)
-  level_out = battery.charged(route.curve, opening.level_in, minutes)
-  ending = schedule.evident_ending(open, opening.plugs_in_at + minutes, level_out) else ending
+  minutes = max(min(minutes, to_limit), opening.shortest)
+  level_out = route.charged(opening.level_in, minutes)
+  ending =
+    schedule.evident_ending(route, open, opening.plugs_in_at + minutes, level_out) else ending
   proof battery.longer_charge_is_no_lower(route.curve, opening.level_in, opening.shortest, minutes)
   Visit { robot: opening.robot, dock: opening.dock, minutes, ending }
 }
@@ -143,8 +145,7 @@ fn needed_after(current: Schedule, ahead: Outlook, using: Strategy, opening: Ope
 
   // It's missed either way. To save it another trip, it stays at least while it's charging fast
   // and can use the energy in this shift.
-  until_slow =
-    battery.minutes_to_reach(route.curve, opening.level_in, battery.slows_at(route.curve))
+  until_slow = route.minutes_toward(opening.level_in, battery.slows_at(route.curve))
   is_recalled = using.recalls_docked and current.movable_stay(opening.robot) is not none
   worth_staying = if is_recalled { 0 } else { min(until_slow, to_last_the_shift(current, opening)) }
 
@@ -160,8 +161,7 @@ fn to_last_the_shift(current: Schedule, opening: Opening) -> Int {
   route = current.route(opening.robot, opening.dock)
   var minutes = opening.shortest
   loop {
-    level_back =
-      battery.drained(battery.charged(route.curve, opening.level_in, minutes), route.cost)
+    level_back = battery.drained(route.charged(opening.level_in, minutes), route.cost)
     back_at = opening.plugs_in_at + minutes + route.minutes
     if back_at + site.minutes_of_work(opening.robot, level_back) >= site.shift.minutes {
       return minutes

@@ -104,7 +104,7 @@ pub fn Schedule.new(take site: Site) -> Schedule {
   }
 }
 
-// Returns the booking of a robot that starts on a dock, if it stayed until it was full.
+// Returns the booking of a robot that starts on a dock, if it stayed until it was at its limit.
 fn charge_under_way(site: Site, robot: Size) -> Booking? {
   require robot < site.robots.size
   claim (result is none) == (site.robots[robot].on_dock is none)
@@ -114,10 +114,10 @@ fn charge_under_way(site: Site, robot: Size) -> Booking? {
   route = site.route(robot, start.dock) else panic("a robot can use the dock that it starts on")
   open = site.hours[start.dock]
   level_in = site.robots[robot].level
-  to_full = battery.minutes_to_reach(route.curve, level_in, battery.full)
-  minutes = min(max(to_full, site.rules.min_charge_minutes - start.minutes), open.open_until(0))
-  level_out = battery.charged(route.curve, level_in, minutes)
-  proof battery.longer_charge_is_no_lower(route.curve, level_in, min(to_full, minutes), minutes)
+  to_limit = route.minutes_toward(level_in, route.limit)
+  minutes = min(max(to_limit, site.rules.min_charge_minutes - start.minutes), open.open_until(0))
+  level_out = route.charged(level_in, minutes)
+  proof battery.longer_charge_is_no_lower(route.curve, level_in, min(to_limit, minutes), minutes)
   Booking {
     robot,
     dock: start.dock,
@@ -127,13 +127,13 @@ fn charge_under_way(site: Site, robot: Size) -> Booking? {
     back_at: minutes + route.minutes,
     level_in,
     level_out,
-    ending: evident_ending(open, minutes, level_out) else :shift_over,
+    ending: evident_ending(route, open, minutes, level_out) else :shift_over,
   }
 }
 
 spec fn is_under_way(site: Site, held: Booking) -> Bool {
   held.leaves_at is none
-    and held.ending is :full | :shift_over | :dock_closes
+    and held.ending is :full | :at_limit | :shift_over | :dock_closes
     and booking.follows_a_route(site, held)
     and booking.continues_a_charge(site, held)
     and booking.follows_its_curve(site, held)
@@ -143,9 +143,10 @@ spec fn is_under_way(site: Site, held: Booking) -> Bool {
 }
 
 // Returns the ending that outranks any other reason for unplugging a robot then, if there is one.
-pub fn evident_ending(open: Hours, unplugs_at: Size, level_out: Level) -> Ending? {
+pub fn evident_ending(route: Route, open: Hours, unplugs_at: Size, level_out: Level) -> Ending? {
   if level_out == battery.full { return :full }
-  if open.is_closed_at(unplugs_at) { :dock_closes } else { none }
+  if open.is_closed_at(unplugs_at) { return :dock_closes }
+  if level_out >= route.limit { :at_limit } else { none }
 }
 
 // Returns the first minute that hasn't been played yet.
@@ -175,7 +176,7 @@ pub fn Schedule.bumped(self, dock: Size, minute: Size, newcomer: Size) -> Bookin
   if not (held.plugs_in_at + held.minutes_owed(@site) <= minute < held.unplugs_at) { return none }
 
   route = @route(held.robot, dock)
-  level_out = battery.charged(route.curve, held.level_in, minute - held.plugs_in_at)
+  level_out = route.charged(held.level_in, minute - held.plugs_in_at)
   if level_out < @site.bumping_level(route) or level_out < held.level_owed(route) { return none }
 
   // A full battery gets past the test above even on a curve that never slows.
@@ -194,20 +195,29 @@ pub fn Schedule.allows(self, visit: Visit) -> Bool {
   route = @site.route(visit.robot, visit.dock) else return false
   level_in = Level.of(@level(visit.robot) - route.cost) else return false
   plugs_in_at = @now() + route.minutes
-  minutes_left = @site.hours[visit.dock].open_until(plugs_in_at) - plugs_in_at
-  level_out = battery.charged(route.curve, level_in, visit.minutes)
+  open = @site.hours[visit.dock]
+  minutes_left = open.open_until(plugs_in_at) - plugs_in_at
+  level_out = route.charged(level_in, visit.minutes)
 
   @trip(visit.robot) is none
     and (@free_at(visit.dock) <= plugs_in_at
       or @bumped(visit.dock, plugs_in_at, visit.robot) is not none)
     and @site.rules.min_charge_minutes <= visit.minutes <= minutes_left
     and level_out >= route.gainful_level(level_in)
-    and allows_ending(visit.ending, @site.hours[visit.dock], plugs_in_at + visit.minutes, level_out)
+    and allows_ending(visit.ending, route, open, plugs_in_at + visit.minutes, level_out)
 }
 
-pub fn allows_ending(ending: Ending, open: Hours, unplugs_at: Size, level_out: Level) -> Bool {
+pub fn allows_ending(
+  ending: Ending,
+  route: Route,
+  open: Hours,
+  unplugs_at: Size,
+  level_out: Level,
+) -> Bool {
   if open.is_closed_at(unplugs_at) {
     if level_out == battery.full { ending is :full } else { ending is :dock_closes }
+  } else if route.limit <= level_out < battery.full {
+    ending is :at_limit
   } else {
     ending is :full | :shift_over | :needed | :turn_unused
   }
@@ -228,7 +238,7 @@ pub fn Schedule.book(edit self, visit: Visit) {
     unplugs_at: plugs_in_at + visit.minutes,
     back_at: plugs_in_at + visit.minutes + route.minutes,
     level_in,
-    level_out: battery.charged(route.curve, level_in, visit.minutes),
+    level_out: route.charged(level_in, visit.minutes),
     ending: visit.ending,
   }
 
@@ -264,14 +274,14 @@ pub fn Schedule.movable_stay(self, robot: Size) -> Booking? {
 pub fn Schedule.allows_stay(self, stay: Visit) -> Bool {
   held = @movable_stay(stay.robot) else return false
   route = @route(held.robot, held.dock)
-  level_out = battery.charged(route.curve, held.level_in, stay.minutes)
+  level_out = route.charged(held.level_in, stay.minutes)
 
   stay.dock == held.dock
     and max(held.minutes_owed(@site), @now())
       <= stay.minutes
       <= @site.hours[held.dock].open_until(0)
     and level_out >= held.level_owed(route)
-    and allows_ending(stay.ending, @site.hours[held.dock], stay.minutes, level_out)
+    and allows_ending(stay.ending, route, @site.hours[held.dock], stay.minutes, level_out)
 }
 
 // Changes how long a robot stays on the dock that it started on, counting from the plan's start.
@@ -285,7 +295,7 @@ pub fn Schedule.change_stay(edit self, stay: Visit) {
     ..held,
     unplugs_at: stay.minutes,
     back_at: stay.minutes + route.minutes,
-    level_out: battery.charged(route.curve, held.level_in, stay.minutes),
+    level_out: route.charged(held.level_in, stay.minutes),
     ending: stay.ending,
   }
 
@@ -319,7 +329,7 @@ fn Schedule.next_level(self, robot: Size, activity: Activity) -> Level {
     :driving_to_dock | :driving_back => battery.drained(level, drain.driving)
     :charging => {
       trip = @trip(robot) else panic("a robot that's charging has a booking")
-      battery.charged(@route(robot, trip.dock).curve, level, 1)
+      @route(robot, trip.dock).charged(level, 1)
     }
   }
 }

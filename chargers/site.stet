@@ -52,8 +52,8 @@ pub data OnDock { dock: Size, minutes: Minutes }
 pub type Cost = Percent where 0 <= it <= 144_000
 
 // The drive between a robot's zone and a dock, which is the same each way, and how it charges
-// there.
-pub data Route { minutes: Minutes, cost: Cost, curve: Curve }
+// there: by the curve, up to its model's limit.
+pub data Route { minutes: Minutes, cost: Cost, curve: Curve, limit: Level }
 
 pub type Problem =
   | repeated_robot(Text)
@@ -174,14 +174,31 @@ pub fn Site.bumping_level(self, route: Route) -> Level {
   max(@rules.nearly_full, battery.slows_at(route.curve))
 }
 
-// Returns the level at which the robot could drive back from this dock and work, or full if none is
-// enough.
+// Returns the level at which the robot could drive back from this dock and work, or its limit if
+// that's lower.
 pub fn Site.useful_level(self, robot: Size, route: Route) -> Level {
-  min(route.cost + @robots[robot].drain.working + @stopping_level(robot), battery.full)
+  min(route.cost + @robots[robot].drain.working + @stopping_level(robot), route.limit)
+}
+
+// What a limit means: the curve is followed as far as the limit, and a level above it is kept.
+pub spec fn Route.after_minutes(self, from: Level, minutes: Int) -> Level {
+  if from >= @limit { from } else { min(battery.after_minutes(@curve, from, minutes), @limit) }
+}
+
+// Returns the level after this many minutes on the dock.
+pub fn Route.charged(self, from: Level, minutes: Size) -> Level {
+  claim result == @after_minutes(from, minutes)
+
+  min(battery.charged(@curve, from, minutes), max(from, @limit))
+}
+
+// Returns the fewest minutes on the dock that reach `target`, or the limit if that's lower.
+pub fn Route.minutes_toward(self, from: Level, target: Level) -> Size {
+  battery.minutes_to_reach(@curve, from, min(target, @limit))
 }
 
 // Returns the lowest level at which a charge from `level_in` has gained more than the drive there
-// and the drive back use. That's above full if no charge is enough.
+// and the drive back use. That's above the limit if no charge is enough.
 pub fn Route.gainful_level(self, level_in: Level) -> Percent { level_in + @cost * 2 + 0.001 }
 
 // A robot with no dock has no drive to save energy for, so it works down to its reserve.
@@ -287,7 +304,7 @@ fn start_fault(open: Hours, way: Route?, level: Level, minutes_owed: Int) -> Sta
   if open.is_closed_at(0) { return :closed }
   route = way else return :unusable_dock
   until = open.open_until(0)
-  if until >= minutes_owed and battery.charged(route.curve, level, until) >= route.cost * 2 {
+  if until >= minutes_owed and route.charged(level, until) >= route.cost * 2 {
     none
   } else if until < open.shift.minutes {
     :stays_past_closing(open.shift.starts_at.plus(until))
@@ -300,7 +317,7 @@ fn route_to(open: Hours, model: warehouse.Model, travel: Map<Text, Minutes>) -> 
   if not open.is_ever_open { return none }
   curve = try model.curves.get(open.dock.kind)
   minutes = try travel.get(open.dock.name)
-  Route { minutes, cost: model.drain.driving * minutes, curve }
+  Route { minutes, cost: model.drain.driving * minutes, curve, limit: model.charge_limit }
 }
 
 fn needed_by_minute(shift: Shift, demand: [Demand]) -> List<u32> {
@@ -369,10 +386,12 @@ spec fn robot_fits(given: Warehouse, robot: warehouse.Robot) -> Bool {
   dock = given.docks.first_where(each => each.name == start.dock) else return false
   curve = model.curves.get(dock.kind) else return false
   drive = travel.get(dock.name) else return false
+  both_drives = model.drain.driving * drive * 2
+  if both_drives > max(robot.level, model.charge_limit) { return false }
   not hours.is_closed(given.shift, dock, 0) and every closing in 0..=given.shift.minutes {
     if hours.is_next_closing(given.shift, dock, 0, closing) {
       start.minutes + closing >= given.rules.min_charge_minutes
-        and battery.after_minutes(curve, robot.level, closing) >= model.drain.driving * drive * 2
+        and battery.after_minutes(curve, robot.level, closing) >= both_drives
     }
   }
 }
@@ -432,7 +451,7 @@ spec fn is_in_force(latest: Demand, minute: Int, shift: Shift, demand: [Demand])
 }
 
 // The robot has a route to just those docks that its model has a curve for and its zone has a
-// travel time to, unless they're closed all shift. Its drains, curves and costs are what the
+// travel time to, unless they're closed all shift. Its drains, curves, limit and costs are what the
 // engineer's figures say.
 spec fn Robot.describes(self, given: Warehouse, robot: warehouse.Robot) -> Bool {
   @name == robot.name
@@ -453,6 +472,7 @@ spec fn Robot.describes(self, given: Warehouse, robot: warehouse.Robot) -> Bool 
         not hours.is_closed_all_shift(given.shift, dock)
           and model.curves.get(dock.kind) is some(curve)
           and route.curve == curve
+          and route.limit == model.charge_limit
           and travel.get(dock.name) is some(minutes)
           and route.minutes == minutes
           and route.cost == model.drain.driving * minutes
@@ -471,7 +491,7 @@ pub spec fn Robot.has_time_to_stay(self, rules: Rules, open: [Hours]) -> Bool {
   start.dock < @routes.size
     and @routes[start.dock] is some(route)
     and start.minutes + until >= rules.min_charge_minutes
-    and battery.after_minutes(route.curve, @level, until) >= route.cost * 2
+    and route.after_minutes(@level, until) >= route.cost * 2
 }
 
 spec fn are_hours_of(open: [Hours], shift: Shift, docks: [Dock]) -> Bool {

@@ -84,3 +84,15 @@ test "a limit can't be below nearly full, even in a model that no robot has" {
     "tote"
   )
 }
+
+test "a robot can't start on a dock if it would have to charge past its limit to drive away and back" {
+  var given = one_dock([50])
+  samples.put_on_dock(edit given, robot: 0, dock: 0, minutes: 30)
+  set_travel(edit given, "north", "D1", 45)
+  expect Site(samples.with_limit(given, 90)).robots[0].on_dock is not none
+
+  given = samples.with_limit(given, 89.999)
+  expect Site(given) fails Problem.bad_start("R1", "D1", :stays_past_shift)
+  given.robots[0].level = 90
+  expect Site(given).robots[0].on_dock is not none
+}

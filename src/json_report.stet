@@ -86,6 +86,7 @@ fn with_names(plan: Plan, each: booking.Booking) -> Booking {
 
 table ending_name(ending: Ending) -> Str {
   :full        => "full"
+  :at_limit    => "at_limit"
   :shift_over  => "shift_over"
   :dock_closes => "dock_closes"
   :needed      => "needed"

@@ -3,6 +3,7 @@ import server/scenarios { CommandResult, run_command, start_command }
 import /chargers/samples
 
 const three_robots: Str = embed "../examples/three-robots.json"
+const sixty_robots: Str = embed "../examples/warehouse.json"
 const expected_report: Str = embed "../test/three-robots.txt"
 
 fn with_tool(scene: fn()) {
@@ -178,6 +179,27 @@ test "a limit runs from nearly full to 100" with scenarios {
 
     for limit in ["-1", "100.001", "101"] {
       expect_refusal(tote, limited(limit), `"models.*.charge_limit, line 6": must be 0 to 100`)
+    }
+  })
+}
+
+test "a booking that ends at the limit says so" with scenarios {
+  with_tool(() => {
+    input = json.encode(samples.with_limit(samples.from_example([14]), 90))
+    expect run_command("", input: input).stdout
+      .contains("D1    Bolek  13:00   13:02-13:54  13:56  13.0%  90.0%  it's at its limit\n")
+    expect run_command("--json", input: input).stdout
+      .contains(`"back_at":56,"level_in":13.000,"level_out":90.000,"ending":"at_limit"`)
+  })
+}
+
+test "a limit of 100 is the same as none" with scenarios {
+  with_tool(() => {
+    input = sixty_robots.replace(`"drain":`, `"charge_limit": 100, "drain":`)
+    expect input.count("charge_limit") == 2
+    for args in ["", "--json"] {
+      expect run_command(args, input: input)
+        == CommandResult { stdout: run_command(args, input: sixty_robots).stdout }
     }
   })
 }

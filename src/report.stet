@@ -96,6 +96,7 @@ fn bookings(plan: Plan) -> Text {
 fn reason(plan: Plan, ending: Ending) -> Text {
   match ending {
     :full => "it's full"
+    :at_limit => "it's at its limit"
     :shift_over => "the shift is over"
     :dock_closes => "the dock closes"
     :needed => "it's needed at work"
