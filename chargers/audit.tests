@@ -33,6 +33,21 @@ test "a plan plays out as it predicts, when robots start on docks" (seed: u32, i
   audit(with_robots_on_docks(with_closures(given, seed), seed))
 }
 
+test "a plan plays out as it predicts, when models have limits" (seed: u32, is_extreme: Bool) {
+  given = with_limits(generate(seed, is_extreme), seed)
+  audit(given)
+  audit(with_robots_on_docks(with_closures(given, seed), seed))
+}
+
+// Here a robot at its limit can be too low to work, and many reach it within their minimum charge.
+test "a plan plays out as it predicts, when robots start around their limit" (seed: u32) {
+  var given = generate(seed, is_extreme: false)
+  given.rules.nearly_full = 30
+  given.rules.reserve = each(5, 28)
+  for i, edit robot in given.robots { robot.level = Percent.units(26_000 + i * 1000) }
+  audit(with_robots_on_docks(samples.with_limit(given, 30), seed))
+}
+
 // These robots could be bumped soon after they plug in, while their trips have gained little.
 test "a plan plays out as it predicts, when robots start just short of nearly full" (seed: u32) {
   var given = generate(seed, is_extreme: false)
@@ -152,6 +167,7 @@ fn with_booking(take checksum: Int, trip: Booking) -> Int {
 // That's why `plan` needn't try those strategies.
 test "rescuing changes nothing where it's said not to be needed" (seed: u32, is_extreme: Bool) {
   var given = generate(seed, is_extreme)
+  if each(false, true) { given = with_limits(given, seed) }
   if each(false, true) {
     given = with_robots_on_docks(with_closures(given, seed), seed)
   }
@@ -212,6 +228,8 @@ fn audit_booking(given: Warehouse, made: Plan, each: Booking) {
   ends_at_closing =
     each.unplugs_at < given.shift.minutes and not is_open(given, each.dock, each.unplugs_at)
   expect (each.ending == :dock_closes) == (ends_at_closing and each.level_out < 100)
+  limit = model_of(given, each.robot).charge_limit
+  expect (each.ending == :at_limit) == (limit <= each.level_out < 100 and not ends_at_closing)
 
   one_way = model_of(given, each.robot).drain.driving * drive
   if each.leaves_at is some(left) {
@@ -235,9 +253,8 @@ fn audit_booking(given: Warehouse, made: Plan, each: Booking) {
 
   match each.ending {
     :full => expect each.level_out == 100
-    :at_limit => expect each.level_out >= model_of(given, each.robot).charge_limit
     :shift_over => expect each.unplugs_at == given.shift.minutes
-    :dock_closes => {}
+    :dock_closes | :at_limit => {}
     :needed => {
       expect each.level_out < 100
       expect each.back_at < given.shift.minutes and needed_at(given, each.back_at) > 0
@@ -286,6 +303,7 @@ fn audit_bump(given: Warehouse, made: Plan, bumped: Booking, newcomer: Size, one
 
 fn audit_robot(given: Warehouse, made: Plan, robot: Size) {
   drain = model_of(given, robot).drain
+  limit = model_of(given, robot).charge_limit
   trips = made.bookings.filter(each => each.robot == robot)
 
   var level: Percent = given.robots[robot].level
@@ -299,7 +317,12 @@ fn audit_robot(given: Warehouse, made: Plan, robot: Size) {
       if trip.plugs_in_at <= minute < trip.unplugs_at {
         activity = :charging
         if minute == trip.plugs_in_at { expect level == trip.level_in }
-        level = min(level + rate_at(given, trip, level), 100)
+        if level < limit {
+          level = min(level + rate_at(given, trip, level), limit)
+        } else {
+          expect minutes_on_dock(given, trip, minute) < given.rules.min_charge_minutes
+        }
+
         if minute + 1 == trip.unplugs_at { expect level == trip.level_out }
       } else {
         activity = if minute < trip.plugs_in_at { :driving_to_dock } else { :driving_back }
@@ -337,6 +360,14 @@ fn audit_robot(given: Warehouse, made: Plan, robot: Size) {
     expect named == [BelowReserve { robot, from, lowest: levels.sorted()[0] }]
   } else {
     expect named == []
+  }
+}
+
+fn minutes_on_dock(given: Warehouse, trip: Booking, minute: Size) -> Int {
+  if trip.leaves_at is none and given.robots[trip.robot].on_dock is some(start) {
+    start.minutes + minute
+  } else {
+    minute - trip.plugs_in_at
   }
 }
 
@@ -515,6 +546,16 @@ fn with_closures(take given: Warehouse, seed: u32) -> Warehouse {
   given
 }
 
+fn with_limits(take given: Warehouse, seed: u32) -> Warehouse {
+  var dice = Dice { rng: random.new(seed ^ 2), is_extreme: true }
+  lowest = given.rules.nearly_full.units
+  for _, edit model in given.models {
+    model.charge_limit = Percent.units(dice.number(lowest, 100_000, 100_000))
+  }
+
+  given
+}
+
 // Tries a robot on each dock, and expects to be refused just where the model says that it can't
 // stay.
 fn with_robots_on_docks(take given: Warehouse, seed: u32) -> Warehouse {
@@ -543,7 +584,8 @@ fn can_stay(given: Warehouse, robot: Size, dock: Size, minutes_had: Size) -> Boo
   while minutes_had + minute < given.rules.min_charge_minutes
       or level < model.drain.driving * drive * 2 {
     if minute == given.shift.minutes or not is_open(given, dock, minute) { return false }
-    level = min(level + (curve.first_where(step => level < step.up_to)?.per_minute else 0), 100)
+    rate = curve.first_where(step => level < step.up_to)?.per_minute else 0
+    if level < model.charge_limit { level = min(level + rate, model.charge_limit) }
     minute += 1
   }
 

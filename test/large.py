@@ -1,7 +1,8 @@
 #!/usr/bin/env python3
 # Plans a 24-hour shift for several copies of the example warehouse that share all their docks, and
 # checks the main rules on the JSON that's printed. Then it does so with a robot on every dock, and
-# with docks that close. The number of copies is an optional argument.
+# with docks that close, and then with charge limits too. The number of copies is an optional
+# argument.
 import json
 import os
 import subprocess
@@ -31,6 +32,10 @@ dock_types = {dock["name"]: dock["type"] for dock in given["docks"]}
 closed_minutes = {dock: set() for dock in dock_types}
 
 
+def limit_of(robot):
+    return given["models"][robot["model"]].get("charge_limit", 100)
+
+
 def check_plan():
     command = [os.environ["PROGRAM"], "--json"]
     plan = json.loads(subprocess.check_output(command, input=json.dumps(given).encode()))
@@ -55,6 +60,11 @@ def check_plan():
         assert booking["plugs_in_at"] >= free_at[dock], booking
         assert len(on_dock) >= minutes_owed and closed_minutes[dock].isdisjoint(on_dock), booking
         free_at[dock] = booking["unplugs_at"]
+        assert booking["level_out"] <= max(booking["level_in"], limit_of(robot)), booking
+
+    for name, robot in robots.items():
+        for before, after in zip(levels[name], levels[name][1:]):
+            assert after <= max(before, limit_of(robot)), name
 
     low = [name for name in robots if min(levels[name]) < given["rules"]["reserve"]]
     assert [named["robot"] for named in plan["below_reserve"]] == low
@@ -72,4 +82,8 @@ for n, dock in enumerate(given["docks"]):
             robot["on_dock"] = {"dock": dock["name"], "minutes": n % 15}
             break
 
+check_plan()
+
+given["models"]["tote"]["charge_limit"] = 90
+given["models"]["lifter"]["charge_limit"] = 80
 check_plan()
