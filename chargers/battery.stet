@@ -61,14 +61,19 @@ pub fn charged(curve: Curve, from: Level, minutes: Size) -> Level {
 // Returns the fewest minutes of charging that reach `target`.
 pub fn minutes_to_reach(curve: Curve, from: Level, target: Level) -> Size {
   claim after_minutes(curve, from, result) >= target
+  claim every fewer in 0..result { after_minutes(curve, from, fewer) < target } by {
+    longer_charge_is_no_lower(curve, from, fewer, result - 1)
+  }
 
   var level = from, minutes = 0
   for done, step in curve {
     invariant minutes >= 0 and level == after_minutes(curve, from, minutes)
+    invariant minutes == 0 or after_minutes(curve, from, minutes - 1) < target
     invariant level >= target or every earlier in curve[..done] { earlier.up_to <= level }
 
     spent = step.minutes_between(level, min(step.up_to, target))
     proof rate_is_steady(curve, done, from, minutes, spent)
+    proof rate_is_steady(curve, done, from, minutes, max(spent - 1, 0))
     level = step.after(level, spent)
     minutes += spent
   }

@@ -159,6 +159,24 @@ pub spec fn says_if_dock_closes(site: Site, booking: Booking) -> Bool {
   }
 }
 
+// A booking that ends at or above the limit says so, unless the robot is full or its dock closes
+// just then. No other does.
+pub spec fn says_if_at_limit(site: Site, booking: Booking) -> Bool {
+  route = site.route(booking.robot, booking.dock) else return false
+  dock = site.docks.get(booking.dock) else return false
+  closes = hours.is_closed(site.shift, dock, booking.unplugs_at)
+  (booking.ending is :at_limit) == (route.limit <= booking.level_out < battery.full and not closes)
+}
+
+// A robot with a limit begins its last minute on the dock below that, or short of its minimum.
+pub spec fn gives_up_dock_at_limit(site: Site, booking: Booking) -> Bool {
+  route = site.route(booking.robot, booking.dock) else return false
+  if route.limit == battery.full or booking.unplugs_at == 0 { return true }
+  last = booking.unplugs_at - 1
+  route.after_minutes(booking.level_in, last - booking.plugs_in_at) < route.limit
+    or not gets_minimum_charge(site, Booking { ..booking, unplugs_at: last })
+}
+
 // A robot that's sent gains more than both drives use, even if the drive back ends after the shift.
 pub spec fn pays_for_itself(site: Site, booking: Booking) -> Bool {
   if booking.leaves_at is none { return true }

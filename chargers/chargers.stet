@@ -34,6 +34,10 @@ pub fn plan(given: Warehouse) -> Plan fails site.Problem {
   claim terminates
   claim succeeds == site.fits_together(given)
   claim if succeeds { result.site.describes(given) and keeps_the_rules(result) }
+  claim if succeeds { spares_the_batteries(given, result) } by {
+    rules_spare_the_batteries(given, result)
+  }
+
   claim if succeeds {
     every using in strategy.all {
       if plan_with(result.site, using) returns other {
@@ -131,6 +135,8 @@ spec fn keeps_booking_rules(made: Plan) -> Bool {
         and booking.gets_minimum_charge(made.site, each)
         and booking.is_within_open_hours(made.site, each)
         and booking.says_if_dock_closes(made.site, each)
+        and booking.says_if_at_limit(made.site, each)
+        and booking.gives_up_dock_at_limit(made.site, each)
         and booking.pays_for_itself(made.site, each)
         and booking.gets_back_with_more(made.site, made.levels, each)
         and booking.is_bumped_fairly(made.site, each)
@@ -150,6 +156,38 @@ spec fn leaves_docked_robots_alone(made: Plan) -> Bool {
           }
       }
     }
+  }
+}
+
+// Nothing raises a robot's level past the limit that the engineer gave its model.
+spec fn spares_the_batteries(given: Warehouse, made: Plan) -> Bool {
+  every robot, details in given.robots {
+    given.models.get(details.model) is some(model)
+      and never_rises_past(made, robot, model.charge_limit)
+  }
+}
+
+spec fn never_rises_past(made: Plan, robot: Size, limit: Level) -> Bool {
+  (every each in made.bookings {
+    if each.robot == robot { each.level_out <= max(each.level_in, limit) }
+  })
+    and (every row in made.levels { robot < row.size })
+    and every minute in 0..made.levels.size - 1 {
+      made.levels[minute + 1][robot] <= max(made.levels[minute][robot], limit)
+    }
+}
+
+proof fn rules_spare_the_batteries(given: Warehouse, made: Plan) {
+  require made.site.describes(given) and keeps_booking_rules(made) and predicts_the_shift(made)
+  claim spares_the_batteries(given, made)
+
+  prove every trip in made.bookings {
+    made.site.route(trip.robot, trip.dock) is some(route)
+      and every minute in 0..made.activities.size {
+        if trip.away_from() <= minute < trip.back_at {
+          made.levels[minute + 1][trip.robot] <= max(made.levels[minute][trip.robot], route.limit)
+        }
+      }
   }
 }
 

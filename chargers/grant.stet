@@ -29,10 +29,12 @@ pub spec fn Opening.is_bookable_when_due(self, current: Schedule) -> Bool {
       and current.site.hours.get(@dock) is some(open)
       and @plugs_in_at + @shortest <= open.open_until(@plugs_in_at)
       and route.after_minutes(@level_in, @shortest) >= route.gainful_level(@level_in)
+      and not route.is_overstay(@level_in, current.site.rules.min_charge_minutes, @shortest)
   }
 }
 
-// The charge is no shorter than the shortest. If that fits, it does too, and has a true ending.
+// The charge is no shorter than the shortest, and is longer only below the limit. If the shortest
+// fits, it does too, and has a true ending.
 spec fn Opening.is_met_by(self, granted: Visit, site: Site) -> Bool {
   route = site.route(@robot, @dock) else return false
   open = site.hours.get(@dock) else return false
@@ -40,6 +42,7 @@ spec fn Opening.is_met_by(self, granted: Visit, site: Site) -> Bool {
   unplugs_at = @plugs_in_at + granted.minutes
   granted.minutes >= @shortest
     and level_out >= route.after_minutes(@level_in, @shortest)
+    and not route.is_overstay(@level_in, @shortest, granted.minutes)
     and if @plugs_in_at + @shortest <= open.open_until(@plugs_in_at) {
       unplugs_at <= open.open_until(@plugs_in_at)
         and schedule.allows_ending(granted.ending, route, open, unplugs_at, level_out)
@@ -58,6 +61,7 @@ pub fn shortest_charge(
   claim if result is some(minutes) {
     site.rules.min_charge_minutes <= minutes <= minutes_left
       and route.charged(level_in, minutes) >= route.gainful_level(level_in)
+      and not route.is_overstay(level_in, site.rules.min_charge_minutes, minutes)
   }
 
   if minutes_left < site.rules.min_charge_minutes { return none }
@@ -103,6 +107,13 @@ pub fn stay(current: Schedule, using: Strategy, robot: Size) -> Visit? {
   }
 
   proof battery.longer_charge_is_no_lower(route.curve, held.level_in, useful, shortest)
+  spec last = max(held.unplugs_at - 1, 0)
+  proof battery.longer_charge_is_no_lower(
+    route.curve,
+    held.level_in,
+    max(current.now() - 1, 0),
+    last,
+  )
   charge(current, Outlook(current, using), using, opening)
 }
 

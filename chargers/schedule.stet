@@ -38,6 +38,8 @@ pub type Schedule {
   claim every each in @bookings { booking.gets_minimum_charge(@site, each) }
   claim every each in @bookings { booking.is_within_open_hours(@site, each) }
   claim every each in @bookings { booking.says_if_dock_closes(@site, each) }
+  claim every each in @bookings { booking.says_if_at_limit(@site, each) }
+  claim every each in @bookings { booking.gives_up_dock_at_limit(@site, each) }
   claim every each in @bookings { booking.pays_for_itself(@site, each) }
   claim every each in @bookings { booking.gets_back_with_more(@site, @levels, each) }
   claim every each in @bookings { booking.is_bumped_fairly(@site, each) }
@@ -140,6 +142,8 @@ spec fn is_under_way(site: Site, held: Booking) -> Bool {
     and booking.gets_minimum_charge(site, held)
     and booking.is_within_open_hours(site, held)
     and booking.says_if_dock_closes(site, held)
+    and booking.says_if_at_limit(site, held)
+    and booking.gives_up_dock_at_limit(site, held)
 }
 
 // Returns the ending that outranks any other reason for unplugging a robot then, if there is one.
@@ -171,6 +175,9 @@ pub fn Schedule.free_at(self, dock: Size) -> Size { @latest_at(dock)?.unplugs_at
 pub fn Schedule.bumped(self, dock: Size, minute: Size, newcomer: Size) -> Booking? {
   claim (result is not none)
     == (@latest_at(dock) is some(latest) and booking.may_be_bumped(@site, latest, minute))
+  claim if result is some(shortened) {
+    booking.says_if_at_limit(@site, shortened) and booking.gives_up_dock_at_limit(@site, shortened)
+  }
 
   held = try @latest_at(dock)
   if not (held.plugs_in_at + held.minutes_owed(@site) <= minute < held.unplugs_at) { return none }
@@ -182,6 +189,11 @@ pub fn Schedule.bumped(self, dock: Size, minute: Size, newcomer: Size) -> Bookin
   // A full battery gets past the test above even on a curve that never slows.
   if level_out == battery.full and battery.slows_at(route.curve) == battery.full { return none }
 
+  // It was to stay for longer, so it can't be at its limit yet.
+  spec minutes = minute - held.plugs_in_at
+  spec last = held.unplugs_at - held.plugs_in_at - 1
+  proof battery.longer_charge_is_no_lower(route.curve, held.level_in, minutes, last)
+  proof battery.longer_charge_is_no_lower(route.curve, held.level_in, max(minutes - 1, 0), last)
   Booking {
     ..held,
     unplugs_at: minute,
@@ -204,6 +216,7 @@ pub fn Schedule.allows(self, visit: Visit) -> Bool {
       or @bumped(visit.dock, plugs_in_at, visit.robot) is not none)
     and @site.rules.min_charge_minutes <= visit.minutes <= minutes_left
     and level_out >= route.gainful_level(level_in)
+    and not route.is_overstay(level_in, @site.rules.min_charge_minutes, visit.minutes)
     and allows_ending(visit.ending, route, open, plugs_in_at + visit.minutes, level_out)
 }
 
@@ -281,6 +294,7 @@ pub fn Schedule.allows_stay(self, stay: Visit) -> Bool {
       <= stay.minutes
       <= @site.hours[held.dock].open_until(0)
     and level_out >= held.level_owed(route)
+    and not route.is_overstay(held.level_in, held.minutes_owed(@site), stay.minutes)
     and allows_ending(stay.ending, route, @site.hours[held.dock], stay.minutes, level_out)
 }
 

@@ -141,3 +141,14 @@ test "a robot that starts on a dock isn't bumped until it could drive to its zon
   schedule = Schedule(Site(given))
   expect schedule.bumped(0, 9, 1) is none and schedule.bumped(0, 10, 1)?.level_out == 90
 }
+
+test "a visit or a stay can go on at the limit only for the minimum, and has to say that it's there" {
+  at_limit = Visit { ..visit(0, 10), ending: :at_limit }
+  sent = Schedule(Site(samples.with_limit(one_dock([70]), 80)))
+  expect sent.allows(at_limit)
+  expect not sent.allows(Visit { ..at_limit, minutes: 11 }) and not sent.allows(visit(0, 10))
+
+  docked = Schedule(Site(samples.with_limit(with_one_docked(60, minutes: 30), 80)))
+  expect docked.allows_stay(at_limit)
+  expect not docked.allows_stay(Visit { ..at_limit, minutes: each(9, 11) })
+}

@@ -197,6 +197,11 @@ pub fn Route.minutes_toward(self, from: Level, target: Level) -> Size {
   battery.minutes_to_reach(@curve, from, min(target, @limit))
 }
 
+// The robot is kept for more than the minutes that it's owed, though it has reached a limit.
+pub fn Route.is_overstay(self, from: Level, minutes_owed: Size, minutes: Size) -> Bool {
+  @limit < battery.full and minutes > minutes_owed and @charged(from, minutes - 1) >= @limit
+}
+
 // Returns the lowest level at which a charge from `level_in` has gained more than the drive there
 // and the drive back use. That's above the limit if no charge is enough.
 pub fn Route.gainful_level(self, level_in: Level) -> Percent { level_in + @cost * 2 + 0.001 }
