@@ -193,7 +193,6 @@ pub fn Schedule.bumped(self, dock: Size, minute: Size, newcomer: Size) -> Bookin
   spec minutes = minute - held.plugs_in_at
   spec last = held.unplugs_at - held.plugs_in_at - 1
   proof battery.longer_charge_is_no_lower(route.curve, held.level_in, minutes, last)
-  proof battery.longer_charge_is_no_lower(route.curve, held.level_in, max(minutes - 1, 0), last)
   Booking {
     ..held,
     unplugs_at: minute,
