@@ -55,10 +55,28 @@ percentages of the robot's own battery, with up to three decimal places. Times a
 | `shift` | When it `starts_at`, and its length in `minutes`, up to 1,440. It may pass midnight. |
 | `rules` | The `reserve` level, the `nearly_full` level from which a robot may be bumped, and `min_charge_minutes`. |
 | `demand` | How many `robots` have to be working `from` each time. One entry starts with the shift. |
-| `models` | Each model's `drain` per minute while `working`, `driving` and `waiting`, and its charging `curves` by type of dock. It's compatible with just those types. A curve's steps give the gain `per_minute` `up_to` a level, and end at 100. |
+| `models` | Each model's `drain` per minute while `working`, `driving` and `waiting`, and its charging `curves` by type of dock. It's compatible with just those types. A curve's steps give the gain `per_minute` `up_to` a level, and end at 100. It may have a `charge_limit`. |
 | `docks` | Each dock's `name` and `type`, and any periods when it's `closed`. |
 | `travel_minutes` | The drive each way from each zone to each dock that it can use. It costs the model's `driving` drain for each minute. |
 | `robots` | Each robot's `name`, `model`, `zone` and starting `level`, and `on_dock` if it's already charging. |
+
+## Sparing a battery
+
+Give a model `"charge_limit": 90`, and its robots stop charging at 90% on every type of dock, and give
+up the dock. In the minute when one gets there, it gains only what's left. A limit runs from
+`nearly_full` to 100, and any other is refused. A limit of 100 is the same as none.
+
+- A booking that ends at or above the limit ends because "it's at its limit" (`at_limit` in the JSON
+  and the library), unless the robot is full or its dock closes just then. Full still means 100%.
+- A robot may start above its limit, in its zone or on a dock. It keeps that level, and uses it up
+  as usual.
+- The minimum charge still holds. A robot that's at its limit sooner stays on the dock for the rest
+  of that time, and gains nothing.
+- A trip still has to gain more than its two drives use, so a robot isn't sent if its limit leaves
+  no room for that.
+
+A robot that can be spared takes a free dock once it's below `nearly_full`. So a limit that's close to
+`nearly_full` can mean many short top-ups, which a lower `nearly_full` avoids.
 
 ## Planning again mid-shift
 
@@ -96,7 +114,7 @@ because its dock is closed.
 
 The input is refused if a robot is on a dock that's unknown, that it can't use, that's closed at the
 start or that another robot is on, or if it would have to stay past the dock's closing or the
-shift's end.
+shift's end. That includes one whose limit keeps it from ever having the energy for both drives.
 
 ## The library
 
@@ -163,17 +181,23 @@ Planning is proved never to loop forever, and the rest is proved of every plan t
 returns. The claims are on `plan`, in [chargers/chargers.stet](chargers/chargers.stet).
 
 **The input**
-- The plan uses the engineer's shift, rules, demand, starting levels, drains, curves, travel times,
-  closed periods and robots on docks. A robot can use just those docks that its model has a curve
-  for, that its zone has a drive to, and that aren't closed all shift.
+- The plan uses the engineer's shift, rules, demand, starting levels, drains, curves, limits, travel
+  times, closed periods and robots on docks. A robot can use just those docks that its model has a
+  curve for, that its zone has a drive to, and that aren't closed all shift.
 - A `Warehouse` is refused exactly when a name is repeated or refers to nothing, when its demand
   repeats a time, lies outside the shift or doesn't start with it, when a closed period begins outside
-  the shift, or when a robot can't be on its dock for one of the reasons above.
+  the shift, when a limit is below `nearly_full`, or when a robot can't be on its dock for one of the
+  reasons above.
 
 **The bookings**
 - A dock holds one robot at a time, and only one that can use it. A robot's trips never overlap.
 - A robot has the energy for the drive to its dock, and for the drive back.
-- A booking's level out is what its curve gives, a minute at a time, from its level in.
+- A booking's level out is what its curve gives, a minute at a time, from its level in, as far as its
+  limit. A robot that's above its limit keeps its level.
+- No robot's level is raised past its model's limit, in a booking or in the predicted levels.
+- A robot that's at or above a limit below 100 is off the dock as soon as it has had its minimum
+  charge. A booking ends because it's at its limit exactly when it ends at or above that, unless the
+  robot is full or its dock closes just then.
 - Every robot that's sent to a dock, bumped or not, gains more than its two drives use and gets at
   least the minimum charge. Every dock is empty by the end of the shift.
 - No robot is on a dock in a minute when it's closed. A booking ends because the dock closes exactly
@@ -222,7 +246,8 @@ the bookings, predictions and warnings again, and these rules too:
 - A plan is no worse, going by stranded robots and then robots below reserve, than it would be if no
   robot were needed.
 - Closing a dock for the whole shift gives the same plan as deleting it.
-- A warehouse with neither `closed` nor `on_dock` gets the bookings that it got before they existed.
+- A warehouse with no limit below 100 gets the bookings that it got before limits existed. If it has
+  neither `closed` nor `on_dock`, they're the ones from before those existed, too.
 
 Other generated warehouses have a dock for each robot, or a queue with time for each. They test that
 robots leave docks to others and let others go ahead, so that all are saved.
