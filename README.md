@@ -184,10 +184,15 @@ returns. The claims are on `plan`, in [chargers/chargers.stet](chargers/chargers
 - The plan uses the engineer's shift, rules, demand, starting levels, drains, curves, limits, travel
   times, closed periods and robots on docks. A robot can use just those docks that its model has a
   curve for, that its zone has a drive to, and that aren't closed all shift.
-- A `Warehouse` is refused exactly when a name is repeated or refers to nothing, when its demand
-  repeats a time, lies outside the shift or doesn't start with it, when a closed period begins outside
-  the shift, when a limit is below `nearly_full`, or when a robot can't be on its dock for one of the
-  reasons above.
+- A `Warehouse` is refused exactly when:
+  - two robots or two docks have the same name;
+  - it refers to a model, zone or dock that it doesn't have;
+  - its demand repeats a time, lies outside the shift or doesn't start with it;
+  - a closed period begins outside the shift;
+  - a limit is below `nearly_full`; or
+  - a robot can't start on its dock, for a reason given under "Planning again mid-shift".
+
+  So a misspelled type of dock isn't refused. It just makes a dock that no robot can use.
 
 **The bookings**
 - A dock holds one robot at a time, and only one that can use it. A robot's trips never overlap.
@@ -196,8 +201,8 @@ returns. The claims are on `plan`, in [chargers/chargers.stet](chargers/chargers
   limit. A robot that's above its limit keeps its level.
 - No robot's level is raised past its model's limit, in a booking or in the predicted levels.
 - A robot that's at or above a limit below 100 is off the dock as soon as it has had its minimum
-  charge. A booking ends because it's at its limit exactly when it ends at or above that, unless the
-  robot is full or its dock closes just then.
+  charge. A booking ends because "it's at its limit" exactly when the robot leaves at or above its
+  limit, unless it's full or its dock closes just then.
 - Every robot that's sent to a dock, bumped or not, gains more than its two drives use and gets at
   least the minimum charge. Every dock is empty by the end of the shift.
 - No robot is on a dock in a minute when it's closed. A booking ends because the dock closes exactly
@@ -226,14 +231,19 @@ returns. The claims are on `plan`, in [chargers/chargers.stet](chargers/chargers
   Short minutes in a row make one period, with its worst minute's figure and its total.
 - A robot is listed as stranded exactly when it's in its zone and unable to reach any dock, at the
   start of a minute of the shift or at the shift's end, with the first such time.
-- No setting in chargers/strategy.stet gives a better plan, going by stranded robots, then robots
-  below reserve, then missing work. That leaves out the settings that change the order of choosing,
-  in a warehouse where waiting can strand nobody. It's only tested that they'd change nothing there.
 
-**Where the proofs stop.** They don't say that the bookings are good ones, and a planner that booked
-nobody would meet them. `Schedule.bumped` is proved to offer a bump in every minute that the rules
-above allow, but it's only tested that the planner takes it. Nor is it proved that planning never
-panics: overflow and indexes are checked at run time.
+In the predictions and the warnings, a robot can "reach" a dock if it has the energy for the drive.
+The dock may be closed then, and for the rest of the shift.
+
+**The choice of plan**
+- None of the settings that the planner considers gives a better plan, going by stranded robots, then
+  robots below reserve, then missing work. It leaves out those that change the order of choosing when
+  it judges that waiting can strand nobody. That judgment is only tested.
+
+**Where the proofs stop.** They don't say that the bookings are good ones. A planner that booked
+nobody would meet them, and so would one that sent needed robots on needless charges. A bump is
+proved to be on offer whenever the rules above allow one, but it's only tested that the planner takes
+it. Nor is it proved that planning never panics: overflow and indexes are checked at run time.
 
 **Only tested.** Generated warehouses are played out on a separate model of the floor. That tests
 the bookings, predictions and warnings again, and these rules too:
