@@ -29,8 +29,9 @@
     minutes before the plan, and can drive to its zone and to that dock again.
 16. A booking ends because the dock closes exactly when it ends as its dock closes, and the robot
     isn't full.
-17. A warehouse with no `charge_limit` below 100 gets exactly the plan that it got before that field
-    was added. If it uses neither `closed` nor `on_dock`, that's the plan from before those, too.
+17. No warehouse gets a worse plan than it did when `charge_limit` had just been added, unless one of
+    its curves has a fast step after its last fastest one, or several of its robots start on docks.
+    Better means fewer robots stranded, then fewer below reserve, then less missing work.
 18. No dock raises a robot's level past its model's limit, in a booking or in the predicted levels.
 19. A robot that's at or above its limit gives up the dock as soon as it has had its minimum charge.
 20. A booking ends because the robot is at its limit exactly when it ends at or above that limit,

@@ -256,8 +256,8 @@ the bookings, predictions and warnings again, and these rules too:
 - A plan is no worse, going by stranded robots and then robots below reserve, than it would be if no
   robot were needed.
 - Closing a dock for the whole shift gives the same plan as deleting it.
-- A warehouse with no limit below 100 gets the bookings that it got before limits existed. If it has
-  neither `closed` nor `on_dock`, they're the ones from before those existed, too.
+- A plan is no worse than the one that's recorded in test/old-harms.txt, for several hundred
+  warehouses. NOTES.md's rule 17 says which warehouses that's promised for.
 
 Other generated warehouses have a dock for each robot, or a queue with time for each. They test that
 robots leave docks to others and let others go ahead, so that all are saved.

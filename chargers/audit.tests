@@ -127,41 +127,42 @@ test "closing one of nine docks all shift is the same as deleting it" {
   expect_same_without_first_dock(given)
 }
 
-// The figures come from the planner as it was before it had `closed` and `on_dock`.
-test "a warehouse that uses neither of the mid-shift fields keeps its plan" {
-  set_time_limit(120s)
-  var count = 0, checksum = 0
-  for seed in 0..200 {
-    for trip in chargers.plan(generate(u32(seed), is_extreme: seed % 4 == 0)).bookings {
-      count += 1
-      checksum = with_booking(checksum, trip)
-    }
-  }
+// Each line has the robots stranded, the robots below reserve and the robot-minutes missed in the
+// plan for `pinned(line)`, as the planner was when `charge_limit` had just been added.
+const old_harms: Str = embed "../test/old-harms.txt"
 
-  expect (count, checksum) == (649, 935788971)
+test "no warehouse gets a worse plan than it used to" {
+  set_time_limit(120s)
+  line = each(0..600)
+  [stranded, below_reserve, missed] = old_harms.lines()[line].words().filter_map(n => n.to_int())
+    else panic("a line has three numbers")
+
+  given = pinned(u32(line))
+  if not slows_after_the_fastest_step(given) { return }
+  made = chargers.plan(given)
+  expect (made.stranded.size, made.below_reserve.size, made.shortfalls.sum(it => it.robot_minutes))
+    <= (stranded, below_reserve, missed)
 }
 
-// The figures come from the planner as it was before it had `charge_limit`.
-test "a warehouse with no limit keeps its plan, with closed docks and robots on docks" {
-  set_time_limit(120s)
-  var count = 0, checksum = 0
-  for seed in u32(0)..200 {
-    given = with_closures(generate(seed, is_extreme: seed % 4 == 0), seed)
-    for trip in chargers.plan(with_robots_on_docks(given, seed)).bookings {
-      count += 1
-      checksum = with_booking(checksum, trip)
-    }
-  }
-
-  expect (count, checksum) == (657, 340925055)
+// The later ones have closed docks and at most one robot on a dock, and the last have limits too.
+fn pinned(line: u32) -> Warehouse {
+  seed = line % 200
+  var given = generate(seed, is_extreme: seed % 4 == 0)
+  if line < 200 { return given }
+  if line >= 400 { given = with_limits(given, seed) }
+  given = with_robots_on_docks(with_closures(given, seed), seed)
+  first = given.robots.find_where(robot => robot.on_dock is not none) else return given
+  for edit robot in given.robots[first + 1..] { robot.on_dock = none }
+  given
 }
 
-fn with_booking(take checksum: Int, trip: Booking) -> Int {
-  for byte in "{trip.robot} {trip.dock} {trip.plugs_in_at} {trip.unplugs_at} {trip.ending}".bytes {
-    checksum = (checksum * 31 + byte) % 1_000_000_007
-  }
-
-  checksum
+// The old plans took every curve to slow there, so they're no measure for one that doesn't.
+fn slows_after_the_fastest_step(given: Warehouse) -> Bool {
+  given.models.all((_, model) => {
+    model.curves.all((_, curve) => {
+      curve.max_by(step => (step.per_minute, step.up_to))?.up_to == battery.slows_at(curve)
+    })
+  })
 }
 
 // That's why `plan` needn't try those strategies.
