@@ -1,9 +1,7 @@
 # Notes
 
 ## Open questions
-- **Should a robot that's at its limit give up the dock before it has had its minimum charge?** Today
-  it doesn't, because rule 3 must always hold. Like a full robot, it stays for the rest of
-  `min_charge_minutes` and gains nothing, even if another robot is waiting.
+None.
 
 ## Rules that must always hold
 1. A dock holds one robot at a time, and only a robot that it can charge.
@@ -71,7 +69,8 @@
 - No charge starts unless it can have its minimum, and pay for its trip, before the dock next closes
   or the shift ends. The drive back may end after the shift.
 - A dock that's closed all shift counts as left out, even in the report's count of docks. Any other
-  counts as a dock to reach, for the ranking, for when a robot stops work, and for who's stranded.
+  counts as a dock to reach, for the ranking, for when a robot stops work, and for who's stranded,
+  even once it has closed for the rest of the shift.
 - The part of a closed period that's past the shift's end is ignored, even in a 24-hour shift.
 - A robot that starts on a dock is ranked by its level, and is neither working nor stranded there.
   That one charge needn't pay for its drives. Like any other, it isn't cut short for work or for a
@@ -79,12 +78,14 @@
 - A robot that starts on a dock, and is missed already, stays while it's charging fast and can use
   the energy. It goes back sooner only if that makes a better plan.
 - A robot that starts on a dock stays on if those that it was to make way for have gone elsewhere.
-  Of docks that it could leave for equally soon, a newcomer takes a free one, or else the one whose
+  But it may be unplugged for one that will need a charge later, and that then goes elsewhere.
+- Of docks that it could leave for equally soon, a newcomer takes a free one, or else the one whose
   robot is fullest.
 - A robot that's waiting for a dock to reopen doesn't keep others off it before it closes.
 - A robot may go early, even if it's missed, when all its docks will be closed as it has to stop.
 - A limit doesn't change the level at which charging has slowed, or which of two robots is fuller.
-- A robot that's on a dock at its limit, for the rest of its minimum, has the activity `charging`.
+- A robot at its limit keeps the dock for its minimum charge, even if another is stranded meanwhile.
+  Its activity is `charging`.
 - A limit below `nearly_full` is refused even if no robot is of that model.
 - Robots that can be spared keep charging to the end of the shift, but the plan promises no level
   for the next one.
