@@ -715,3 +715,11 @@ test "a robot is bumped below its limit, and has left by itself at it" {
   expect first_end(with_limit(one_dock([22, 40]), 80.001)) == (32, 80, :bumped(1))
   expect first_end(with_limit(one_dock([22, 40]), 80)) == (32, 80, :at_limit)
 }
+
+test "a near robot goes ahead of a more urgent one, if that fits both in before a closing" {
+  var given = with_closure([2, 4.1], from: 25, minutes: 95)
+  set_travel(edit given, "south", "D1", 8)
+  given.robots[1].zone = "south"
+  expect plan(given).stranded == []
+  expect turns(given) == [(0, 2, 12), (1, 12, 25)]
+}
