@@ -99,3 +99,33 @@ test "nobody is stranded behind a longer drive or a slower charge that could hav
 ) {
   expect chargers.plan(with_time_for_each(seed, count: 2, is_alike: false)).stranded == []
 }
+
+// Robots that have stopped work share one dock, which closes just after each could have had a
+// minimum charge, in the order that they were added. That's enough to wait out the closing, though
+// at the slower rate it isn't enough to work. None of them can wait it out with no charge.
+fn with_time_before_closing(seed: u32, count: Size) -> Warehouse {
+  var rng = random.new(seed), given = one_dock([])
+  given.demand[0].robots = u32(rng.below(count + 1))
+  minimum = given.rules.min_charge_minutes
+
+  var free_at = 0
+  for robot in 0..count {
+    name = "R{robot}"
+    rate = 1 + rng.below(2)
+    drive = 1 + rng.below(4 * rate)
+    waiting = Percent.units(1 + rng.below(20))
+    leaves_at = max(free_at - drive, 0)
+    add_robot(edit given, name, percent(drive) + waiting * (leaves_at + rng.below(40)), waiting)
+    set_rate(edit given, name, "fast", rate)
+    set_travel(edit given, name, "D1", drive)
+    free_at = leaves_at + drive + minimum
+  }
+
+  samples.close(edit given, dock: 0, from: free_at + rng.below(5), minutes: 70 + rng.below(50))
+  rng.shuffle(edit given.robots)
+  given
+}
+
+test "nobody is stranded behind a closing that leaves time for each robot" (seed: u32) {
+  expect chargers.plan(with_time_before_closing(seed, count: each(2..=4))).stranded == []
+}
