@@ -60,6 +60,10 @@ None.
 - Waiting would strand a robot if it can reach a dock now, but with no charge couldn't at the end of
   the shift. Of several, the first to choose is the one that would be back first, if each left at its
   last moment for its shortest charge at its nearest dock.
+- Where a dock closes, those robots may instead take the shortest turns, in an order that fits, if
+  that makes a better plan. Such a turn only has to keep the robot within reach until the dock reopens
+  or the shift ends, so it may get back too low to work. The order is found among the six most urgent
+  at a time.
 - Robots that rank the same keep the input's order.
 - Charging has slowed once the level is past the curve's last fastest step, so a robot on a flat
   curve is never bumped. A minute's gain is the rate at the level where that minute began.
@@ -73,8 +77,8 @@ None.
   even once it has closed for the rest of the shift.
 - The part of a closed period that's past the shift's end is ignored, even in a 24-hour shift.
 - A robot that starts on a dock is ranked by its level, and is neither working nor stranded there.
-  That one charge needn't pay for its drives. Like any other, it isn't cut short for work or for a
-  turn until the robot would get back fit to work.
+  That one charge needn't pay for its drives. It isn't cut short for work or for a turn until the
+  robot would get back fit to work, and nor is any other charge but those shortest turns.
 - A robot that starts on a dock, and is missed already, stays while it's charging fast and can use
   the energy. It goes back sooner only if that makes a better plan.
 - A robot that starts on a dock stays on if those that it was to make way for have gone elsewhere.

@@ -163,7 +163,8 @@ dock to a robot that can use no other.
 
 Robots choose docks in another order only when that makes a better plan. Then those that waiting
 would strand before the shift is out go ahead of those that can wait, whatever their rank. The
-ranking that's printed and returned stays the same.
+ranking that's printed and returned stays the same. If a dock closes, they may also share the time
+before it, in short turns and in an order that fits, so a near robot can charge while a far one drives.
 
 This is a heuristic, so a shortfall, a robot below reserve or a stranded one doesn't prove that no
 better plan exists.
@@ -259,8 +260,8 @@ the bookings, predictions and warnings again, and these rules too:
 - A plan is no worse than the one that's recorded in test/old-harms.txt, for several hundred
   warehouses. NOTES.md's rule 17 says which warehouses that's promised for.
 
-Other generated warehouses have a dock for each robot, or a queue with time for each. They test that
-robots leave docks to others and let others go ahead, so that all are saved.
+Other generated warehouses have a dock for each robot, or a queue with time for each, with or without
+a closing. They test that robots leave docks to others and let others go ahead, so that all are saved.
 
 Examples test the choice of who charges and for how long, which reason is given for ending a
 charge, that a robot is bumped as soon as it may be, the reading of JSON and clock times, and the

@@ -9,6 +9,7 @@ import ./forecast
 import ./ranking { Rank }
 import ./rescue
 import ./schedule { Activity, Schedule }
+import ./sharing
 import ./site { Site }
 import ./strategy { Strategy }
 import ./warehouse { Warehouse }
@@ -58,6 +59,7 @@ pub fn plan(given: Warehouse) -> Plan fails site.Problem {
 
     if best.harm() == (0, 0, 0) { break }
     if using.rescues_first and not rescue.may_be_needed(checked) { continue }
+    if using.shares_before_closing and not sharing.may_be_needed(checked) { continue }
     other = plan_with(checked, using)
     if other.harm() < best.harm() { best = other }
   }
@@ -105,9 +107,10 @@ spec fn is_better(one: Plan, other: Plan) -> Bool {
   }
 }
 
-// With nobody to rescue, such a strategy would only repeat an earlier one's plan.
+// The strategy is for a kind of trouble that this site doesn't have.
 spec fn is_redundant(using: Strategy, checked: Site) -> Bool {
-  using.rescues_first and not rescue.may_be_needed(checked)
+  (using.rescues_first and not rescue.may_be_needed(checked))
+    or (using.shares_before_closing and not sharing.may_be_needed(checked))
 }
 
 spec fn keeps_the_rules(made: Plan) -> Bool {

@@ -7,6 +7,7 @@ import ./ranking
 import ./rescue
 import ./scarcity
 import ./schedule { Schedule }
+import ./sharing
 import ./site { Site }
 import ./strategy { Strategy }
 
@@ -21,17 +22,20 @@ data Offer {
   ready_at: Size,
 }
 
-// What the robots at the front of the line have claimed in this minute. Both are by dock.
+// What the robots at the front of the line have claimed in this minute.
 data Claims {
-  is_claimed: List<Bool>,
+  is_claimed: List<Bool>,  // By dock.
   // A dock that's claimed for after it reopens is still free to others until it closes.
   claimed_from: List<Size>,
+  // By robot, the dock that it has to keep to for the turns before a closing to fit.
+  kept_to: List<Size?>,
 }
 
 fn Claims.new(site: Site) -> Claims {
   Claims {
     is_claimed: List.filled(site.docks.size, false),
     claimed_from: List<Size>.filled(site.docks.size, site.shift.minutes),
+    kept_to: List<Size?>.filled(site.robots.size, none),
   }
 }
 
@@ -85,13 +89,16 @@ fn send_robots(edit current: Schedule, using: Strategy) {
   var line = ranking.rank(current).map(rank => rank.robot)
   line.retain(robot => current.trip(robot) is none)
   if using.rescues_first { rescue.reorder(edit line, current) }
+  if using.shares_before_closing { claims.kept_to = sharing.reorder(edit line, current) }
   for place, robot in line {
     opening = best_opening(current, ahead, using, robot, line[place + 1..], claims) else continue
 
     // A robot claims its dock even if it's too early to leave. Otherwise a less urgent robot with
     // a longer drive would get the dock, just by having to leave sooner.
-    claims.add(current, opening)
-    if opening.leaves_at == current.now() {
+    // Before a closing, the next in turn may have to leave in the same minute as this one.
+    is_due = opening.leaves_at == current.now()
+    if not (is_due and using.shares_before_closing) { claims.add(current, opening) }
+    if is_due {
       current.book(grant.visit(current, ahead, using, opening))
       ahead = Outlook(current, using)
     }
@@ -114,6 +121,7 @@ fn best_opening(
     invariant every each in offers { each.opening.is_bookable_when_due(current) }
 
     if not claimed
+        and (claims.kept_to[robot] else dock) == dock
         and offer_at(current, ahead, using, robot, dock) is some(offer)
         and claims.leave_room_for(current.site, offer.opening) {
       offers.push(offer)
@@ -187,7 +195,13 @@ fn offer_at(current: Schedule, ahead: Outlook, using: Strategy, robot: Size, doc
   }
 
   minutes_left = site.hours[dock].open_until(plugs_in_at) - plugs_in_at
-  shortest = try grant.shortest_charge(site, robot, route, level_in, minutes_left)
+  wanted = if using.shares_before_closing {
+    sharing.level_wanted(current, robot, dock, plugs_in_at)
+  } else {
+    site.useful_level(robot, route)
+  }
+
+  shortest = try grant.shortest_charge(site, route, level_in, wanted, minutes_left)
   is_missed =
     ahead.first_missed(robot, leaves_at, plugs_in_at + shortest + route.minutes) is not none
   if is_missed {

@@ -3,6 +3,7 @@
 import random
 import ./battery { Level, Percent, Step }
 import ./chargers
+import ./clock
 import ./samples { at, one_dock, set_travel }
 import ./warehouse { Dock, Drain, Model, Robot, Warehouse }
 
@@ -113,7 +114,7 @@ fn with_time_before_closing(seed: u32, count: Size) -> Warehouse {
     name = "R{robot}"
     rate = 1 + rng.below(2)
     drive = 1 + rng.below(4 * rate)
-    waiting = Percent.units(1 + rng.below(20))
+    waiting = Percent.units(1 + rng.below(19))
     leaves_at = max(free_at - drive, 0)
     add_robot(edit given, name, percent(drive) + waiting * (leaves_at + rng.below(40)), waiting)
     set_rate(edit given, name, "fast", rate)
@@ -128,4 +129,22 @@ fn with_time_before_closing(seed: u32, count: Size) -> Warehouse {
 
 test "nobody is stranded behind a closing that leaves time for each robot" (seed: u32) {
   expect chargers.plan(with_time_before_closing(seed, count: each(2..=4))).stranded == []
+}
+
+test "three robots fit before a closing in just one order, which is neither by drive nor by urgency" {
+  var given = one_dock([])
+  robots: List<(Str, Level, Level, clock.Minutes)> = [
+    ("first", 2.085, 0.005, 2),
+    ("second", 6.2, 0.02, 6),
+    ("third", 1.231, 0.011, 1),
+  ]
+  for (name, level, waiting, drive) in robots {
+    add_robot(edit given, name, level, waiting)
+    set_rate(edit given, name, "fast", 2)
+    set_travel(edit given, name, "D1", drive)
+  }
+
+  samples.close(edit given, dock: 0, from: 32, minutes: 100)
+  expect chargers.plan(given).bookings.map(each => (each.robot, each.plugs_in_at))
+    == [(0, 2), (1, 12), (2, 22)]
 }

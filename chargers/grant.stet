@@ -2,6 +2,7 @@
 import ./battery { Level }
 import ./booking { Ending }
 import ./outlook { Outlook }
+import ./rescue
 import ./schedule { Schedule, Visit }
 import ./site { Route, Site }
 import ./strategy { Strategy }
@@ -50,12 +51,12 @@ spec fn Opening.is_met_by(self, granted: Visit, site: Site) -> Bool {
 }
 
 // Returns the fewest minutes that are worth the trip: the minimum charge, and enough for the robot
-// to come back with more than it left with, and fit to work if there's time for that.
+// to come back with more than it left with, and to reach `wanted` if there's time for that.
 pub fn shortest_charge(
   site: Site,
-  robot: Size,
   route: Route,
   level_in: Level,
+  wanted: Level,
   minutes_left: Int,
 ) -> Size? {
   claim if result is some(minutes) {
@@ -69,7 +70,7 @@ pub fn shortest_charge(
   gainful = route.gainful_level(level_in)
   if gainful > route.limit { return none }
 
-  useful = route.minutes_toward(level_in, max(gainful, site.useful_level(robot, route)))
+  useful = route.minutes_toward(level_in, max(gainful, wanted))
   minutes = min(max(useful, site.rules.min_charge_minutes), minutes_left)
   if useful <= minutes {
     proof battery.longer_charge_is_no_lower(route.curve, level_in, useful, minutes)
@@ -151,8 +152,9 @@ fn needed_after(current: Schedule, ahead: Outlook, using: Strategy, opening: Ope
   site = current.site
   route = current.route(opening.robot, opening.dock)
   missed_at = try ahead.first_missed(opening.robot, opening.leaves_at, site.shift.minutes)
+  fit = until_fit(current, opening)
   in_time = missed_at - route.minutes - opening.plugs_in_at
-  if in_time >= opening.shortest { return in_time }
+  if in_time >= fit { return in_time }
 
   // It's missed either way. To save it another trip, it stays at least while it's charging fast
   // and can use the energy in this shift.
@@ -161,9 +163,17 @@ fn needed_after(current: Schedule, ahead: Outlook, using: Strategy, opening: Ope
   worth_staying = if is_recalled { 0 } else { min(until_slow, to_last_the_shift(current, opening)) }
 
   // By the time that it could be back, the rush or the shift may be over.
-  back_at = opening.plugs_in_at + max(worth_staying, opening.shortest) + route.minutes
+  back_at = opening.plugs_in_at + max(worth_staying, fit) + route.minutes
   wanted_at = try ahead.first_missed(opening.robot, back_at, site.shift.minutes)
   wanted_at - route.minutes - opening.plugs_in_at
+}
+
+// Returns the fewest minutes after which the robot would get back fit to work. That's more than the
+// shortest charge only if robots are sharing the time before a closing.
+fn until_fit(current: Schedule, opening: Opening) -> Size {
+  route = current.route(opening.robot, opening.dock)
+  useful = current.site.useful_level(opening.robot, route)
+  max(opening.shortest, route.minutes_toward(opening.level_in, useful))
 }
 
 // Returns the fewest minutes after which the robot wouldn't need another charge in this shift.
@@ -190,10 +200,24 @@ fn turn_over_after(current: Schedule, ahead: Outlook, using: Strategy, opening: 
   longest = open_until - current.site.rules.min_charge_minutes - opening.plugs_in_at
   if opening.shortest > longest { return none }
 
+  if using.shares_before_closing and is_awaited(current, opening) { return opening.shortest }
+
   fair = try fair_turn(current, ahead, using, opening)
-  var turn = max(max(fair * using.turn_percent / 100, using.shortest_turn), opening.shortest)
+  var turn =
+    max(max(fair * using.turn_percent / 100, using.shortest_turn), until_fit(current, opening))
   if using.is_sparing { turn = min(turn, to_last_the_shift(current, opening)) }
   if turn <= longest { turn } else { none }
+}
+
+// Waiting would strand another robot, which could reach this dock.
+fn is_awaited(current: Schedule, opening: Opening) -> Bool {
+  for robot in 0..current.site.robots.size {
+    route = current.site.route(robot, opening.dock) else continue
+    if robot == opening.robot or current.trip(robot) is not none { continue }
+    if current.level(robot) >= route.cost and rescue.cannot_wait(current, robot) { return true }
+  }
+
+  false
 }
 
 // Returns the longest turn that this robot and each one behind it could have, if they're all to

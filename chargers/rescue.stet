@@ -11,6 +11,14 @@ pub fn reorder(edit line: List<Size>, current: Schedule) {
   line.sort_by_int(robot => due[robot] else Int.max_value())
 }
 
+// The robot can reach a dock now, but with no charge it couldn't at the end of the shift.
+pub fn cannot_wait(current: Schedule, robot: Size) -> Bool {
+  site = current.site
+  cost = site.robots[robot].cheapest_drive else return false
+  level = current.level(robot)
+  site.level_in_zone(robot, level, site.shift.minutes - current.now()) < cost <= level
+}
+
 // Returns when the robot would be back from its shortest charge at its nearest dock, if it left at
 // the last moment. Counting the trip lets a short one go ahead of a long one that can wait for it.
 // That's none if the robot can wait out the shift, or is past saving.
@@ -19,15 +27,20 @@ fn due_back_at(current: Schedule, robot: Size) -> Int? {
   details = site.robots[robot]
   cost = try details.cheapest_drive
   level = current.level(robot)
-  level_at_end = site.level_in_zone(robot, level, site.shift.minutes - current.now())
-  if not (level_at_end < cost <= level) { return none }
+  if not cannot_wait(current, robot) { return none }
 
   working = site.minutes_of_work(robot, level)
   waiting = (site.level_in_zone(robot, level, working) - cost).units / details.drain.waiting.units
   nearest = try details.routes.find_min_by(each => Int(each?.minutes else Int.max_value()))
   route = current.route(robot, nearest)
   minutes_left = site.shift.minutes - (current.now() + route.minutes)
-  charging = try grant.shortest_charge(site, robot, route, level - cost, minutes_left)
+  charging = try grant.shortest_charge(
+    site,
+    route,
+    level - cost,
+    site.useful_level(robot, route),
+    minutes_left,
+  )
   current.now() + working + waiting + charging + 2 * route.minutes
 }
 

@@ -21,6 +21,8 @@ pub data Strategy {
   leaves_scarce_docks: Bool = false,
   // Whether robots that waiting would strand choose their docks first, whatever their rank.
   rescues_first: Bool = false,
+  // Whether those robots also take the shortest turns, in an order that fits before a closing.
+  shares_before_closing: Bool = false,
 }
 
 // Returns how many robots the dispatcher tries to keep at work, when this many are needed.
@@ -33,14 +35,17 @@ pub const all: List<Strategy> = basic
   + basic.map(base => Strategy { ..base, leaves_scarce_docks: true })
   + basic.map(base => Strategy { ..base, rescues_first: true })
   + basic.map(base => Strategy { ..base, leaves_scarce_docks: true, rescues_first: true })
+  + stances.map(base => Strategy { ..base, rescues_first: true, shares_before_closing: true })
 
-// The last few set the demand aside, because the reserve outranks it.
-const basic: List<Strategy> = [
+const basic: List<Strategy> = stances.flat_map(base => with_each_turn(base))
+
+// The last sets the demand aside, because the reserve outranks it.
+const stances: List<Strategy> = [
   Strategy { notice_minutes: 10 },
   Strategy { notice_minutes: 3, beats_closings: false, recalls_docked: true },
   Strategy { notice_minutes: 30 },
   Strategy { heeds_demand: false },
-].flat_map(base => with_each_turn(base))
+]
 
 fn with_each_turn(base: Strategy) -> List<Strategy> {
   var strategies = List<Strategy>()
