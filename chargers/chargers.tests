@@ -1,6 +1,8 @@
 import json
 import ./battery { Step }
-import ./samples { at, from_example, one_dock, set_travel, with_limit, with_slow_dock }
+import ./samples {
+  at, from_example, one_dock, set_travel, with_fast_dock, with_limit, with_slow_dock,
+}
 import ./warehouse { Demand, Dock }
 import ./clock
 
@@ -722,4 +724,30 @@ test "a near robot goes ahead of a more urgent one, if that fits both in before 
   given.robots[1].zone = "south"
   expect plan(given).stranded == []
   expect turns(given) == [(0, 2, 12), (1, 12, 25)]
+}
+
+test "a robot gets its turn at the good dock, when its other dock is closed or far away" {
+  var closed = with_fast_dock([20, 24], drive: 2)
+  samples.close(edit closed, dock: 1, from: 0, minutes: 60)
+  for given in [closed, with_fast_dock([20, 24], drive: 20)] {
+    expect plan(given).below_reserve == []
+    expect turns(given).first_items(2).map(turn => (turn.0, turn.1)) == [(0, 2), (1, 16)]
+  }
+}
+
+test "a robot stays put if that keeps the reserve that a long drive would spend" {
+  var given = with_fast_dock([20], drive: 15)
+  given.shift.minutes = 40
+  samples.close(edit given, dock: 0, from: 5, minutes: 100)
+  made = plan(given)
+  expect made.bookings == [] and made.levels[40] == [15.68]
+}
+
+test "three of nine docks that open for the last five minutes cost nobody's reserve" {
+  set_time_limit(120s)
+  var given = json.decode_strict<Warehouse>(sixty_robots)
+  for dock in [0, 2, 6] { samples.close(edit given, dock, from: 0, minutes: 475) }
+  made = plan(given)
+  expect made.stranded == [] and made.below_reserve == []
+  expect made.shortfalls.sum(period => period.robot_minutes) <= 400
 }

@@ -81,3 +81,11 @@ pub fn with_slow_dock(levels: [Level]) -> Warehouse {
 
   given
 }
+
+// The example with a second fast dock, this many minutes away.
+pub fn with_fast_dock(levels: [Level], drive: clock.Minutes) -> Warehouse {
+  var given = from_example(levels)
+  given.docks.push(Dock { name: "D2", kind: "fast" })
+  set_travel(edit given, "north", "D2", drive)
+  given
+}
