@@ -70,6 +70,15 @@ test "a plan plays out as it predicts, when the reserve is just short of nearly 
   audit(given)
 }
 
+// Here a robot that has stopped can often wait out the shift, but not drive far, on what it has
+// above its reserve.
+test "a plan plays out as it predicts, when robots start just above reserve" (seed: u32) {
+  var given = with_closures(generate(seed, is_extreme: false), seed)
+  for _, edit model in given.models { model.drain.waiting = 0.005 }
+  for i, edit robot in given.robots { robot.level = given.rules.reserve + Percent.units(i * 700) }
+  audit(given)
+}
+
 // No charge fits in these shifts, and the robots drop out of reach a minute apart.
 test "a plan plays out as it predicts, when robots run flat around the shift's end" (seed: u32) {
   var given = generate(seed, is_extreme: false)
@@ -243,6 +252,8 @@ fn audit_booking(given: Warehouse, made: Plan, each: Booking) {
       expect level_leaving < given.rules.nearly_full
       expect each.level_in >= given.rules.reserve
     }
+
+    audit_staying_put(given, made, each, left)
   } else {
     start = given.robots[each.robot].on_dock else panic("the robot starts on a dock")
     expect given.docks[each.dock].name == start.dock and each.plugs_in_at == 0
@@ -271,6 +282,20 @@ fn audit_booking(given: Warehouse, made: Plan, each: Booking) {
       expect is_handed_over(made, each) == (each.ending == :turn_over)
     }
     :bumped(newcomer) => audit_bump(given, made, each, newcomer, one_way)
+  }
+}
+
+// The plan would be no better if the robot stayed in its zone from when it `left` for this trip.
+fn audit_staying_put(given: Warehouse, made: Plan, trip: Booking, left: Size) {
+  drain = model_of(given, trip.robot).drain
+  var level: Percent = made.levels[left][trip.robot]
+  for _ in left..given.shift.minutes {
+    level -= if can_work(given, trip.robot, level) { drain.working } else { drain.waiting }
+  }
+
+  had_reserve = made.levels[..=left].all(row => row[trip.robot] >= given.rules.reserve)
+  if had_reserve and level >= given.rules.reserve and can_reach_a_dock(given, trip.robot, level) {
+    expect trip.level_in >= given.rules.reserve
   }
 }
 

@@ -148,3 +148,32 @@ test "three robots fit before a closing in just one order, which is neither by d
   expect chargers.plan(given).bookings.map(each => (each.robot, each.plugs_in_at))
     == [(0, 2), (1, 12), (2, 22)]
 }
+
+// Each robot can work until those that were added before it have had a minimum charge at D1, and
+// then reach it with its reserve. Such turns keep three robots going, so they need no other dock.
+fn with_poor_docks(seed: u32, count: Size) -> Warehouse {
+  var rng = random.new(seed)
+  var given = one_dock(List.filled_by(count, robot => percent(12 + 5 * robot + rng.below(5))))
+  given.demand[0].robots = u32(rng.below(count + 1))
+  for _, edit model in given.models { model.drain.waiting = Percent.units(rng.below(200)) }
+
+  for dock in 1..=1 + rng.below(2) {
+    name = "D{dock + 1}"
+    given.docks.push(Dock { name, kind: "fast" })
+    is_far = rng.below(2) == 0
+    set_travel(edit given, "north", name, if is_far { 5 + rng.below(20) } else { 1 + rng.below(3) })
+    if not is_far {
+      samples.close(edit given, dock, from: rng.below(10), minutes: 20 + rng.below(100))
+    }
+  }
+
+  rng.shuffle(edit given.robots)
+  rng.shuffle(edit given.docks)
+  given
+}
+
+test "nobody falls below reserve for having a closed or distant dock as well as a good one" (
+  seed: u32,
+) {
+  expect chargers.plan(with_poor_docks(seed, count: each(1..=3))).below_reserve == []
+}
