@@ -1,7 +1,9 @@
 # Notes
 
 ## Open questions
-None.
+- **Should a robot stay put for its reserve's sake even when its dock is near?** Today it does, since
+  that's the better plan and no distance counts as far. So a needed robot that's just above reserve,
+  and uses next to nothing while it waits, can sit out the shift when a short dip would get it charged.
 
 ## Rules that must always hold
 1. A dock holds one robot at a time, and only a robot that it can charge.
@@ -47,7 +49,10 @@ None.
 - A robot stops work when another minute would leave it unable to reach its nearest dock with its
   reserve. It then waits in its zone, and its `waiting` drain can still take it below reserve.
 - A robot that can still work isn't sent to a dock if it's nearly full, or would arrive below
-  reserve. One that has stopped may spend its reserve on the drive.
+  reserve. One that has stopped may spend its reserve on the drive, unless waiting for a good dock
+  makes a better plan. A good dock is open when the robot needs it, and within reach with its reserve.
+- No drive takes a robot below a reserve that it would keep by staying put to the end of the shift,
+  unless staying put would strand it.
 - A robot that's driving, charging or waiting doesn't count as working.
 - A level exactly at reserve isn't below it. A robot that starts below reserve is named.
 - A robot that can't reach any dock is listed as stranded, and doesn't stop the plan. One whose
@@ -86,7 +91,8 @@ None.
 - Of docks that it could leave for equally soon, a newcomer takes a free one, or else the one whose
   robot is fullest.
 - A robot that's waiting for a dock to reopen doesn't keep others off it before it closes.
-- A robot may go early, even if it's missed, when all its docks will be closed as it has to stop.
+- A robot may go early, even if it's missed, when all its docks will be closed as it has to stop, or
+  when working on would leave it no good dock.
 - A limit doesn't change the level at which charging has slowed, or which of two robots is fuller.
 - A robot at its limit keeps the dock for its minimum charge, even if another is stranded meanwhile.
   Its activity is `charging`.

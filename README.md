@@ -157,9 +157,16 @@ It plays the shift with up to 128 settings, and keeps the plan with the fewest s
 the fewest below reserve, then the least missing work. A quarter of the settings book as if no robot
 were needed, so a plan gives up the rush if that saves a robot's reserve.
 
+Before plans are compared, each one loses the trips that it turns out to be better without. A robot
+stays put if a drive would take it below reserve, and waiting out the shift wouldn't.
+
 Usually each robot takes the dock that's best for itself. But when it makes a better plan, a robot
 with several free docks within reach takes the one that others can best do without, and so leaves a
 dock to a robot that can use no other.
+
+Usually turns are shared out as if each robot could use any of its docks. But when it makes a better
+plan, a robot counts only on those that will be open when it needs one, and that it can reach with its
+reserve. Others then make way for it there, and it leaves in time and doesn't drive to a far one.
 
 Robots choose docks in another order only when that makes a better plan. Then those that waiting
 would strand before the shift is out go ahead of those that can wait, whatever their rank. The
@@ -249,6 +256,7 @@ it. Nor is it proved that planning never panics: overflow and indexes are checke
 **Only tested.** Generated warehouses are played out on a separate model of the floor. That tests
 the bookings, predictions and warnings again, and these rules too:
 - A robot that can still work isn't sent to a dock if it's nearly full, or would arrive below reserve.
+- No drive takes a robot below reserve when staying put would keep it above that, and within reach.
 - Nobody is bumped for a nearly full robot, and a bumped robot gets back fit to work.
 - Bookings are in order of leaving, and one that's said to end full, or with the shift, does.
 - A robot that's unplugged because it's needed gets back within the shift, fit to work, while there's
@@ -262,6 +270,8 @@ the bookings, predictions and warnings again, and these rules too:
 
 Other generated warehouses have a dock for each robot, or a queue with time for each, with or without
 a closing. They test that robots leave docks to others and let others go ahead, so that all are saved.
+Others have one dock that's enough for every robot, and test that adding a closed or distant one costs
+nobody's reserve.
 
 Examples test the choice of who charges and for how long, which reason is given for ending a
 charge, that a robot is bumped as soon as it may be, the reading of JSON and clock times, and the

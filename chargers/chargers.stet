@@ -6,6 +6,7 @@ import ./battery { Level }
 import ./booking { Booking }
 import ./dispatch
 import ./forecast
+import ./hindsight
 import ./ranking { Rank }
 import ./rescue
 import ./schedule { Activity, Schedule }
@@ -60,6 +61,7 @@ pub fn plan(given: Warehouse) -> Plan fails site.Problem {
     if best.harm() == (0, 0, 0) { break }
     if using.rescues_first and not rescue.may_be_needed(checked) { continue }
     if using.shares_before_closing and not sharing.may_be_needed(checked) { continue }
+    if using.keeps_to_good_docks and checked.docks_in_service < 2 { continue }
     other = plan_with(checked, using)
     if other.harm() < best.harm() { best = other }
   }
@@ -82,6 +84,7 @@ fn plan_with(checked: Site, using: Strategy) -> Plan {
     current.advance()
   }
 
+  hindsight.spare_reserves(edit current)
   Plan {
     site: current.site,
     ranking: first_ranking,
@@ -111,6 +114,7 @@ spec fn is_better(one: Plan, other: Plan) -> Bool {
 spec fn is_redundant(using: Strategy, checked: Site) -> Bool {
   (using.rescues_first and not rescue.may_be_needed(checked))
     or (using.shares_before_closing and not sharing.may_be_needed(checked))
+    or (using.keeps_to_good_docks and checked.docks_in_service < 2)
 }
 
 spec fn keeps_the_rules(made: Plan) -> Bool {

@@ -63,9 +63,10 @@ test "a robot that can still work isn't sent to a free dock while it's nearly fu
   expect made.bookings[0].leaves_at is some(left) and made.levels[left][0] == 79.5
 }
 
-test "a robot that has stopped may spend its reserve on the drive" {
-  first = plan(one_dock([11])).bookings[0]
+test "a robot that has stopped may spend its reserve on the drive, if waiting would spend it too" {
+  first = plan(crowded([11], waiting: 0.009, needed: 0)).bookings[0]
   expect (first.leaves_at, first.level_in) == (0, 9)
+  expect plan(crowded([11], waiting: 0.008, needed: each(0, 1))).bookings == []
 }
 
 test "a warehouse with no robots or no docks still gets a plan" {
@@ -160,7 +161,7 @@ test "a robot that can't last goes in the rush, and takes only what the shift ne
 }
 
 test "a charge isn't cut short for a rush that will be over before the robot is back" {
-  var given = one_dock([11])
+  var given = crowded([11], waiting: 0.1, needed: 0)
   given.demand = [Demand { from: at(0), robots: 1 }, Demand { from: at(10), robots: 0 }]
   expect plan(given).bookings[0].ending == :full
 
@@ -170,9 +171,8 @@ test "a charge isn't cut short for a rush that will be over before the robot is 
 }
 
 test "a charge isn't cut short for work if the robot can't be back before the shift ends" {
-  var given = one_dock([11])
+  var given = crowded([11], waiting: 0.1, needed: 1)
   given.shift.minutes = each(12..=14)
-  given.demand[0].robots = 1
   expect plan(given).bookings.map(trip => (trip.unplugs_at, trip.ending))
     == [(given.shift.minutes, :shift_over)]
 }
@@ -750,4 +750,12 @@ test "three of nine docks that open for the last five minutes cost nobody's rese
   made = plan(given)
   expect made.stranded == [] and made.below_reserve == []
   expect made.shortfalls.sum(period => period.robot_minutes) <= 400
+}
+
+test "a robot doesn't stay put for its reserve's sake if that would strand it" {
+  // It would end the shift with 18.8%, and its drive takes 19.5%.
+  var given = from_example([20])
+  set_travel(edit given, "north", "D1", 39)
+  made = plan(given)
+  expect made.stranded == [] and made.below_reserve.size == 1
 }

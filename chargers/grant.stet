@@ -228,23 +228,27 @@ fn fair_turn(current: Schedule, ahead: Outlook, using: Strategy, opening: Openin
   open = site.hours[opening.dock]
   var rivals = List<Size>()
   for robot in 0..site.robots.size {
-    if robot != opening.robot and will_want(current, ahead, robot, opening.dock) {
+    if robot != opening.robot
+        and will_want(current, ahead, robot, opening.dock)
+        and not ahead.shuns(robot, opening.dock) {
       rivals.push(robot)
     }
   }
 
-  rivals.sort_by_int(robot => ahead.stops_at(robot))
+  rivals.sort_by_int(robot => ahead.due_at(robot))
 
   // A robot that can use several docks counts as a fraction of a turn at each.
   var turns = 0.0, usable_minutes = 0.0, minute = opening.plugs_in_at, turn = F64.infinity()
   for rival in rivals {
-    while minute < ahead.stops_at(rival) {
+    while minute < ahead.due_at(rival) {
       // A minute is no use for handing over if no turn could start after it.
       if open.can_start_at(minute + 1) { usable_minutes += usable_share(site, using, minute) }
       minute += 1
     }
 
-    turns += 1.0 / F64(site.robots[rival].routes.count(route => route is not none))
+    docks =
+      ahead.good_docks(rival)?.size else site.robots[rival].routes.count(route => route is not none)
+    turns += 1.0 / F64(docks)
     turn = min(turn, usable_minutes / turns)
   }
 
@@ -261,5 +265,12 @@ pub fn will_want(current: Schedule, ahead: Outlook, robot: Size, dock: Size) -> 
 // Returns the share of the docks that can be in use in this minute, leaving enough robots at work.
 fn usable_share(site: Site, using: Strategy, minute: Size) -> F64 {
   spare_robots = max(site.robots.size - using.kept_at_work(site.needed[minute]), 0)
-  min(F64(spare_robots) / F64(site.docks_in_service), 1.0)
+  docks = if using.keeps_to_good_docks {
+    // It's asked about the minute before a dock reopens, when every dock may be closed.
+    max(site.hours.count(open => not open.is_closed_at(minute)), 1)
+  } else {
+    site.docks_in_service
+  }
+
+  min(F64(spare_robots) / F64(docks), 1.0)
 }

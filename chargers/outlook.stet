@@ -1,15 +1,22 @@
 // An estimate of the rest of the shift if no more bookings were made. It only guides the
 // dispatcher's choices. What a plan reports comes from playing the shift out.
-import ./battery
+import ./battery { Level, Percent }
 import ./schedule { Schedule }
+import ./site { Site }
 import ./strategy { Strategy }
 
-// The minutes in which a robot will work, which end just before `until`.
-data Stint { from: Size, until: Size }
+// The minutes in which a robot will work, which end just before `until`, and its level at first.
+data Stint { from: Size, until: Size, level: Level }
+
+// A robot's good docks, which will be open when it needs one and which it could reach with its
+// reserve, and the last minute at which it could leave for one.
+data Prospects { docks: List<Size>, last_chance: Size }
 
 pub type Outlook {
   stints: List<Stint>,  // By robot.
   spare: List<Int>,     // The robots working minus those needed, by minute.
+  // By robot, or empty unless the strategy keeps to good docks.
+  prospects: List<Prospects>,
 }
 
 pub fn Outlook.new(current: Schedule, using: Strategy) -> Outlook {
@@ -28,7 +35,29 @@ pub fn Outlook.new(current: Schedule, using: Strategy) -> Outlook {
     spare.push(working - using.kept_at_work(needed))
   }
 
-  Outlook { stints, spare }
+  var prospects = List<Prospects>()
+  if using.keeps_to_good_docks {
+    for robot, stint in stints { prospects.push(prospects_of(site, robot, stint)) }
+  }
+
+  Outlook { stints, spare, prospects }
+}
+
+// Returns the docks that the robot keeps to, or none if any will do.
+pub fn Outlook.good_docks(self, robot: Size) -> [Size]? {
+  if robot >= @prospects.size or @prospects[robot].docks.is_empty() { return none }
+  @prospects[robot].docks[..]
+}
+
+// The robot has a good dock, and this isn't one.
+pub fn Outlook.shuns(self, robot: Size, dock: Size) -> Bool {
+  @good_docks(robot) is some(docks) and not docks.has(dock)
+}
+
+// Returns the minute at which the robot will have to stop work, or to leave for a good dock.
+pub fn Outlook.due_at(self, robot: Size) -> Size {
+  if @good_docks(robot) is none { return @stops_at(robot) }
+  min(@prospects[robot].last_chance, @stops_at(robot))
 }
 
 // Returns the minute at which the robot will have to stop work, or the end of the shift.
@@ -58,5 +87,40 @@ fn next_stint(current: Schedule, robot: Size) -> Stint {
   }
 
   end = current.site.shift.minutes
-  Stint { from: min(from, end), until: min(from + current.site.minutes_of_work(robot, level), end) }
+  Stint {
+    from: min(from, end),
+    until: min(from + current.site.minutes_of_work(robot, level), end),
+    level,
+  }
+}
+
+fn prospects_of(site: Site, robot: Size, stint: Stint) -> Prospects {
+  var prospects = Prospects { docks: [], last_chance: 0 }
+  last_start = site.shift.minutes - site.rules.min_charge_minutes
+  for dock, open in site.hours {
+    route = site.route(robot, dock) else continue
+    floor = site.rules.reserve + route.cost
+    if stint.level < floor { continue }
+    arrival = stint.from + route.minutes
+    latest = min(arrival + minutes_above(site, robot, stint.level, floor), last_start)
+    if latest < arrival { continue }
+
+    // A dock that will have closed by the time that the robot needs it is nothing to count on.
+    if open.next_start(max(arrival, min(stint.until, latest))) <= latest {
+      prospects.docks.push(dock)
+      prospects.last_chance = max(prospects.last_chance, latest - route.minutes)
+    }
+  }
+
+  prospects
+}
+
+// Returns how long the robot could work, and then wait, before it went from `level` to below
+// `floor`.
+fn minutes_above(site: Site, robot: Size, level: Level, floor: Percent) -> Int {
+  drain = site.robots[robot].drain
+  working = (level - floor).units / drain.working.units
+  if working < site.minutes_of_work(robot, level) { return working }
+  if drain.waiting == 0 { return site.shift.minutes }
+  working + (level - floor - drain.working * working).units / drain.waiting.units
 }

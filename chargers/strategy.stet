@@ -23,6 +23,9 @@ pub data Strategy {
   rescues_first: Bool = false,
   // Whether those robots also take the shortest turns, in an order that fits before a closing.
   shares_before_closing: Bool = false,
+  // Whether a robot counts only on docks that will be open when it needs one, and that it could
+  // reach with its reserve, so long as it has any.
+  keeps_to_good_docks: Bool = false,
 }
 
 // Returns how many robots the dispatcher tries to keep at work, when this many are needed.
@@ -36,6 +39,7 @@ pub const all: List<Strategy> = basic
   + basic.map(base => Strategy { ..base, rescues_first: true })
   + basic.map(base => Strategy { ..base, leaves_scarce_docks: true, rescues_first: true })
   + stances.map(base => Strategy { ..base, rescues_first: true, shares_before_closing: true })
+  + basic.map(base => Strategy { ..base, keeps_to_good_docks: true })
 
 const basic: List<Strategy> = stances.flat_map(base => with_each_turn(base))
 
