@@ -759,3 +759,24 @@ test "a robot doesn't stay put for its reserve's sake if that would strand it" {
   made = plan(given)
   expect made.stranded == [] and made.below_reserve.size == 1
 }
+
+test "a needed robot charges once, when only a distant dock is open in time" {
+  limit = each(Level(80), 90, 100)
+  var given = with_limit(with_fast_dock([25], drive: 10), limit)
+  given.shift.minutes = 480
+  given.demand[0].robots = 1
+  for _, edit tote in given.models { tote.drain.working = 0.1 }
+  samples.close(edit given, dock: 0, from: 0, minutes: 120)
+  made = plan(given)
+  expect made.bookings.size == 1 and made.below_reserve == []
+  expect made.shortfalls.sum(period => period.robot_minutes) <= 50
+}
+
+test "a plan that gives up work for one robot's reserve doesn't top up another that's needed" {
+  // The first has to go long before it stops, and the second can last the shift.
+  var given = crowded([70, 79], waiting: 0.6, needed: 2)
+  given.rules.min_charge_minutes = 40
+  made = plan(given)
+  expect made.below_reserve == []
+  expect made.bookings.map(each => each.robot) == [0]
+}
