@@ -288,9 +288,14 @@ fn audit_booking(given: Warehouse, made: Plan, each: Booking) {
 // The plan would be no better if the robot stayed in its zone from when it `left` for this trip.
 fn audit_staying_put(given: Warehouse, made: Plan, trip: Booking, left: Size) {
   drain = model_of(given, trip.robot).drain
-  var level: Percent = made.levels[left][trip.robot]
+  var level: Percent = made.levels[left][trip.robot], works_to_the_end = true
   for _ in left..given.shift.minutes {
-    level -= if can_work(given, trip.robot, level) { drain.working } else { drain.waiting }
+    works_to_the_end = can_work(given, trip.robot, level)
+    level -= if works_to_the_end { drain.working } else { drain.waiting }
+  }
+
+  if works_to_the_end {
+    expect not made.shortfalls.any(period => period.from < trip.back_at and left < period.until)
   }
 
   had_reserve = made.levels[..=left].all(row => row[trip.robot] >= given.rules.reserve)
