@@ -53,6 +53,9 @@
   makes a better plan. A good dock is open when the robot needs it, and within reach with its reserve.
 - No drive takes a robot below a reserve that it would keep by staying put to the end of the shift,
   unless staying put would strand it.
+- A robot that could work to the end of the shift makes no trip during which too few are working.
+  Once a trip is dropped for either reason, so are that robot's later ones. Nobody else's times change,
+  so a charge that was cut short for it may end because others were expected.
 - A robot that's driving, charging or waiting doesn't count as working.
 - A level exactly at reserve isn't below it. A robot that starts below reserve is named.
 - A robot that can't reach any dock is listed as stranded, and doesn't stop the plan. One whose

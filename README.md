@@ -158,7 +158,8 @@ the fewest below reserve, then the least missing work. A quarter of the settings
 were needed, so a plan gives up the rush if that saves a robot's reserve.
 
 Before plans are compared, each one loses the trips that it turns out to be better without. A robot
-stays put if a drive would take it below reserve, and waiting out the shift wouldn't.
+stays put if a drive would take it below reserve, and waiting out the shift wouldn't. It also
+stays at work if it could last the shift and would be missed, even in a plan that gives up other work.
 
 Usually each robot takes the dock that's best for itself. But when it makes a better plan, a robot
 with several free docks within reach takes the one that others can best do without, and so leaves a
@@ -257,6 +258,7 @@ it. Nor is it proved that planning never panics: overflow and indexes are checke
 the bookings, predictions and warnings again, and these rules too:
 - A robot that can still work isn't sent to a dock if it's nearly full, or would arrive below reserve.
 - No drive takes a robot below reserve when staying put would keep it above that, and within reach.
+- A robot that could work to the end of the shift isn't sent on a trip during which it's missed.
 - Nobody is bumped for a nearly full robot, and a bumped robot gets back fit to work.
 - Bookings are in order of leaving, and one that's said to end full, or with the shift, does.
 - A robot that's unplugged because it's needed gets back within the shift, fit to work, while there's

@@ -6,6 +6,7 @@ import ./battery { Level, Percent, Step }
 import ./booking { Booking }
 import ./chargers { Plan }
 import ./dispatch
+import ./hindsight
 import ./ranking
 import ./rescue
 import ./samples { at }
@@ -197,6 +198,38 @@ test "rescuing changes nothing where it's said not to be needed" (seed: u32, is_
     dispatch.dispatch(edit current, Strategy {})
     current.advance()
   }
+}
+
+// That's why `plan` needn't keep the plans as they were first played.
+test "dropping trips makes a plan better, and changes nothing for other robots" (seed: u32) {
+  set_time_limit(120s)
+  var given = with_robots_on_docks(with_closures(generate(seed, is_extreme: false), seed), seed)
+  for i, edit robot in given.robots {
+    if i % 3 == 2 and robot.on_dock is none { robot.level = given.rules.reserve + 1 }
+  }
+
+  for _, edit model in given.models { model.drain.waiting = 0.005 }
+  using = Strategy { heeds_demand: each(false, true), shortest_turn: each(0, 35) }
+  var before = Schedule(Site(given))
+  while before.now() < given.shift.minutes {
+    dispatch.dispatch(edit before, using)
+    before.advance()
+  }
+
+  var after = copy before
+  hindsight.drop_needless_trips(edit after)
+  expect after.bookings == before.bookings or harm_of(after) < harm_of(before)
+  for robot in 0..given.robots.size {
+    trips = before.bookings.count(trip => trip.robot == robot)
+    if after.bookings.count(trip => trip.robot == robot) == trips {
+      expect after.levels.map(row => row[robot]) == before.levels.map(row => row[robot])
+    }
+  }
+}
+
+fn harm_of(played: Schedule) -> (Size, Size, Int) {
+  missed = warnings.shortfalls(played.site.needed, played.activities).sum(it => it.robot_minutes)
+  (warnings.stranded(played).size, warnings.below_reserve(played).size, missed)
 }
 
 fn audit(given: Warehouse) {

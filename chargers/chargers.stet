@@ -84,7 +84,7 @@ fn plan_with(checked: Site, using: Strategy) -> Plan {
     current.advance()
   }
 
-  hindsight.spare_reserves(edit current)
+  hindsight.drop_needless_trips(edit current)
   Plan {
     site: current.site,
     ranking: first_ranking,

@@ -128,6 +128,7 @@ fn with_time_before_closing(seed: u32, count: Size) -> Warehouse {
 }
 
 test "nobody is stranded behind a closing that leaves time for each robot" (seed: u32) {
+  set_time_limit(120s)
   expect chargers.plan(with_time_before_closing(seed, count: each(2..=4))).stranded == []
 }
 

@@ -3,8 +3,16 @@
 import ./booking { Booking }
 import ./schedule { Schedule, Visit }
 
+pub fn drop_needless_trips(edit played: Schedule) {
+  claim identical(played.site, old played.site) and played.now() == old played.now()
+
+  // A robot that stays put for its reserve's sake may leave others needed, so that comes first.
+  spare_reserves(edit played)
+  keep_at_work(edit played)
+}
+
 // Has each robot stay put, if a drive is what takes it below reserve and waiting wouldn't.
-pub fn spare_reserves(edit played: Schedule) {
+fn spare_reserves(edit played: Schedule) {
   claim identical(played.site, old played.site) and played.now() == old played.now()
 
   site = played.site
@@ -17,6 +25,32 @@ pub fn spare_reserves(edit played: Schedule) {
     if at_end >= max(site.rules.reserve, site.robots[trip.robot].cheapest_drive else 0)
         and played.levels[..left].all(row => row[trip.robot] >= site.rules.reserve) {
       stays_from[trip.robot] = left
+    }
+  }
+
+  replay(edit played, stays_from)
+}
+
+// Has each robot stay put, if it could work to the end of the shift and is missed on a trip.
+fn keep_at_work(edit played: Schedule) {
+  claim identical(played.site, old played.site) and played.now() == old played.now()
+
+  site = played.site
+  end = site.shift.minutes
+  var stays_from = List<Size>.filled(site.robots.size, end)
+  var missing = List.filled_by(end, minute => {
+    Int(site.needed[minute]) - played.activities[minute].count(activity => activity == :working)
+  })
+
+  for trip in played.bookings {
+    left = trip.leaves_at else continue
+    if left >= stays_from[trip.robot] { continue }
+    lasts = left + site.minutes_of_work(trip.robot, played.levels[left][trip.robot]) >= end
+    if lasts and missing[left..min(trip.back_at, end)].any(robots => robots > 0) {
+      stays_from[trip.robot] = left
+      for minute in left..end {
+        if played.activities[minute][trip.robot] != :working { missing[minute] -= 1 }
+      }
     }
   }
 
