@@ -780,3 +780,37 @@ test "a plan that gives up work for one robot's reserve doesn't top up another t
   expect made.below_reserve == []
   expect made.bookings.map(each => each.robot) == [0]
 }
+
+fn with_curve(take given: Warehouse, curve: battery.Curve) -> Warehouse {
+  for _, edit model in given.models { model.curves["fast"] = curve }
+  given
+}
+
+const tiny_peak = Step { up_to: 5, per_minute: 2.001 }
+
+test "a tiny peak early in a curve doesn't cut charges short" {
+  var given = from_example([25])
+  given.shift.minutes = 480
+  given.demand[0].robots = 1
+  set_travel(edit given, "north", "D1", 8)
+  usual = [Step { up_to: 80, per_minute: 2 }, Step { up_to: 100, per_minute: 0.5 }]
+  made = plan(with_curve(given, [tiny_peak] + usual))
+  expect made.bookings == plan(given).bookings
+  expect made.shortfalls.sum(period => period.robot_minutes) <= 142
+}
+
+test "a robot isn't bumped while it charges at nine tenths of its fastest rate or more" {
+  given = mid_charge([81, 40], minutes: 30)
+  fastest = Step { up_to: 80, per_minute: 2 }
+  curves: List<battery.Curve> = [
+    [tiny_peak, Step { up_to: 100, per_minute: 2 }],
+    [fastest, Step { up_to: 100, per_minute: 1.8 }],
+  ]
+
+  for curve in curves {
+    expect not plan(with_curve(given, curve)).bookings.any(each => each.ending is :bumped(_))
+  }
+
+  slower = with_curve(given, [fastest, Step { up_to: 100, per_minute: 1.799 }])
+  expect first_end(slower) == (2, 84.598, :bumped(1))
+}
