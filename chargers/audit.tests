@@ -349,12 +349,13 @@ fn audit_bump(given: Warehouse, made: Plan, bumped: Booking, newcomer: Size, one
   expect bumped.level_out >= given.rules.nearly_full
   expect can_work(given, bumped.robot, bumped.level_out - one_way)
 
-  // It has passed a step that's faster than all of those that are left.
+  // It has passed a step that's over ten ninths as fast as each of those that are left.
   curve = curve_of(given, bumped)
   steps_left = curve.filter(step => step.up_to > bumped.level_out)
   expect steps_left != []
   expect curve.any(passed => {
-    passed.up_to <= bumped.level_out and steps_left.all(step => step.per_minute < passed.per_minute)
+    passed.up_to <= bumped.level_out
+      and steps_left.all(step => step.per_minute * 10 < passed.per_minute * 9)
   })
 
   [next] = made.bookings.filter(each => {

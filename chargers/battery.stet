@@ -84,12 +84,8 @@ pub fn minutes_to_reach(curve: Curve, from: Level, target: Level) -> Size {
 // Returns the level from which charging is never again at the curve's fastest rate. That's full
 // for a curve that doesn't slow. A gentle start on an empty battery doesn't count as slowing.
 pub fn slows_at(curve: Curve) -> Level {
-  claim any before in curve {
-    before.up_to == result and every step in curve {
-      step.per_minute <= before.per_minute
-        and if step.up_to > result { step.per_minute < before.per_minute }
-    }
-  }
+  claim any step in curve { step.up_to == result and is_fast(curve, step) }
+  claim has_slowed(curve, result)
 
   fastest = curve.max_by(step => (step.per_minute, step.up_to)) else panic("a curve has a step")
   fastest.up_to
@@ -100,6 +96,18 @@ fn Step.minutes_between(self, from: Level, to: Level) -> Size {
 }
 
 fn Step.after(self, from: Level, minutes: Size) -> Level { min(from + @per_minute * minutes, full) }
+
+// The step's rate is at least nine tenths of the curve's fastest.
+spec fn is_fast(curve: Curve, step: Step) -> Bool {
+  every other in curve { step.per_minute * 10 >= other.per_minute * 9 }
+}
+
+// No fast step is left above this level.
+pub spec fn has_slowed(curve: Curve, level: Level) -> Bool {
+  every step in curve {
+    if is_fast(curve, step) { step.up_to <= level }
+  }
+}
 
 // What a curve means: a minute gains the rate at the level where it began, up to a full battery.
 pub spec fn after_a_minute(curve: Curve, level: Level) -> Level {

@@ -197,7 +197,7 @@ pub spec fn is_bumped_fairly(site: Site, booking: Booking) -> Bool {
   if booking.ending is :bumped(_) {
     site.route(booking.robot, booking.dock) is some(route)
       and booking.level_out >= site.rules.nearly_full
-      and booking.level_out >= battery.slows_at(route.curve)
+      and battery.has_slowed(route.curve, booking.level_out)
       and battery.slows_at(route.curve) < battery.full
   }
 }
