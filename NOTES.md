@@ -10,7 +10,8 @@
 2. No robot is sent to a dock that it lacks the energy to reach, or left without the energy to drive back.
 3. No robot is bumped, or otherwise unplugged, before its minimum charge. That's a time on the dock,
    `min_charge_minutes`, and every booking gets it, counting any minutes before the plan.
-4. Only a nearly full robot whose charging has slowed is bumped.
+4. Only a nearly full robot whose charging has slowed is bumped, so none is before it has reached the
+   top of its curve's last fast step.
 5. No robot is booked in two places at once.
 6. Every robot that's predicted to fall below reserve is named, and no other.
 7. Every minute with too few robots working is reported, and no other.
@@ -73,8 +74,8 @@
   or the shift ends, so it may get back too low to work. The order is found among the six most urgent
   at a time.
 - Robots that rank the same keep the input's order.
-- Charging has slowed once the level is past the curve's last fastest step, so a robot on a flat
-  curve is never bumped. A minute's gain is the rate at the level where that minute began.
+- A robot on a curve whose last step is fast is never bumped.
+- A minute's gain is the rate at the level where that minute began.
 - Nobody is bumped for a robot that's nearly full itself.
 - The planner doesn't bump a robot that would get back too low to work.
 - Until a robot may be bumped, the newcomer waits its turn or uses another dock.

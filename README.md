@@ -148,6 +148,9 @@ It plays the shift a minute at a time. In each minute:
 5. It doesn't start a charge unless it can have both of those before the dock next closes. It may
    drive while the dock is closed, to plug in as it reopens.
 
+A step of a curve is *fast* if its rate is at least nine tenths of that curve's fastest. Charging has
+*slowed* once the level reaches the top of the last fast step. A limit doesn't change that level.
+
 A charge that's cut short for others ends because "others need a turn" (`turn_over` in the JSON and
 the library) if the next booking on that dock is another robot's, and otherwise because "others were
 expected" (`turn_unused`). "It's needed at work" is what the planner expected when the robot left.
@@ -220,8 +223,8 @@ returns. The claims are on `plan`, in [chargers/chargers.stet](chargers/chargers
   plan's start and at its given level. Those come first, in the robots' order. It has the dock to
   itself until it has had its minimum charge, counting the minutes before the plan, and can drive to
   its zone and to that dock again.
-- A bumped robot is nearly full, and past the fastest part of a curve that slows. The robot that it
-  gives way to plugs in there in that very minute.
+- A bumped robot is nearly full, and has reached the top of its curve's last fast step, which is below
+  100. The robot that it gives way to plugs in there in that very minute.
 - When a booking ends because others need a turn, the next booking on that dock is another robot's.
   When it ends because others were expected, the next is the same robot's, or there's none.
 

@@ -22,13 +22,23 @@ pub Step is Json
 pub type Curve = List<Step> where rises_to_full(it), "the steps' up_to must rise, and end at 100"
 
 fn rises_to_full(steps: [Step]) -> Bool {
+  claim if result { steps_rise(steps) }
+
   var reached: Level = 0
-  for step in steps {
+  for done, step in steps {
+    invariant steps_rise(steps[..done]) and every each in steps[..done] { each.up_to <= reached }
+
     if step.up_to <= reached { return false }
     reached = step.up_to
   }
 
   reached == full
+}
+
+spec fn steps_rise(steps: [Step]) -> Bool {
+  every j in 0..steps.size {
+    every i in 0..j { steps[i].up_to < steps[j].up_to }
+  }
 }
 
 // Returns the level after using `energy`. An empty battery can't get any emptier.
@@ -81,14 +91,16 @@ pub fn minutes_to_reach(curve: Curve, from: Level, target: Level) -> Size {
   minutes
 }
 
-// Returns the level from which charging is never again at the curve's fastest rate. That's full
-// for a curve that doesn't slow. A gentle start on an empty battery doesn't count as slowing.
+// Returns the top of the curve's last fast step. That's full for a curve that doesn't slow. Neither
+// a gentle start on an empty battery nor a small dip from a peak counts as slowing.
 pub fn slows_at(curve: Curve) -> Level {
   claim any step in curve { step.up_to == result and is_fast(curve, step) }
   claim has_slowed(curve, result)
 
-  fastest = curve.max_by(step => (step.per_minute, step.up_to)) else panic("a curve has a step")
-  fastest.up_to
+  fastest = curve.max_by(step => step.per_minute) else panic("a curve has a step")
+  last = curve.last_where(step => step.per_minute * 10 >= fastest.per_minute * 9)
+    else panic("the fastest step is fast")
+  last.up_to
 }
 
 fn Step.minutes_between(self, from: Level, to: Level) -> Size {

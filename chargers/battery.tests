@@ -14,9 +14,13 @@ test "charging follows the curve, and stops at full" {
   expect minutes_to_reach(tapering, 50, 40) == 0
 }
 
-test "charging slows after the last of the fastest steps" {
+test "charging slows after the last of the fast steps" {
   expect slows_at(tapering) == 80
   expect slows_at([Step { up_to: 50, per_minute: 1 }, Step { up_to: 100, per_minute: 1 }]) == 100
+
+  // A slow step may come between two fast ones, and a fast one is measured against the fastest.
+  steps: List<(Level, Rate)> = [(10, 2), (20, 1), (30, 1.8), (40, 1.7), (100, 1.6)]
+  expect slows_at(steps.map(((up_to, per_minute)) => Step { up_to, per_minute })) == 30
 }
 
 test "a curve has to rise to 100" {
