@@ -814,3 +814,21 @@ test "a robot isn't bumped while it charges at nine tenths of its fastest rate o
   slower = with_curve(given, [fastest, Step { up_to: 100, per_minute: 1.799 }])
   expect first_end(slower) == (2, 84.598, :bumped(1))
 }
+
+// Bolek and Lolek have been on D1 and D2 for half an hour, and Tola is in her zone at 40%.
+fn two_on_docks(bolek: Level, lolek: Level) -> Warehouse {
+  var given = with_fast_dock([bolek, lolek, 40], drive: 2)
+  for robot in 0..2 {
+    samples.put_on_dock(edit given, robot, dock: robot, minutes: 30)
+  }
+
+  given
+}
+
+test "of two robots that start on docks the fuller is bumped, whichever dock is listed first" {
+  var given = two_on_docks(bolek: 81, lolek: 97)
+  if each(false, true) { given.docks.reverse() }
+  [bolek, lolek, ..] = plan(given).bookings else panic("both are booked")
+  expect (lolek.unplugs_at, lolek.level_out, lolek.ending) == (2, 98, :bumped(2))
+  expect bolek.ending == :full
+}
