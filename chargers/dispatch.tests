@@ -178,3 +178,38 @@ test "nobody falls below reserve for having a closed or distant dock as well as 
 ) {
   expect chargers.plan(with_poor_docks(seed, count: each(1..=3))).below_reserve == []
 }
+
+// Each dock has a robot that has had its minimum, and that won't be full by the time that the last
+// robot could get there. That one won't last the shift, so it bumps one of them.
+fn with_every_dock_taken(seed: u32) -> Warehouse {
+  var rng = random.new(seed)
+  count = 2 + rng.below(3)
+  levels = List.filled_by(count, _ => Percent.units(80_000 + rng.below(17_000)))
+  var given = one_dock((levels + [percent(17 + rng.below(40))]).map(level => Level(level)))
+  given.docks.clear()
+  for dock in 0..count {
+    given.docks.push(Dock { name: "D{dock + 1}", kind: "fast" })
+    set_travel(edit given, "north", "D{dock + 1}", 1 + rng.below(5))
+    samples.put_on_dock(edit given, robot: dock, dock, minutes: 30)
+  }
+
+  rng.shuffle(edit given.docks)
+  given
+}
+
+test "of robots that start on docks, the one that would be unplugged fullest gives way" (
+  seed: u32,
+) {
+  made = chargers.plan(with_every_dock_taken(seed))
+  newcomer = made.site.robots.size - 1
+  trip = made.bookings[newcomer]
+  expect (trip.robot, trip.leaves_at) == (newcomer, 0)
+
+  stays = made.bookings[..newcomer]
+  chosen = stays.first_where(stay => stay.dock == trip.dock) else panic("every dock is taken")
+  expect chosen.ending == :bumped(newcomer)
+  for stay in stays {
+    drive = stay.back_at - stay.unplugs_at
+    expect made.levels[drive][stay.robot] <= chosen.level_out
+  }
+}
