@@ -92,8 +92,11 @@
   the energy. It goes back sooner only if that makes a better plan.
 - A robot that starts on a dock stays on if those that it was to make way for have gone elsewhere.
   But it may be unplugged for one that will need a charge later, and that then goes elsewhere.
-- Of docks that it could leave for equally soon, a newcomer takes a free one, or else the one whose
-  robot is fullest.
+- Of docks that it could leave for equally soon, a newcomer takes a free one. Of robots that started on
+  those docks and are still there, the one that would be unplugged fullest gives way, by a bump or for
+  a turn, unless another choice makes a better plan. That doesn't cover a robot that the plan sent to
+  its dock, which is bumped if that gets the newcomer back nearly full soonest. Nor does a newcomer
+  wait for a fuller robot that can't give way yet.
 - A robot that's waiting for a dock to reopen doesn't keep others off it before it closes.
 - A robot may go early, even if it's missed, when all its docks will be closed as it has to stop, or
   when working on would leave it no good dock.

@@ -145,6 +145,8 @@ It plays the shift a minute at a time. In each minute:
 3. Its charge is partial if it has to be back for a rush, or others need a turn before they run low.
 4. It's bumped if it's nearly full, its charging has slowed, and a robot that won't last the shift
    arrives. But first it gets its minimum charge, and gains more than its two drives use.
+   Of several that started on docks and could give way, it's the fullest, unless another makes a
+   better plan.
 5. It doesn't start a charge unless it can have both of those before the dock next closes. It may
    drive while the dock is closed, to plug in as it reopens.
 
@@ -276,7 +278,7 @@ the bookings, predictions and warnings again, and these rules too:
 Other generated warehouses have a dock for each robot, or a queue with time for each, with or without
 a closing. They test that robots leave docks to others and let others go ahead, so that all are saved.
 Others have one dock that's enough for every robot, and test that adding a closed or distant one costs
-nobody's reserve.
+nobody's reserve. Others start with a robot on every dock, and test that the fullest gives way.
 
 Examples test the choice of who charges and for how long, which reason is given for ending a
 charge, that a robot is bumped as soon as it may be, the reading of JSON and clock times, and the

@@ -62,6 +62,7 @@ pub fn plan(given: Warehouse) -> Plan fails site.Problem {
     if using.rescues_first and not rescue.may_be_needed(checked) { continue }
     if using.shares_before_closing and not sharing.may_be_needed(checked) { continue }
     if using.keeps_to_good_docks and checked.docks_in_service < 2 { continue }
+    if using.bumps_emptiest and checked.robots_on_docks() < 2 { continue }
     other = plan_with(checked, using)
     if other.harm() < best.harm() { best = other }
   }
@@ -115,6 +116,7 @@ spec fn is_redundant(using: Strategy, checked: Site) -> Bool {
   (using.rescues_first and not rescue.may_be_needed(checked))
     or (using.shares_before_closing and not sharing.may_be_needed(checked))
     or (using.keeps_to_good_docks and checked.docks_in_service < 2)
+    or (using.bumps_emptiest and checked.robots_on_docks() < 2)
 }
 
 spec fn keeps_the_rules(made: Plan) -> Bool {

@@ -832,3 +832,20 @@ test "of two robots that start on docks the fuller is bumped, whichever dock is 
   expect (lolek.unplugs_at, lolek.level_out, lolek.ending) == (2, 98, :bumped(2))
   expect bolek.ending == :full
 }
+
+test "the emptier of two robots on docks is bumped, if that makes a better plan" {
+  // All three are needed from 13:20, and only D1 is fast enough for Tola to last the shift by then.
+  var given = two_on_docks(bolek: 81, lolek: 97)
+  given.demand.push(Demand { from: given.shift.starts_at.plus(20), robots: 3 })
+  given.docks[1].kind = "standard"
+  for _, edit tote in given.models {
+    tote.curves["standard"] = [
+      Step { up_to: 80, per_minute: 1 },
+      Step { up_to: 100, per_minute: 0.5 },
+    ]
+  }
+
+  if each(false, true) { given.docks.reverse() }
+  made = plan(given)
+  expect made.shortfalls == [] and made.bookings[0].ending == :bumped(2)
+}

@@ -15,11 +15,21 @@ import ./strategy { Strategy }
 data Offer {
   opening: Opening,
   arrives_below_reserve: Bool,
+  // The level at which it would unplug a robot that started on the dock.
+  unplugs_docked_at: Level?,
   // How far from full it would leave a robot that started on the dock, and could otherwise stay.
   cuts_short: Level,
   bumps: Bool,
   // When it could be back nearly full, which weighs a fast dock against a near one.
   ready_at: Size,
+}
+
+// Returns how many robots that started on docks ought to give way before this offer's. `docked`
+// has the levels at which they would. It's a count so as to rank those robots only among
+// themselves.
+fn Offer.passes_over(self, docked: [Level], using: Strategy) -> Size {
+  level = @unplugs_docked_at else return 0
+  docked.count(other => if using.bumps_emptiest { other < level } else { other > level })
 }
 
 // What the robots at the front of the line have claimed in this minute.
@@ -128,10 +138,12 @@ fn best_opening(
     }
   }
 
+  docked = offers.filter_map(offer => offer.unplugs_docked_at)
   best = try offers.min_by(offer => {
     (
       offer.arrives_below_reserve,
       offer.opening.leaves_at,
+      offer.passes_over(docked, using),
       offer.cuts_short,
       offer.bumps,
       offer.ready_at,
@@ -142,7 +154,7 @@ fn best_opening(
 
   free = offers.filter(offer => offer.opening.leaves_at == current.now())
   if free.size == 1 { return best.opening }
-  least_needed(current, ahead, free, behind, claims.is_claimed)?.opening
+  least_needed(current, ahead, using, free, behind, claims.is_claimed)?.opening
 }
 
 // Returns the offer whose dock the other robots can best do without. The robot spends its reserve
@@ -150,6 +162,7 @@ fn best_opening(
 fn least_needed(
   current: Schedule,
   ahead: Outlook,
+  using: Strategy,
   offers: [Offer],
   behind: [Size],
   is_claimed: [Bool],
@@ -161,6 +174,7 @@ fn least_needed(
 
   on_offer = offers.map(offer => offer.opening.dock)
   needs = scarcity.by_dock(current, ahead, rivals, on_offer, is_claimed)
+  docked = offers.filter_map(offer => offer.unplugs_docked_at)
   offers.min_by(offer => {
     need = needs[offer.opening.dock]
     (
@@ -168,6 +182,7 @@ fn least_needed(
       offer.arrives_below_reserve,
       -need.choices,
       -need.place,
+      offer.passes_over(docked, using),
       offer.cuts_short,
       offer.bumps,
       offer.ready_at,
@@ -220,6 +235,7 @@ fn offer_at(current: Schedule, ahead: Outlook, using: Strategy, robot: Size, doc
   Offer {
     opening: Opening { robot, dock, leaves_at, plugs_in_at, level_in, shortest },
     arrives_below_reserve,
+    unplugs_docked_at: docked_level_at(current, dock, plugs_in_at),
     cuts_short: if current.latest_at(dock) is some(held)
         and making_way(current, held.robot) == held {
       battery.full - held.level_out
@@ -229,6 +245,18 @@ fn offer_at(current: Schedule, ahead: Outlook, using: Strategy, robot: Size, doc
     bumps: plugs_in_at < current.free_at(dock),
     ready_at: plugs_in_at + to_nearly_full + route.minutes,
   }
+}
+
+// Returns the level at which the robot that started on this dock would give way to one that plugs
+// in at this minute, or none if there's no such robot to give way.
+fn docked_level_at(current: Schedule, dock: Size, minute: Size) -> Level? {
+  held = try current.latest_at(dock)
+  if held.leaves_at is not none { return none }
+  if minute < held.unplugs_at {
+    return current.route(held.robot, dock).charged(held.level_in, minute)
+  }
+
+  making_way(current, held.robot)?.level_out
 }
 
 // Whichever of these minutes the robot left in, all of its docks would be closed or about to close.

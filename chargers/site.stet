@@ -145,6 +145,8 @@ pub fn Site.route(self, robot: Size, dock: Size) -> read Route? {
   @robots[robot].routes[dock]
 }
 
+pub fn Site.robots_on_docks(self) -> Size { @robots.count(robot => robot.on_dock is not none) }
+
 // After a minute's work from `level`, the robot could still reach its nearest dock with its
 // reserve.
 pub spec fn Site.can_work(self, robot: Size, level: Percent) -> Bool {

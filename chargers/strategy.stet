@@ -26,6 +26,8 @@ pub data Strategy {
   // Whether a robot counts only on docks that will be open when it needs one, and that it could
   // reach with its reserve, so long as it has any.
   keeps_to_good_docks: Bool = false,
+  // Whether the emptiest of the robots that start on docks gives way first, and not the fullest.
+  bumps_emptiest: Bool = false,
 }
 
 // Returns how many robots the dispatcher tries to keep at work, when this many are needed.
@@ -40,6 +42,7 @@ pub const all: List<Strategy> = basic
   + basic.map(base => Strategy { ..base, leaves_scarce_docks: true, rescues_first: true })
   + stances.map(base => Strategy { ..base, rescues_first: true, shares_before_closing: true })
   + basic.map(base => Strategy { ..base, keeps_to_good_docks: true })
+  + basic.map(base => Strategy { ..base, bumps_emptiest: true })
 
 const basic: List<Strategy> = stances.flat_map(base => with_each_turn(base))
 
