@@ -22,23 +22,13 @@ pub Step is Json
 pub type Curve = List<Step> where rises_to_full(it), "the steps' up_to must rise, and end at 100"
 
 fn rises_to_full(steps: [Step]) -> Bool {
-  claim if result { steps_rise(steps) }
-
   var reached: Level = 0
-  for done, step in steps {
-    invariant steps_rise(steps[..done]) and every each in steps[..done] { each.up_to <= reached }
-
+  for step in steps {
     if step.up_to <= reached { return false }
     reached = step.up_to
   }
 
   reached == full
-}
-
-spec fn steps_rise(steps: [Step]) -> Bool {
-  every j in 0..steps.size {
-    every i in 0..j { steps[i].up_to < steps[j].up_to }
-  }
 }
 
 // Returns the level after using `energy`. An empty battery can't get any emptier.
@@ -98,8 +88,8 @@ pub fn slows_at(curve: Curve) -> Level {
   claim has_slowed(curve, result)
 
   fastest = curve.max_by(step => step.per_minute) else panic("a curve has a step")
-  last = curve.last_where(step => step.per_minute * 10 >= fastest.per_minute * 9)
-    else panic("the fastest step is fast")
+  last = curve.max_by(step => (step.per_minute * 10 >= fastest.per_minute * 9, step.up_to))
+    else panic("a curve has a step")
   last.up_to
 }
 

@@ -67,6 +67,17 @@ pub fn plan(given: Warehouse) -> Plan fails site.Problem {
     if other.harm() < best.harm() { best = other }
   }
 
+  prove identical(best.site, checked)
+  prove every using in strategy.all {
+    is_redundant(using, best.site) == is_redundant(using, checked)
+  }
+
+  prove every using in strategy.all {
+    if plan_with(checked, using) returns other {
+      is_redundant(using, checked) or not is_better(other, best)
+    }
+  }
+
   best
 }
 

@@ -65,23 +65,30 @@ fn replay(edit played: Schedule, stays_from: [Size]) {
   if kept.size == played.bookings.size { return }
 
   var current = Schedule(played.site)
-  while current.now() < played.now() {
+  for minute in 0..played.now() {
+    invariant current.now() == minute
+
     for trip in kept {
-      if (trip.leaves_at else 0) != current.now() { continue }
-      visit = visit_for(current, trip, kept)
-      if trip.leaves_at is none and current.allows_stay(visit) {
-        current.change_stay(visit)
-      } else if current.allows(visit) {
-        current.book(visit)
-      } else {
-        panic("a booking doesn't depend on another robot's trips")
-      }
+      if (trip.leaves_at else 0) == minute { book_again(edit current, trip, kept) }
     }
 
     current.advance()
   }
 
   played = current
+}
+
+fn book_again(edit current: Schedule, trip: Booking, kept: [Booking]) {
+  claim identical(current.site, old current.site) and current.now() == old current.now()
+
+  visit = visit_for(current, trip, kept)
+  if trip.leaves_at is none and current.allows_stay(visit) {
+    current.change_stay(visit)
+  } else if current.allows(visit) {
+    current.book(visit)
+  } else {
+    panic("a booking doesn't depend on another robot's trips")
+  }
 }
 
 // Returns the request that leads to this booking again. Only the dock's next booking can end it
