@@ -849,3 +849,11 @@ test "the emptier of two robots on docks is bumped, if that makes a better plan"
   made = plan(given)
   expect made.shortfalls == [] and made.bookings[0].ending == :bumped(2)
 }
+
+test "a robot isn't said to be bumped by one that stays put after all" {
+  var given = mid_charge([85, 15.9], minutes: 30)
+  given.shift.minutes = 40
+  made = plan(given)
+  expect made.below_reserve == []
+  expect made.bookings.map(each => (each.robot, each.ending)) == [(0, :turn_unused)]
+}
