@@ -145,10 +145,11 @@ It plays the shift a minute at a time. In each minute:
 3. Its charge is partial if it has to be back for a rush, or others need a turn before they run low.
 4. It's bumped if it's nearly full, its charging has slowed, and a robot that won't last the shift
    arrives. But first it gets its minimum charge, and gains more than its two drives use.
-   Of several that started on docks and could give way, it's the fullest, unless another makes a
-   better plan.
 5. It doesn't start a charge unless it can have both of those before the dock next closes. It may
    drive while the dock is closed, to plug in as it reopens.
+
+Of several robots that started on docks and could give way to a newcomer, the one that would be
+unplugged fullest does, unless another choice makes a better plan.
 
 A step of a curve is *fast* if its rate is at least nine tenths of that curve's fastest. Charging has
 *slowed* once the level reaches the top of the last fast step. A limit doesn't change that level.
@@ -158,7 +159,7 @@ the library) if the next booking on that dock is another robot's, and otherwise 
 expected" (`turn_unused`). "It's needed at work" is what the planner expected when the robot left.
 Later bookings may mean that it could have been spared after all.
 
-It plays the shift with up to 128 settings, and keeps the plan with the fewest stranded robots, then
+It plays the shift with up to 196 settings, and keeps the plan with the fewest stranded robots, then
 the fewest below reserve, then the least missing work. A quarter of the settings book as if no robot
 were needed, so a plan gives up the rush if that saves a robot's reserve.
 
@@ -183,11 +184,11 @@ This is a heuristic, so a shortfall, a robot below reserve or a stranded one doe
 better plan exists.
 
 Planning stops at the first plan in which nothing goes wrong, so the sixty-robot example takes about
-0.02 s. If there's no such plan, sixty robots take about 0.5 s for eight hours, or twice that if
-waiting could strand one of them. In that slowest case, they take about 11 s with 100 steps in each
-curve, and 600 robots with 90 docks take about four minutes for a whole day. Closed docks and robots
-on docks make little difference, though sixty robots take about 1.5 s if every dock closes every
-other minute.
+0.02 s. If there's no such plan, sixty robots take about 0.6 s for eight hours, or up to twice that
+if several start on docks or waiting could strand one of them. In that slowest case, they take about
+7 s with 100 steps in each curve, and 600 robots with 90 docks take about seven minutes for a whole
+day. Closed docks make little difference, unless dozens of robots can't wait them out and few turns
+fit. Then sixty robots can take several seconds.
 
 ## What's proved, and what's tested
 
@@ -252,7 +253,9 @@ The dock may be closed then, and for the rest of the shift.
 **The choice of plan**
 - None of the settings that the planner considers gives a better plan, going by stranded robots, then
   robots below reserve, then missing work. It leaves out those that change the order of choosing when
-  it judges that waiting can strand nobody. That judgment is only tested.
+  it judges that waiting can strand nobody. That judgment is only tested. It also leaves out those for
+  closings where no dock closes, those for poor docks where there's only one, and those for a choice
+  between robots that start on docks where fewer than two do.
 
 **Where the proofs stop.** They don't say that the bookings are good ones. A planner that booked
 nobody would meet them, and so would one that sent needed robots on needless charges. A bump is
@@ -271,6 +274,7 @@ the bookings, predictions and warnings again, and these rules too:
   closes or the shift ends.
 - A plan is no worse, going by stranded robots and then robots below reserve, than it would be if no
   robot were needed.
+- Dropping a robot's trips makes a plan better, and changes no other robot's levels.
 - Closing a dock for the whole shift gives the same plan as deleting it.
 - A plan is no worse than the one that's recorded in test/old-harms.txt, for several hundred
   warehouses. NOTES.md's rule 17 says which warehouses that's promised for.
