@@ -96,12 +96,11 @@ engineer learns that D1 will close for an hour.
 
     tmp/main examples/mid-shift.json
 
-The new plan misses 17 robot-minutes, names Lolek as below reserve, and has these bookings:
+The new plan misses 17 robot-minutes, keeps every reserve, and has these bookings:
 
     Dock  Robot  Leaves  On the dock  Back      In    Out  Ends because
     D1    Lolek  -       13:30-13:40  13:42  27.5%  47.5%  others need a turn
     D1    Tola   13:38   13:40-13:50  13:52  40.0%  60.0%  the dock closes
-    D1    Lolek  14:48   14:50-15:00  15:02  14.9%  34.9%  the shift is over
 
 A robot that starts on a dock stays until it has had its minimum charge, counting the minutes that
 it's had, and can drive to its zone and to that dock again. Then it's treated like any charging

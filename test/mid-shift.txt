@@ -4,9 +4,7 @@ Too few robots working
 From   Until  Most missing  Robot-minutes
 14:43  15:00             1             17
 
-Below reserve
-Robot  From   Lowest
-Lolek  14:50   14.9%
+Below reserve: none
 
 Unable to reach any dock: none
 
@@ -20,10 +18,9 @@ Bookings
 Dock  Robot  Leaves  On the dock  Back      In    Out  Ends because
 D1    Lolek  -       13:30-13:40  13:42  27.5%  47.5%  others need a turn
 D1    Tola   13:38   13:40-13:50  13:52  40.0%  60.0%  the dock closes
-D1    Lolek  14:48   14:50-15:00  15:02  14.9%  34.9%  the shift is over
 
 Predicted levels
 Robot  13:30  14:30  15:00
 Bolek  61.5%  31.5%  16.5%
-Lolek  27.5%  22.5%  34.9%
+Lolek  27.5%  22.5%  15.8%
 Tola   45.0%  40.0%  25.0%
