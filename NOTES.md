@@ -1,10 +1,5 @@
 # Notes
 
-## Open questions
-- **Should a robot stay put for its reserve's sake even when its dock is near?** Today it does, since
-  that's the better plan and no distance counts as far. So a needed robot that's just above reserve,
-  and uses next to nothing while it waits, can sit out the shift when a short dip would get it charged.
-
 ## Rules that must always hold
 1. A dock holds one robot at a time, and only a robot that it can charge.
 2. No robot is sent to a dock that it lacks the energy to reach, or left without the energy to drive back.
@@ -53,7 +48,7 @@
   reserve. One that has stopped may spend its reserve on the drive, unless waiting for a good dock
   makes a better plan. A good dock is open when the robot needs it, and within reach with its reserve.
 - No drive takes a robot below a reserve that it would keep by staying put to the end of the shift,
-  unless staying put would strand it.
+  unless staying put would strand it. That holds however near its dock is, and even if it's needed.
 - A robot that could work to the end of the shift makes no trip during which too few are working.
   Once a trip is dropped for either reason, so are that robot's later ones. Nobody else's times change,
   so a charge that was cut short for it may end because others were expected.

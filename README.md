@@ -166,6 +166,9 @@ Before plans are compared, each one loses the trips that it turns out to be bett
 stays put if a drive would take it below reserve, and waiting out the shift wouldn't. It also
 stays at work if it could last the shift and would be missed, even in a plan that gives up other work.
 
+A robot stays put even when its dock is near, so a needed robot that's just above reserve can sit out
+the shift. A lower reserve gets it charged.
+
 Usually each robot takes the dock that's best for itself. But when it makes a better plan, a robot
 with several free docks within reach takes the one that others can best do without, and so leaves a
 dock to a robot that can use no other.
