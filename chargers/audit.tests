@@ -128,11 +128,9 @@ test "a dock that two periods close for the whole shift counts as left out" (see
   expect_same_without_first_dock(given)
 }
 
-const sixty_robots: Str = embed "../examples/warehouse.json"
-
 test "closing one of nine docks all shift is the same as deleting it" {
   set_time_limit(120s)
-  var given = json.decode_strict<Warehouse>(sixty_robots)
+  var given = samples.sixty_robots()
   samples.close(edit given, dock: 0, from: 0, minutes: 480)
   expect_same_without_first_dock(given)
 }

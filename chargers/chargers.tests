@@ -1,18 +1,19 @@
-import json
 import ./battery { Step }
 import ./samples {
-  at, from_example, one_dock, set_travel, with_fast_dock, with_limit, with_slow_dock,
+  at, example, flat_curve, set_travel, with_curve, with_d1_closed, with_docked, with_fast_dock,
+  with_lifter, with_limit, with_slow_dock,
 }
 import ./warehouse { Demand, Dock }
 import ./clock
+import ./cases/views { first_end, first_to_leave, minutes_missed, turns }
 
-// Each booking's robot, and the minutes at which it's plugged in and unplugged.
-fn turns(given: Warehouse) -> List<(Size, Size, Size)> {
-  plan(given).bookings.map(each => (each.robot, each.plugs_in_at, each.unplugs_at))
+// Returns one strategy's plan, for a case that a better plan would otherwise hide.
+pub fn plan_using(given: Warehouse, using: Strategy) -> Plan fails site.Problem {
+  plan_with(Site(given), using)
 }
 
 test "a robot with the dock to itself charges until it's full" {
-  var given = one_dock([22])
+  var given = example([22], :round)
   given.shift.minutes = 100
   expect plan(given).bookings == [
     Booking {
@@ -30,91 +31,83 @@ test "a robot with the dock to itself charges until it's full" {
 }
 
 test "the most urgent robot goes first, and the next arrives as it leaves" {
-  [first, second, ..] = turns(one_dock([60, 22])) else panic("both robots are booked")
+  [first, second, ..] = turns(example([60, 22], :round)) else panic("both robots are booked")
   expect first.0 == 1 and second.0 == 0 and second.1 == first.2
 }
 
 test "a longer drive doesn't let a robot jump the queue" {
-  var given = one_dock([20, 40, 79])
-  set_travel(edit given, "south", "D1", 8)
-  given.robots[2].zone = "south"
+  var given = example([20, 40, 79], :round)
+  samples.move_south(edit given, robot: 2, drive: 8)
   expect turns(given).map(turn => turn.0).first_items(2) == [0, 1]
 }
 
 test "a robot isn't sent to a dock that it can't reach or use" {
-  var given = one_dock([1.999])
-  given.docks.push(Dock { name: "D2", kind: "pallet" })
-  set_travel(edit given, "north", "D2", 0)
-  made = plan(given)
+  made = plan(samples.with_dock(example([1.999], :round), "pallet", drive: 0))
   expect made.bookings == []
   expect made.stranded == [Stranded { robot: 0, from: 0 }]
   expect made.below_reserve == [BelowReserve { robot: 0, from: 0, lowest: 1.999 }]
 }
 
 test "a robot that's still working isn't sent so far that it would fall below reserve" {
-  var given = one_dock([20, 24])
-  given.docks.push(Dock { name: "D2", kind: "fast" })
-  set_travel(edit given, "north", "D2", 15)
+  given = with_fast_dock(example([20, 24], :round), drive: 15)
   expect plan(given).activities[0] == [:driving_to_dock, :working]
 }
 
 test "a robot that can still work isn't sent to a free dock while it's nearly full" {
-  made = plan(one_dock([81]))
+  made = plan(example([81], :round))
   expect made.bookings[0].leaves_at is some(left) and made.levels[left][0] == 79.5
 }
 
 test "a robot that has stopped may spend its reserve on the drive, if waiting would spend it too" {
-  first = plan(crowded([11], waiting: 0.009, needed: 0)).bookings[0]
+  first = plan(example([11], :round, waiting: 0.009)).bookings[0]
   expect (first.leaves_at, first.level_in) == (0, 9)
-  expect plan(crowded([11], waiting: 0.008, needed: each(0, 1))).bookings == []
+  expect plan(example([11], :round, needed: each(0, 1), waiting: 0.008)).bookings == []
 }
 
 test "a warehouse with no robots or no docks still gets a plan" {
-  var given = one_dock([])
-  given.demand[0].robots = 1
+  var given = example([], :round, needed: 1)
   expect plan(given).shortfalls
     == [Shortfall { from: 0, until: 120, most_missing: 1, robot_minutes: 120 }]
 
-  given = Warehouse { ..one_dock([20]), demand: given.demand, docks: [] }
+  given = Warehouse { ..example([20], :round), demand: given.demand, docks: [] }
   for _, edit travel in given.travel_minutes { travel.clear() }
   expect plan(given).shortfalls
     == [Shortfall { from: 20, until: 120, most_missing: 1, robot_minutes: 100 }]
 }
 
 test "a robot is bumped as soon as it's nearly full and its charging has slowed" {
-  first = plan(one_dock([22, 40])).bookings[0]
+  first = plan(example([22, 40], :round)).bookings[0]
   expect first.ending == :bumped(1)
   expect (first.unplugs_at, first.back_at, first.level_out) == (32, 34, 80)
 }
 
 test "a robot isn't bumped before its minimum charge" {
-  var given = one_dock([22, 40])
+  var given = example([22, 40], :round)
   given.rules.min_charge_minutes = 45
   expect turns(given)[0] == (0, 2, 47)
 }
 
 test "a nearly full robot isn't bumped until its charging slows" {
-  var given = one_dock([22, 40])
+  var given = example([22, 40], :round)
   given.rules.nearly_full = 60
   expect plan(given).bookings[0].level_out == 80
 }
 
 test "a robot whose charging has slowed isn't bumped until it's nearly full" {
-  var given = one_dock([22, 40])
+  var given = example([22, 40], :round)
   given.rules.nearly_full = 85
   expect plan(given).bookings[0].level_out == 85
 }
 
 test "nobody is bumped for a robot that will last the shift" {
-  expect plan(one_dock([22, 75])).bookings[0].ending == :full
+  expect plan(example([22, 75], :round)).bookings[0].ending == :full
 }
 
 test "nobody is bumped for a robot that's nearly full, even one that has had to stop" {
-  var given = one_dock([60, 81])
+  var given = example([60, 81], :round)
   given.rules.reserve = 75
-  set_travel(edit given, "south", "D1", 6)
-  given.robots[1].zone = "south"
-  made = plan_with(Site(given), Strategy { shortest_turn: 35 })
+  samples.move_south(edit given, robot: 1, drive: 6)
+  made = plan_using(given, Strategy { shortest_turn: 35 })
   expect made.activities[0][1] == :waiting
   expect made.bookings.first_items(2).map(each => (each.robot, each.plugs_in_at))
     == [(0, 2), (1, 37)]
@@ -122,22 +115,21 @@ test "nobody is bumped for a robot that's nearly full, even one that has had to 
 }
 
 test "a robot isn't bumped until it would get back fit to work" {
-  var given = one_dock([60, 70])
+  var given = example([60, 70], :round)
   given.rules.reserve = 79
 
   // It needs 2% to drive back, 0.5% to work for a minute, and 2% to reach the dock again.
-  first = plan_with(Site(given), Strategy { shortest_turn: 35 }).bookings[0]
+  first = plan_using(given, Strategy { shortest_turn: 35 }).bookings[0]
   expect (first.ending, first.level_out) == (:bumped(1), 83.5)
 }
 
 test "a robot on a flat curve is never bumped" {
-  var given = one_dock([22, 40])
-  for _, edit model in given.models { model.curves["fast"] = [Step { up_to: 100, per_minute: 2 }] }
+  given = with_curve(example([22, 40], :round), flat_curve(2))
   expect plan(given).bookings[0].ending == :full
 }
 
 test "a robot gives up its dock in time to be back for the rush" {
-  var given = one_dock([22])
+  var given = example([22], :round)
   given.demand.push(Demand { from: at(30), robots: 1 })
   made = plan(given)
   expect made.bookings.map(each => (each.back_at, each.level_out, each.ending))
@@ -146,7 +138,7 @@ test "a robot gives up its dock in time to be back for the rush" {
 }
 
 test "a robot that can last through the rush isn't sent to charge until it's over" {
-  var given = one_dock([60])
+  var given = example([60], :round)
   given.demand += [Demand { from: at(13), robots: 1 }, Demand { from: at(60), robots: 0 }]
   made = plan(given)
   expect made.bookings[0].leaves_at == 60
@@ -154,14 +146,13 @@ test "a robot that can last through the rush isn't sent to charge until it's ove
 }
 
 test "a robot that can't last goes in the rush, and takes only what the shift needs" {
-  var given = one_dock([50])
-  given.demand[0].robots = 1
+  given = example([50], :round, needed: 1)
   [only] = plan(given).bookings else panic("one charge is enough")
   expect only.ending == :needed and only.level_out < 50
 }
 
 test "a charge isn't cut short for a rush that will be over before the robot is back" {
-  var given = crowded([11], waiting: 0.1, needed: 0)
+  var given = example([11], :round, waiting: 0.1)
   given.demand = [Demand { from: at(0), robots: 1 }, Demand { from: at(10), robots: 0 }]
   expect plan(given).bookings[0].ending == :full
 
@@ -171,14 +162,14 @@ test "a charge isn't cut short for a rush that will be over before the robot is 
 }
 
 test "a charge isn't cut short for work if the robot can't be back before the shift ends" {
-  var given = crowded([11], waiting: 0.1, needed: 1)
+  var given = example([11], :round, needed: 1, waiting: 0.1)
   given.shift.minutes = each(12..=14)
   expect plan(given).bookings.map(trip => (trip.unplugs_at, trip.ending))
     == [(given.shift.minutes, :shift_over)]
 }
 
 test "a charge is cut short for another robot only if that one's minimum charge would fit" {
-  var given = one_dock([12, 12])
+  var given = example([12, 12], :round)
   given.shift.minutes = 22
   expect turns(given) == [(0, 2, 12), (1, 12, 22)]
 
@@ -187,7 +178,7 @@ test "a charge is cut short for another robot only if that one's minimum charge 
 }
 
 test "robots that run low together take short turns, so that none has to stop" {
-  made = plan(one_dock([25, 25, 25]))
+  made = plan(example([25, 25, 25], :round))
   expect made.bookings.first_items(2).map(each => each.ending) == [:turn_over, :turn_over]
   expect made.bookings[0].level_out < 50
   expect not made.activities.any(row => row.has(:waiting))
@@ -195,47 +186,37 @@ test "robots that run low together take short turns, so that none has to stop" {
 }
 
 test "turns are shorter when everyone has to charge before a rush" {
-  var given = one_dock([20, 45, 45])
-  expect plan_with(Site(given), Strategy {}).bookings[0].unplugs_at == 33
+  var given = example([20, 45, 45], :round)
+  expect plan_using(given, Strategy {}).bookings[0].unplugs_at == 33
 
   // That leaves 48 minutes to share between the two turns that come before the last robot's.
   given.demand.push(Demand { from: at(50), robots: 3 })
-  expect plan_with(Site(given), Strategy {}).bookings[0].unplugs_at == 26
+  expect plan_using(given, Strategy {}).bookings[0].unplugs_at == 26
 }
 
 test "a stranded robot doesn't shorten anyone's turn" {
-  expect turns(one_dock([22, 0]))[0] == (0, 2, 72)
+  expect turns(example([22, 0], :round))[0] == (0, 2, 72)
 }
 
-const sixty_robots: Str = embed "../examples/warehouse.json"
-
 test "nine docks get sixty robots through the afternoon rush" {
-  made = plan(json.decode_strict<Warehouse>(sixty_robots))
+  made = plan(samples.sixty_robots())
   expect made.shortfalls == [] and made.below_reserve == [] and made.stranded == []
 }
 
 test "the plan is the least harmful of the strategies' plans, when the rush comes early" {
   set_time_limit(120s)
-  var given = json.decode_strict<Warehouse>(sixty_robots)
+  var given = samples.sixty_robots()
   given.demand[1].robots = 58
   given.demand[1].from = given.shift.starts_at.plus(60)
   harms = strategy.all.map(using => plan_with(Site(given), using).harm()).sorted()
   expect plan(given).harm() == harms[0]
-  expect harms[0] < plan_with(Site(given), Strategy {}).harm()
-}
-
-// Robots that lose this much in a minute of waiting, with this many needed throughout.
-fn crowded(levels: [Level], waiting: Level, needed: u32) -> Warehouse {
-  var given = one_dock(levels)
-  given.demand[0].robots = needed
-  for _, edit model in given.models { model.drain.waiting = waiting }
-  given
+  expect harms[0] < plan_using(given, Strategy {}).harm()
 }
 
 fn minutes_worked(made: Plan) -> Int { made.activities.sum(row => row.count(it => it == :working)) }
 
 test "the reserve outranks the rush" {
-  given = crowded([12, 20, 40], waiting: 0.1, needed: 3)
+  given = example([12, 20, 40], :round, needed: 3, waiting: 0.1)
   made = plan(given)
   expect made.below_reserve == [] and made.stranded == []
 
@@ -254,13 +235,13 @@ test "the reserve outranks the rush" {
 
 test "a robot isn't kept at work until it's too late for the charge that would save its reserve" {
   // It has to stop after 116 minutes, and no charge fits if it leaves after 78.
-  var given = crowded([70], waiting: 0.6, needed: 1)
+  var given = example([70], :round, needed: 1, waiting: 0.6)
   given.rules.min_charge_minutes = 40
   expect plan(given).below_reserve == []
 }
 
 test "two robots below reserve are better than one that's stranded" {
-  var given = crowded([12, 12, 30], waiting: 0.5, needed: 1)
+  var given = example([12, 12, 30], :round, needed: 1, waiting: 0.5)
   given.rules.min_charge_minutes = 20
   made = plan(given)
   expect made.stranded == [] and made.below_reserve.size == 2
@@ -272,17 +253,17 @@ test "two robots below reserve are better than one that's stranded" {
 }
 
 test "robots take just enough for the shift, if that gets them all charged before the rush" {
-  var given = one_dock([14, 33, 55])
+  var given = example([14, 33, 55], :round)
   given.demand.push(Demand { from: at(60), robots: 3 })
   made = plan(given)
   expect made.shortfalls == []
   expect made.bookings.map(each => each.robot) == [0, 1, 2]
-  expect plan_with(made.site, Strategy {}).shortfalls != []
+  expect plan_using(given, Strategy {}).shortfalls != []
 }
 
 // Bolek and Lolek are both just short of nearly full, and neither will last the shift.
 fn nearly_full_pair(drive: clock.Minutes, minimum: warehouse.Period) -> Warehouse {
-  var given = from_example([79, 79])
+  var given = example([79, 79])
   given.shift.minutes = 180
   given.rules.min_charge_minutes = minimum
   set_travel(edit given, "north", "D1", drive)
@@ -323,7 +304,7 @@ test "a short minimum charge doesn't let a robot be bumped at a loss" {
 test "a robot is bumped in the first minute that the rules allow, whatever the drive and minimum" {
   drive = each(0..=25)
   minimum = each(1..=30)
-  made = plan_with(Site(nearly_full_pair(drive, minimum)), Strategy {})
+  made = plan_using(nearly_full_pair(drive, minimum), Strategy {})
   first = made.bookings[0]
   expect first.ending == :bumped(1)
   for minute in first.plugs_in_at..=first.unplugs_at {
@@ -335,7 +316,7 @@ test "a robot is bumped in the first minute that the rules allow, whatever the d
 }
 
 test "every trip pays for itself when sixty robots start nearly full" {
-  var given = json.decode_strict<Warehouse>(sixty_robots)
+  var given = samples.sixty_robots()
   given.rules.min_charge_minutes = 5
   for edit robot in given.robots { robot.level = 80 }
   made = plan(given)
@@ -348,7 +329,7 @@ test "every trip pays for itself when sixty robots start nearly full" {
 }
 
 test "a robot that drops out of reach just as the shift ends is listed as stranded" {
-  var given = from_example([1.04])
+  var given = example([1.04])
   given.shift.minutes = 5
   expect plan(given).levels[5] == [0.99]
   expect plan(given).stranded == [Stranded { robot: 0, from: 5 }]
@@ -358,71 +339,48 @@ test "a robot that drops out of reach just as the shift ends is listed as strand
   expect plan(given).stranded == []
 }
 
-// Makes Lolek a lifter, which is like the example's tote, and so can use only D1.
-fn with_lifter(take given: Warehouse, waiting: Level = 0.01) -> Warehouse {
-  var lifter = from_example([]).models.get("tote") else panic("the example has a tote")
-  lifter.drain.waiting = waiting
-  given.models["lifter"] = lifter
-  given.robots[1].model = "lifter"
-  given
-}
-
-// The robot, the dock, the minute of plugging in and the level then, for those that leave at once.
-fn first_to_leave(made: Plan) -> List<(Size, Size, Size, Level)> {
-  leaving = made.bookings.filter(each => each.leaves_at == 0)
-  leaving.map(each => (each.robot, each.dock, each.plugs_in_at, each.level_in))
-}
-
 test "a robot leaves a dock to one that would be stranded without it" {
-  made = plan(with_lifter(with_slow_dock([1, 1])))
+  made = plan(with_lifter(with_slow_dock(example([1, 1]))))
   expect made.stranded == []
   expect first_to_leave(made) == [(0, 1, 2, 0), (1, 0, 2, 0)]
 }
 
 test "a robot leaves a dock to one that would fall below reserve without it" {
-  made = plan(with_lifter(with_slow_dock([16, 16])))
+  made = plan(with_lifter(with_slow_dock(example([16, 16]))))
   expect made.below_reserve == []
   expect first_to_leave(made) == [(0, 1, 2, 15), (1, 0, 2, 15)]
 }
 
 test "a robot leaves a dock to one that's still at work" {
-  var given = with_lifter(with_slow_dock([17, 18]))
-  given.demand[0].robots = 2
+  given = with_lifter(with_slow_dock(example([17, 18], needed: 2)))
   expect plan(given).below_reserve == []
 }
 
 test "a robot keeps the faster dock if leaving it would make the plan no better" {
-  expect first_to_leave(plan(with_lifter(with_slow_dock([20, 60])))) == [(0, 0, 2, 19)]
+  expect first_to_leave(plan(with_lifter(with_slow_dock(example([20, 60]))))) == [(0, 0, 2, 19)]
 }
 
 test "a robot that waiting would strand goes ahead of one that can wait, and keeps its rank" {
-  made = plan(with_lifter(from_example([2, 2.5]), waiting: 0.2))
+  made = plan(with_lifter(example([2, 2.5]), waiting: 0.2))
   expect made.stranded == []
   expect made.bookings[0].robot == 1
   expect made.ranking == [Rank { robot: 0, minutes_left: 2 }, Rank { robot: 1, minutes_left: 3 }]
 }
 
 test "a robot doesn't go ahead if that would make the plan no better" {
-  made = plan(with_lifter(from_example([2, 6]), waiting: 0.2))
+  made = plan(with_lifter(example([2, 6]), waiting: 0.2))
   expect made.stranded == []
   expect made.bookings[0].robot == 0
 }
 
 test "one plan can both let a robot go ahead and leave it its dock" {
-  made = plan(with_lifter(with_slow_dock([1, 2.5, 2]), waiting: 0.2))
+  made = plan(with_lifter(with_slow_dock(example([1, 2.5, 2])), waiting: 0.2))
   expect made.stranded == []
   expect first_to_leave(made) == [(0, 1, 2, 0), (1, 0, 2, 1.5)]
 }
 
-// The example, with D1 closed from this minute of the shift.
-fn with_closure(levels: [Level], from: Size, minutes: warehouse.Period) -> Warehouse {
-  var given = from_example(levels)
-  samples.close(edit given, dock: 0, from, minutes)
-  given
-}
-
 test "a robot is unplugged as its dock closes, and isn't stranded by that" {
-  made = plan(with_closure([14], from: 20, minutes: 100))
+  made = plan(with_d1_closed(example([14]), from: 20, minutes: 100))
   expect made.bookings == [
     Booking {
       robot: 0,
@@ -439,25 +397,25 @@ test "a robot is unplugged as its dock closes, and isn't stranded by that" {
 
   expect made.stranded == []
 
-  var in_two = with_closure([14], from: 60, minutes: 600)
+  var in_two = with_d1_closed(example([14]), from: 60, minutes: 600)
   samples.close(edit in_two, dock: 0, from: 20, minutes: 50)
   expect plan(in_two).bookings == made.bookings and plan(in_two).levels == made.levels
 }
 
 test "a robot whose minimum wouldn't fit drives so as to plug in as the dock reopens" {
-  first = plan(with_closure([14], from: 11, minutes: 19)).bookings[0]
+  first = plan(with_d1_closed(example([14]), from: 11, minutes: 19)).bookings[0]
   expect (first.leaves_at, first.plugs_in_at, first.level_in) == (28, 30, 12.72)
 }
 
 test "a minimum charge may end just as the dock closes" {
-  first = plan(with_closure([14], from: 12, minutes: 18)).bookings[0]
+  first = plan(with_d1_closed(example([14]), from: 12, minutes: 18)).bookings[0]
   expect (first.plugs_in_at, first.unplugs_at, first.level_out) == (2, 12, 33)
 }
 
 test "no charge starts that couldn't pay for its trip before the dock closes" {
   // Its drives use 20%, which ten minutes only just make up for.
   for (from, plugs_in_at) in [(30, 40), (31, 20)] {
-    var given = with_closure([14], from, minutes: 10)
+    var given = with_d1_closed(example([14]), from, minutes: 10)
     set_travel(edit given, "north", "D1", 20)
     expect plan(given).bookings[0].plugs_in_at == plugs_in_at
   }
@@ -465,112 +423,100 @@ test "no charge starts that couldn't pay for its trip before the dock closes" {
 
 test "a robot that's full just as its dock closes is said to be full" {
   for (from, ending) in [(73, booking.Ending.dock_closes), (74, :full)] {
-    first = plan(with_closure([14], from, minutes: 10)).bookings[0]
+    first = plan(with_d1_closed(example([14]), from, minutes: 10)).bookings[0]
     expect (first.unplugs_at, first.ending) == (from, ending)
   }
 }
 
 test "nobody gives way to a robot whose minimum wouldn't fit before the dock closes" {
-  expect turns(with_closure([14, 14], from: 22, minutes: 100)) == [(0, 2, 12), (1, 12, 22)]
-  expect turns(with_closure([14, 14], from: 21, minutes: 100)) == [(0, 2, 21)]
+  expect turns(with_d1_closed(example([14, 14]), from: 22, minutes: 100))
+    == [(0, 2, 12), (1, 12, 22)]
+  expect turns(with_d1_closed(example([14, 14]), from: 21, minutes: 100)) == [(0, 2, 21)]
 }
 
 test "a dock counts as one to reach unless it's closed all shift" {
-  expect plan(with_closure([50], from: each(0, 1), minutes: 119)).stranded == []
-  expect plan(with_closure([50], from: 0, minutes: 120)).stranded
+  expect plan(with_d1_closed(example([50]), from: each(0, 1), minutes: 119)).stranded == []
+  expect plan(with_d1_closed(example([50]), from: 0, minutes: 120)).stranded
     == [Stranded { robot: 0, from: 0 }]
 }
 
 test "closing three of nine docks for an hour costs less than doing without them" {
   set_time_limit(120s)
-  var given = json.decode_strict<Warehouse>(sixty_robots)
+  var given = samples.sixty_robots()
   for dock in 0..3 { samples.close(edit given, dock, from: 60, minutes: 60) }
   made = plan(given)
   expect made.stranded == [] and made.below_reserve == []
-  expect made.shortfalls.sum(period => period.robot_minutes) < 772
+  expect minutes_missed(made) < 772
 }
 
 test "robots share the time that's left before their dock closes" {
-  made = plan(with_closure([20, 40], from: 30, minutes: 90))
+  made = plan(with_d1_closed(example([20, 40]), from: 30, minutes: 90))
   expect made.bookings.map(each => (each.robot, each.plugs_in_at, each.unplugs_at))
     == [(0, 2, 20), (1, 20, 30)]
 }
 
 test "a robot that's waiting for a dock to reopen doesn't keep a nearer one off it until then" {
-  var given = with_closure([14, 16], from: 12, minutes: 30)
-  set_travel(edit given, "south", "D1", 3)
-  given.robots[0].zone = "south"
+  var given = with_d1_closed(example([14, 16]), from: 12, minutes: 30)
+  samples.move_south(edit given, robot: 0, drive: 3)
   expect turns(given).first_items(2).map(turn => (turn.0, turn.1)) == [(1, 2), (0, 42)]
 }
 
 test "a longer drive doesn't let a robot jump the queue for a dock that reopens" {
-  var given = with_closure([14, 60], from: 11, minutes: 4)
-  set_travel(edit given, "south", "D1", 15)
-  given.robots[1].zone = "south"
+  var given = with_d1_closed(example([14, 60]), from: 11, minutes: 4)
+  samples.move_south(edit given, robot: 1, drive: 15)
   first = plan(given).bookings[0]
   expect (first.robot, first.plugs_in_at) == (0, 15)
 }
 
 test "a robot that's needed still goes early, if its dock will be closed when it has to stop" {
-  var given = with_closure([50], from: 40, minutes: 80)
-  given.demand[0].robots = 1
+  given = with_d1_closed(example([50], needed: 1), from: 40, minutes: 80)
 
   // That's its two drives, and the eleven minutes that let it last the shift.
   expect plan(given).shortfalls.map(period => period.robot_minutes) == [15]
 }
 
 test "a robot spends its reserve to leave a dock to one whose other dock is closed" {
-  var given = with_lifter(with_slow_dock([16, 16.2]), waiting: 2)
-  set_travel(edit given, "north", "D2", 3)
-  given.docks.push(Dock { name: "D3", kind: "fast" })
-  set_travel(edit given, "north", "D3", 2)
+  var given = with_fast_dock(with_slow_dock(example([16, 16.2]), drive: 3))
+  given = with_lifter(given, waiting: 2)
   samples.close(edit given, dock: 2, from: 0, minutes: 60)
   made = plan(given)
   expect made.stranded == []
   expect first_to_leave(made) == [(0, 1, 3, 14.5), (1, 0, 2, 15.2)]
 }
 
-// The example, with Bolek on D1 for this many minutes already.
-fn mid_charge(levels: [Level], minutes: clock.Minutes) -> Warehouse {
-  var given = from_example(levels)
-  samples.put_on_dock(edit given, robot: 0, dock: 0, minutes)
-  given
-}
-
 test "a full robot on a dock is unplugged at once, if it has had its minimum" {
-  made = plan(mid_charge([100], minutes: each(10, 30)))
+  made = plan(with_docked(example([100]), minutes: each(10, 30)))
   first = made.bookings[0]
   expect (first.plugs_in_at, first.unplugs_at, first.back_at, first.ending) == (0, 0, 2, :full)
   expect made.levels[2] == [99]
-  expect turns(mid_charge([100], minutes: 9))[0] == (0, 0, 1)
+  expect turns(with_docked(example([100]), minutes: 9))[0] == (0, 0, 1)
 }
 
 test "a robot on a dock gives way once it has had its minimum, counting what it's had" {
   [first, second, ..] =
-    plan(mid_charge([85, 14], minutes: 4)).bookings else panic("both are booked")
+    plan(with_docked(example([85, 14]), minutes: 4)).bookings else panic("both are booked")
   expect (first.robot, first.unplugs_at, first.level_out) == (0, 6, 88)
   expect (second.robot, second.leaves_at, second.plugs_in_at, second.level_in) == (1, 4, 6, 12.96)
 
   // That charge hasn't paid for two drives.
-  sooner = plan(mid_charge([85, 14], minutes: 30)).bookings[1]
+  sooner = plan(with_docked(example([85, 14]), minutes: 30)).bookings[1]
   expect (sooner.robot, sooner.plugs_in_at) == (1, 2)
 }
 
 test "a robot on a dock may finish its minimum just as the dock closes" {
-  var given = mid_charge([70], minutes: 4)
+  var given = with_docked(example([70]), minutes: 4)
   samples.close(edit given, dock: 0, from: 6, minutes: 30)
   first = plan(given).bookings[0]
   expect (first.unplugs_at, first.level_out, first.ending) == (6, 80.5, :dock_closes)
 }
 
 test "a robot on a dock is ranked by its level" {
-  expect plan(mid_charge([35, 14, 60], minutes: 4)).ranking
-    == plan(from_example([35, 14, 60])).ranking
+  expect plan(with_docked(example([35, 14, 60]), minutes: 4)).ranking
+    == plan(example([35, 14, 60])).ranking
 }
 
 test "a robot on a dock that's needed has the rest of its minimum, and goes back to work" {
-  var given = mid_charge([70], minutes: 4)
-  given.demand[0].robots = 1
+  given = with_docked(example([70], needed: 1), minutes: 4)
   made = plan(given)
   first = made.bookings[0]
   expect (first.unplugs_at, first.level_out, first.ending) == (6, 80.5, :needed)
@@ -579,8 +525,7 @@ test "a robot on a dock that's needed has the rest of its minimum, and goes back
 }
 
 test "an empty robot on a dock goes on charging, and isn't stranded" {
-  var given = mid_charge([0], minutes: 30)
-  given.demand[0].robots = 1
+  given = with_docked(example([0], needed: 1), minutes: 30)
   made = plan(given)
   expect made.activities[0] == [:charging]
   expect made.below_reserve == [BelowReserve { robot: 0, from: 0, lowest: 0 }]
@@ -588,55 +533,38 @@ test "an empty robot on a dock goes on charging, and isn't stranded" {
 }
 
 test "a robot on a dock is unplugged at once for a short rush that has begun" {
-  var given = mid_charge([40], minutes: 30)
-  given.demand[0].robots = 1
-  given.demand.push(Demand { from: given.shift.starts_at.plus(20), robots: 0 })
+  var given = with_docked(example([40], needed: 1), minutes: 30)
+  given.demand.push(Demand { from: at(20), robots: 0 })
   first = plan(given).bookings[0]
   expect (first.unplugs_at, first.ending) == (0, :needed)
 }
 
 test "when a rush needs one of two robots on docks, the fuller goes back and the other stays" {
-  var given = with_slow_dock([60, 70])
-  given.demand.push(Demand { from: given.shift.starts_at.plus(20), robots: 1 })
-  for robot in 0..2 {
-    samples.put_on_dock(edit given, robot, dock: robot, minutes: 30)
-  }
-
+  var given = with_docked(with_slow_dock(example([60, 70])), minutes: 30, count: 2)
+  given.demand.push(Demand { from: at(20), robots: 1 })
   expect plan(given).bookings.first_items(2).map(each => (each.back_at, each.ending))
     == [(52, :full), (20, :needed)]
 }
 
 test "a robot on a dock lets another have a turn, though it's far from full" {
   [first, second, ..] =
-    plan(mid_charge([30, 14], minutes: 4)).bookings else panic("both are booked")
+    plan(with_docked(example([30, 14]), minutes: 4)).bookings else panic("both are booked")
   expect (first.unplugs_at, first.ending, second.robot, second.plugs_in_at) == (6, :turn_over, 1, 6)
 }
 
 test "a robot stays on its dock if the one that needs a turn has a free dock to go to" {
-  var given = with_slow_dock([30, 14])
-  samples.put_on_dock(edit given, robot: 0, dock: 0, minutes: 30)
-  made = plan(given)
+  made = plan(with_docked(with_slow_dock(example([30, 14])), minutes: 30))
   expect made.bookings[0].ending == :full
   expect first_to_leave(made) == [(1, 1, 2, 13)]
 }
 
 test "when one robot needs a turn, only the fuller of two on docks makes way" {
-  var given = with_slow_dock([30, 78, 14])
-  for robot in 0..2 {
-    samples.put_on_dock(edit given, robot, dock: robot, minutes: 30)
-  }
-
+  given = with_docked(with_slow_dock(example([30, 78, 14])), minutes: 30, count: 2)
   expect plan(given).bookings.first_items(2).map(each => each.ending) == [:full, :turn_over]
 }
 
-// When the first booking ends, at what level, and why.
-fn first_end(given: Warehouse) -> (Size, Level, booking.Ending) {
-  first = plan(given).bookings[0]
-  (first.unplugs_at, first.level_out, first.ending)
-}
-
 test "a robot gives up the dock at its limit" {
-  made = plan(with_limit(from_example([14]), 90))
+  made = plan(with_limit(example([14]), 90))
   expect made.bookings[0] == Booking {
     robot: 0,
     dock: 0,
@@ -653,24 +581,24 @@ test "a robot gives up the dock at its limit" {
 }
 
 test "in the minute when a robot reaches its limit, it gains only what's left" {
-  given = with_limit(from_example([14]), 89.8)
+  given = with_limit(example([14]), 89.8)
   expect first_end(given) == (54, 89.8, :at_limit)
   expect plan(given).levels[53] == [89.5] and plan(given).levels[54] == [89.8]
 }
 
 test "being at the limit outranks the shift's end, but not the dock's closing" {
-  var given = with_limit(from_example([14]), 90)
+  var given = with_limit(example([14]), 90)
   given.shift.minutes = 54
   expect first_end(given) == (54, 90, :at_limit)
-  expect first_end(with_limit(with_closure([14], from: 54, minutes: 66), 90))
+  expect first_end(with_limit(with_d1_closed(example([14]), from: 54, minutes: 66), 90))
     == (54, 90, :dock_closes)
 }
 
 test "a robot that starts on a dock charges to its limit, and keeps any level above it" {
-  expect first_end(with_limit(mid_charge([70], minutes: 30), 90)) == (25, 90, :at_limit)
-  expect first_end(with_limit(mid_charge([100], minutes: 30), 90)) == (0, 100, :full)
+  expect first_end(with_limit(with_docked(example([70]), minutes: 30), 90)) == (25, 90, :at_limit)
+  expect first_end(with_limit(with_docked(example([100]), minutes: 30), 90)) == (0, 100, :full)
 
-  above = with_limit(mid_charge([95], minutes: 30), 90)
+  above = with_limit(with_docked(example([95]), minutes: 30), 90)
   expect first_end(above) == (0, 95, :at_limit)
   made = plan(above)
   expect (made.bookings[0].level_in, made.bookings[0].back_at) == (95, 2)
@@ -678,18 +606,15 @@ test "a robot that starts on a dock charges to its limit, and keeps any level ab
 }
 
 test "a robot that starts above its limit in its zone uses that up as usual" {
-  var given = with_limit(from_example([97]), 90)
-  given.demand[0].robots = 1
+  given = with_limit(example([97], needed: 1), 90)
   made = plan(given)
   expect made.bookings == []
   expect [0, 60, 120].map(minute => made.levels[minute][0]) == [97, 67, 37]
 }
 
 test "one model's limit doesn't stop another's robots" {
-  var given = with_lifter(with_limit(mid_charge([85, 85], minutes: 30), 90))
-  given.docks.push(Dock { name: "D2", kind: "fast" })
-  set_travel(edit given, "north", "D2", 2)
-  samples.put_on_dock(edit given, robot: 1, dock: 1, minutes: 30)
+  totes = with_limit(with_fast_dock(example([85, 85])), 90)
+  given = with_docked(with_lifter(totes), minutes: 30, count: 2)
   expect plan(given).bookings
       .first_items(2)
       .map(each => (each.unplugs_at, each.level_out, each.ending))
@@ -698,45 +623,44 @@ test "one model's limit doesn't stop another's robots" {
 
 test "a robot at its limit stays for its minimum and gains nothing, even if another is waiting" {
   (level, level_out) = each((Level(89), Level(90)), (95, 95))
-  docked = with_limit(mid_charge([level, 14], minutes: 4), 90)
+  docked = with_limit(with_docked(example([level, 14]), minutes: 4), 90)
   expect first_end(docked) == (6, level_out, :at_limit)
   expect plan(docked).levels[2..=6].all(row => row[0] == level_out)
   expect turns(docked)[1].1 == 6
 
   // This one is sent, and is at its limit two minutes after it plugs in.
-  expect first_end(with_limit(from_example([78.5]), 80)) == (12, 80, :at_limit)
+  expect first_end(with_limit(example([78.5]), 80)) == (12, 80, :at_limit)
 }
 
 test "a robot isn't sent until its trip can pay for itself below its limit" {
   // From 79%, it would only break even.
-  made = plan(with_limit(from_example([79]), 80))
+  made = plan(with_limit(example([79]), 80))
   expect (made.bookings[0].leaves_at, made.bookings[0].level_in) == (1, 77.5)
 }
 
 test "a robot is bumped below its limit, and has left by itself at it" {
-  expect first_end(with_limit(one_dock([22, 40]), 80.001)) == (32, 80, :bumped(1))
-  expect first_end(with_limit(one_dock([22, 40]), 80)) == (32, 80, :at_limit)
+  expect first_end(with_limit(example([22, 40], :round), 80.001)) == (32, 80, :bumped(1))
+  expect first_end(with_limit(example([22, 40], :round), 80)) == (32, 80, :at_limit)
 }
 
 test "a near robot goes ahead of a more urgent one, if that fits both in before a closing" {
-  var given = with_closure([2, 4.1], from: 25, minutes: 95)
-  set_travel(edit given, "south", "D1", 8)
-  given.robots[1].zone = "south"
+  var given = with_d1_closed(example([2, 4.1]), from: 25, minutes: 95)
+  samples.move_south(edit given, robot: 1, drive: 8)
   expect plan(given).stranded == []
   expect turns(given) == [(0, 2, 12), (1, 12, 25)]
 }
 
 test "a robot gets its turn at the good dock, when its other dock is closed or far away" {
-  var closed = with_fast_dock([20, 24], drive: 2)
+  var closed = with_fast_dock(example([20, 24]))
   samples.close(edit closed, dock: 1, from: 0, minutes: 60)
-  for given in [closed, with_fast_dock([20, 24], drive: 20)] {
+  for given in [closed, with_fast_dock(example([20, 24]), drive: 20)] {
     expect plan(given).below_reserve == []
     expect turns(given).first_items(2).map(turn => (turn.0, turn.1)) == [(0, 2), (1, 16)]
   }
 }
 
 test "a robot stays put if that keeps the reserve that a long drive would spend" {
-  var given = with_fast_dock([20], drive: 15)
+  var given = with_fast_dock(example([20]), drive: 15)
   given.shift.minutes = 40
   samples.close(edit given, dock: 0, from: 5, minutes: 100)
   made = plan(given)
@@ -745,16 +669,16 @@ test "a robot stays put if that keeps the reserve that a long drive would spend"
 
 test "three of nine docks that open for the last five minutes cost nobody's reserve" {
   set_time_limit(120s)
-  var given = json.decode_strict<Warehouse>(sixty_robots)
+  var given = samples.sixty_robots()
   for dock in [0, 2, 6] { samples.close(edit given, dock, from: 0, minutes: 475) }
   made = plan(given)
   expect made.stranded == [] and made.below_reserve == []
-  expect made.shortfalls.sum(period => period.robot_minutes) <= 400
+  expect minutes_missed(made) <= 400
 }
 
 test "a robot doesn't stay put for its reserve's sake if that would strand it" {
   // It would end the shift with 18.8%, and its drive takes 19.5%.
-  var given = from_example([20])
+  var given = example([20])
   set_travel(edit given, "north", "D1", 39)
   made = plan(given)
   expect made.stranded == [] and made.below_reserve.size == 1
@@ -762,48 +686,41 @@ test "a robot doesn't stay put for its reserve's sake if that would strand it" {
 
 test "a needed robot charges once, when only a distant dock is open in time" {
   limit = each(Level(80), 90, 100)
-  var given = with_limit(with_fast_dock([25], drive: 10), limit)
+  var given = with_limit(with_fast_dock(example([25]), drive: 10), limit)
   given.shift.minutes = 480
   given.demand[0].robots = 1
   for _, edit tote in given.models { tote.drain.working = 0.1 }
   samples.close(edit given, dock: 0, from: 0, minutes: 120)
   made = plan(given)
   expect made.bookings.size == 1 and made.below_reserve == []
-  expect made.shortfalls.sum(period => period.robot_minutes) <= 50
+  expect minutes_missed(made) <= 50
 }
 
 test "a plan that gives up work for one robot's reserve doesn't top up another that's needed" {
   // The first has to go long before it stops, and the second can last the shift.
-  var given = crowded([70, 79], waiting: 0.6, needed: 2)
+  var given = example([70, 79], :round, needed: 2, waiting: 0.6)
   given.rules.min_charge_minutes = 40
   made = plan(given)
   expect made.below_reserve == []
   expect made.bookings.map(each => each.robot) == [0]
 }
 
-fn with_curve(take given: Warehouse, curve: battery.Curve) -> Warehouse {
-  for _, edit model in given.models { model.curves["fast"] = curve }
-  given
-}
-
-const tiny_peak = Step { up_to: 5, per_minute: 2.001 }
-
 test "a tiny peak early in a curve doesn't cut charges short" {
-  var given = from_example([25])
+  var given = example([25])
   given.shift.minutes = 480
   given.demand[0].robots = 1
   set_travel(edit given, "north", "D1", 8)
   usual = [Step { up_to: 80, per_minute: 2 }, Step { up_to: 100, per_minute: 0.5 }]
-  made = plan(with_curve(given, [tiny_peak] + usual))
+  made = plan(with_curve(given, [Step { up_to: 5, per_minute: 2.001 }] + usual))
   expect made.bookings == plan(given).bookings
-  expect made.shortfalls.sum(period => period.robot_minutes) <= 142
+  expect minutes_missed(made) <= 142
 }
 
 test "a robot isn't bumped while it charges at nine tenths of its fastest rate or more" {
-  given = mid_charge([81, 40], minutes: 30)
+  given = with_docked(example([81, 40]), minutes: 30)
   fastest = Step { up_to: 80, per_minute: 2 }
   curves: List<battery.Curve> = [
-    [tiny_peak, Step { up_to: 100, per_minute: 2 }],
+    [Step { up_to: 5, per_minute: 2.001 }, Step { up_to: 100, per_minute: 2 }],
     [fastest, Step { up_to: 100, per_minute: 1.8 }],
   ]
 
@@ -815,18 +732,8 @@ test "a robot isn't bumped while it charges at nine tenths of its fastest rate o
   expect first_end(slower) == (2, 84.598, :bumped(1))
 }
 
-// Bolek and Lolek have been on D1 and D2 for half an hour, and Tola is in her zone at 40%.
-fn two_on_docks(bolek: Level, lolek: Level) -> Warehouse {
-  var given = with_fast_dock([bolek, lolek, 40], drive: 2)
-  for robot in 0..2 {
-    samples.put_on_dock(edit given, robot, dock: robot, minutes: 30)
-  }
-
-  given
-}
-
 test "of two robots that start on docks the fuller is bumped, whichever dock is listed first" {
-  var given = two_on_docks(bolek: 81, lolek: 97)
+  var given = with_docked(with_fast_dock(example([81, 97, 40])), minutes: 30, count: 2)
   if each(false, true) { given.docks.reverse() }
   [bolek, lolek, ..] = plan(given).bookings else panic("both are booked")
   expect (lolek.unplugs_at, lolek.level_out, lolek.ending) == (2, 98, :bumped(2))
@@ -835,23 +742,18 @@ test "of two robots that start on docks the fuller is bumped, whichever dock is 
 
 test "the emptier of two robots on docks is bumped, if that makes a better plan" {
   // All three are needed from 13:20, and only D1 is fast enough for Tola to last the shift by then.
-  var given = two_on_docks(bolek: 81, lolek: 97)
-  given.demand.push(Demand { from: given.shift.starts_at.plus(20), robots: 3 })
+  var given = with_docked(with_fast_dock(example([81, 97, 40])), minutes: 30, count: 2)
+  given.demand.push(Demand { from: at(20), robots: 3 })
   given.docks[1].kind = "standard"
-  for _, edit tote in given.models {
-    tote.curves["standard"] = [
-      Step { up_to: 80, per_minute: 1 },
-      Step { up_to: 100, per_minute: 0.5 },
-    ]
-  }
-
+  slower = [Step { up_to: 80, per_minute: 1 }, Step { up_to: 100, per_minute: 0.5 }]
+  given = with_curve(given, slower, "standard")
   if each(false, true) { given.docks.reverse() }
   made = plan(given)
   expect made.shortfalls == [] and made.bookings[0].ending == :bumped(2)
 }
 
 test "a robot isn't said to be bumped by one that stays put after all" {
-  var given = mid_charge([85, 15.9], minutes: 30)
+  var given = with_docked(example([85, 15.9]), minutes: 30)
   given.shift.minutes = 40
   made = plan(given)
   expect made.below_reserve == []

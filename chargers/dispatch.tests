@@ -1,10 +1,10 @@
 // Each of these generated warehouses is built around bookings that save every robot, so the planner
 // has to do as well.
 import random
-import ./battery { Level, Percent, Step }
+import ./battery { Level, Percent }
 import ./chargers
 import ./clock
-import ./samples { at, one_dock, set_travel }
+import ./samples { example, set_travel }
 import ./warehouse { Dock, Drain, Model, Robot, Warehouse }
 
 // Adds a robot with a model and a zone of its own, which have its name. It has no dock yet, and its
@@ -16,7 +16,7 @@ fn add_robot(edit given: Warehouse, name: Str, level: Level, waiting: Level) {
 
 fn set_rate(edit given: Warehouse, name: Str, kind: Str, per_minute: Int) {
   edit model = given.models.get(name) else panic("the robot has been added")
-  model.curves[kind] = [Step { up_to: 100, per_minute: percent(per_minute) }]
+  model.curves[kind] = samples.flat_curve(percent(per_minute))
 }
 
 fn percent(whole: Int) -> Percent { Percent.units(whole * 1000) }
@@ -27,7 +27,7 @@ type Obstacle = no_curve | no_drive | too_far
 // can wait for a minute and still get to a dock with `margin` left.
 fn with_a_dock_each(seed: u32, margin: Level) -> Warehouse {
   var rng = random.new(seed)
-  var given = Warehouse { ..one_dock([]), docks: [], travel_minutes: Map() }
+  var given = Warehouse { ..example([], :round), docks: [], travel_minutes: Map() }
   given.shift.minutes = 30
   count = 2 + rng.below(4)
   given.demand[0].robots = u32(rng.below(count + 1))
@@ -57,15 +57,15 @@ test "nobody is stranded when there's a dock for each robot" (seed: u32) {
 }
 
 test "nobody falls below reserve when there's a dock for each robot" (seed: u32) {
-  expect chargers.plan(with_a_dock_each(seed, margin: one_dock([]).rules.reserve)).below_reserve
-    == []
+  reserve = example([], :round).rules.reserve
+  expect chargers.plan(with_a_dock_each(seed, margin: reserve)).below_reserve == []
 }
 
 // Robots that have stopped work share one dock. Each can wait for the shortest useful charges of
 // those that were added before it, and little longer. They lose energy at different rates, though
 // none so fast that it needs a second charge. With `is_alike`, they drive and charge alike.
 fn with_time_for_each(seed: u32, count: Size, is_alike: Bool) -> Warehouse {
-  var rng = random.new(seed), given = one_dock([])
+  var rng = random.new(seed), given = example([], :round)
   given.demand[0].robots = u32(rng.below(count + 1))
 
   var free_at = 0, drive = 0, rate = 0
@@ -105,7 +105,7 @@ test "nobody is stranded behind a longer drive or a slower charge that could hav
 // minimum charge, in the order that they were added. That's enough to wait out the closing, though
 // at the slower rate it isn't enough to work. None of them can wait it out with no charge.
 fn with_time_before_closing(seed: u32, count: Size) -> Warehouse {
-  var rng = random.new(seed), given = one_dock([])
+  var rng = random.new(seed), given = example([], :round)
   given.demand[0].robots = u32(rng.below(count + 1))
   minimum = given.rules.min_charge_minutes
 
@@ -133,7 +133,7 @@ test "nobody is stranded behind a closing that leaves time for each robot" (seed
 }
 
 test "three robots fit before a closing in just one order, which is neither by drive nor by urgency" {
-  var given = one_dock([])
+  var given = example([], :round)
   robots: List<(Str, Level, Level, clock.Minutes)> = [
     ("first", 2.085, 0.005, 2),
     ("second", 6.2, 0.02, 6),
@@ -154,7 +154,8 @@ test "three robots fit before a closing in just one order, which is neither by d
 // then reach it with its reserve. Such turns keep three robots going, so they need no other dock.
 fn with_poor_docks(seed: u32, count: Size) -> Warehouse {
   var rng = random.new(seed)
-  var given = one_dock(List.filled_by(count, robot => percent(12 + 5 * robot + rng.below(5))))
+  var given =
+    example(List.filled_by(count, robot => percent(12 + 5 * robot + rng.below(5))), :round)
   given.demand[0].robots = u32(rng.below(count + 1))
   for _, edit model in given.models { model.drain.waiting = Percent.units(rng.below(200)) }
 
@@ -185,7 +186,7 @@ fn with_every_dock_taken(seed: u32) -> Warehouse {
   var rng = random.new(seed)
   count = 2 + rng.below(3)
   levels = List.filled_by(count, _ => Percent.units(80_000 + rng.below(17_000)))
-  var given = one_dock((levels + [percent(17 + rng.below(40))]).map(level => Level(level)))
+  var given = example((levels + [percent(17 + rng.below(40))]).map(level => Level(level)), :round)
   given.docks.clear()
   for dock in 0..count {
     given.docks.push(Dock { name: "D{dock + 1}", kind: "fast" })

@@ -1,10 +1,9 @@
-import ./samples { one_dock, set_travel }
+import ./samples { example }
 import ./site { Site }
 
 test "a fuller robot comes first if it's farther from a dock or drains faster" {
-  var given = one_dock([30, 40, 50, 30])
-  set_travel(edit given, "south", "D1", 20)
-  given.robots[1].zone = "south"
+  var given = example([30, 40, 50, 30], :round)
+  samples.move_south(edit given, robot: 1, drive: 20)
   var heavy = given.models.get("tote") else panic("the sample has a tote")
   heavy.drain.working = 2
   given.models["heavy"] = heavy
@@ -19,6 +18,6 @@ test "a fuller robot comes first if it's farther from a dock or drains faster" {
 }
 
 test "a robot that can only just reach a dock is told apart from one that can't" {
-  expect rank(Schedule(Site(one_dock([2, 1.999]))))
+  expect rank(Schedule(Site(example([2, 1.999], :round))))
     == [Rank { robot: 1, minutes_left: none }, Rank { robot: 0, minutes_left: 0 }]
 }

@@ -1,5 +1,5 @@
 import ./battery { Step }
-import ./samples { one_dock }
+import ./samples { example }
 import ./clock
 import ./warehouse
 
@@ -10,7 +10,7 @@ fn Schedule.advance_to(edit self, minute: Size) {
 }
 
 test "a robot drives to its dock, charges, drives back and works" {
-  var schedule = Schedule(Site(one_dock([50])))
+  var schedule = Schedule(Site(example([50], :round)))
   schedule.book(visit(0, 10))
   schedule.advance_to(15)
 
@@ -21,14 +21,14 @@ test "a robot drives to its dock, charges, drives back and works" {
 }
 
 test "a robot stops work while it can still reach a dock with its reserve" {
-  var schedule = Schedule(Site(one_dock([13])))
+  var schedule = Schedule(Site(example([13], :round)))
   schedule.advance_to(3)
   expect schedule.activities.map(row => row[0]) == [:working, :working, :waiting]
   expect schedule.level(0) == 12
 }
 
 test "the next robot may arrive just as the dock comes free, and no sooner" {
-  var schedule = Schedule(Site(one_dock([50, 50])))
+  var schedule = Schedule(Site(example([50, 50], :round)))
   schedule.book(visit(0, 10))
   schedule.advance_to(9)
   expect not schedule.allows(visit(1, 10))
@@ -38,27 +38,27 @@ test "the next robot may arrive just as the dock comes free, and no sooner" {
 }
 
 test "a visit needs the energy for the drive, and has to fit between the minimum and the shift's end" {
-  schedule = Schedule(Site(one_dock([2, 1.999])))
+  schedule = Schedule(Site(example([2, 1.999], :round)))
   expect schedule.allows(visit(0, 10)) and schedule.allows(visit(0, 118))
   expect not schedule.allows(visit(0, 9)) and not schedule.allows(visit(0, 119))
   expect not schedule.allows(visit(1, 10))
 }
 
 test "a visit needs a dock that the robot can use" {
-  var given = one_dock([50])
+  var given = example([50], :round)
   given.docks[0].kind = "pallet"
   expect not Schedule(Site(given)).allows(Visit { ..visit(0, 10), dock: each(0, 1) })
 }
 
 test "a visit has to gain more than its two drives use" {
-  var given = one_dock([30])
+  var given = example([30], :round)
   samples.set_travel(edit given, "north", "D1", 30)
   schedule = Schedule(Site(given))
   expect schedule.allows(visit(0, 31)) and not schedule.allows(visit(0, each(14, 15, 30)))
 }
 
 test "a newcomer bumps a robot only once it's nearly full" {
-  var schedule = Schedule(Site(one_dock([52, 50])))
+  var schedule = Schedule(Site(example([52, 50], :round)))
   schedule.book(visit(0, 40))
   schedule.advance_to(14)
   expect not schedule.allows(visit(1, 10))
@@ -72,8 +72,7 @@ test "a newcomer bumps a robot only once it's nearly full" {
 }
 
 test "a robot on a flat curve isn't bumped, even once it's full" {
-  var given = one_dock([82, 50])
-  for _, edit model in given.models { model.curves["fast"] = [Step { up_to: 100, per_minute: 2 }] }
+  given = samples.with_curve(example([82, 50], :round), samples.flat_curve(2))
   var schedule = Schedule(Site(given))
   schedule.book(visit(0, 40))
   schedule.advance_to(20)
@@ -82,7 +81,7 @@ test "a robot on a flat curve isn't bumped, even once it's full" {
 }
 
 test "a robot that arrives nearly full still gets its minimum charge" {
-  var schedule = Schedule(Site(one_dock([90, 50])))
+  var schedule = Schedule(Site(example([90, 50], :round)))
   schedule.book(visit(0, 20))
   schedule.advance_to(9)
   expect not schedule.allows(visit(1, 10))
@@ -91,9 +90,8 @@ test "a robot that arrives nearly full still gets its minimum charge" {
 }
 
 test "a newcomer bumps a robot only once its trip has paid for itself" {
-  var given = one_dock([90, 20])
-  samples.set_travel(edit given, "south", "D1", 4)
-  given.robots[0].zone = "south"
+  var given = example([90, 20], :round)
+  samples.move_south(edit given, robot: 0, drive: 4)
   given.rules.min_charge_minutes = 3
 
   // In the shorter shift, the drive back ends after it, and still counts in full.
@@ -112,9 +110,7 @@ test "a newcomer bumps a robot only once its trip has paid for itself" {
 
 // Two robots at this level, of which the first starts on the dock.
 fn with_one_docked(level: Level, minutes: clock.Minutes) -> warehouse.Warehouse {
-  var given = one_dock([level, level])
-  samples.put_on_dock(edit given, robot: 0, dock: 0, minutes)
-  given
+  samples.with_docked(example([level, level], :round), minutes)
 }
 
 test "a stay covers the rest of the minimum, and the energy for two drives" {
@@ -136,15 +132,14 @@ test "a stay can't be moved into the past, or once another robot has booked the 
 
 test "a robot that starts on a dock isn't bumped until it could drive to its zone and back" {
   var given = with_one_docked(85, minutes: 30)
-  samples.set_travel(edit given, "south", "D1", 45)
-  given.robots[0].zone = "south"
+  samples.move_south(edit given, robot: 0, drive: 45)
   schedule = Schedule(Site(given))
   expect schedule.bumped(0, 9, 1) is none and schedule.bumped(0, 10, 1)?.level_out == 90
 }
 
 test "a visit or a stay can go on at the limit only for the minimum, and has to say that it's there" {
   at_limit = Visit { ..visit(0, 10), ending: :at_limit }
-  sent = Schedule(Site(samples.with_limit(one_dock([70]), 80)))
+  sent = Schedule(Site(samples.with_limit(example([70], :round), 80)))
   expect sent.allows(at_limit)
   expect not sent.allows(Visit { ..at_limit, minutes: 11 }) and not sent.allows(visit(0, 10))
 

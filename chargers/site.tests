@@ -1,8 +1,8 @@
-import ./samples { at, one_dock, set_travel }
+import ./samples { at, example, set_travel }
 import ./warehouse { Demand }
 
 test "a robot has a route only to a compatible dock that its zone can drive to" {
-  var given = one_dock([50])
+  var given = example([50], :round)
   given.docks.push(Dock { name: "wrong type", kind: "pallet" })
   given.docks.push(Dock { name: "walled off", kind: "fast" })
   given.docks.push(Dock { name: "far", kind: "fast" })
@@ -16,14 +16,14 @@ test "a robot has a route only to a compatible dock that its zone can drive to" 
 }
 
 test "demand may be in any order, and run past midnight" {
-  var given = one_dock([])
-  given.shift = Shift { starts_at: at(718), minutes: 5 }
-  given.demand = [Demand { from: at(721), robots: 9 }, Demand { from: at(718), robots: 4 }]
+  var given = example([], :round)
+  given.shift = Shift { starts_at: at(658), minutes: 5 }
+  given.demand = [Demand { from: at(661), robots: 9 }, Demand { from: at(658), robots: 4 }]
   expect Site(given).needed == [4, 4, 4, 9, 9]
 }
 
 test "demand has to start with the shift, stay inside it and not repeat" {
-  var given = one_dock([])
+  var given = example([], :round)
   given.demand = [Demand { from: at(1), robots: 1 }]
   expect Site(given) fails Problem.no_demand_at_start(at(0))
   given.demand = [Demand { from: at(0), robots: 1 }, Demand { from: at(120), robots: 1 }]
@@ -33,11 +33,11 @@ test "demand has to start with the shift, stay inside it and not repeat" {
 }
 
 test "a name can't be repeated" {
-  var given = one_dock([50])
+  var given = example([50], :round)
   expect Site(Warehouse {
     ..given,
     robots: given.robots + given.robots,
-  }) fails Problem.repeated_robot("R1")
+  }) fails Problem.repeated_robot("Bolek")
 
   expect Site(Warehouse { ..given, docks: given.docks + given.docks }) fails Problem.repeated_dock(
     "D1"
@@ -45,54 +45,53 @@ test "a name can't be repeated" {
 }
 
 test "a name has to refer to something" {
-  given = one_dock([50])
-  expect Site(Warehouse { ..given, models: Map() }) fails Problem.unknown_model("R1", "tote")
+  given = example([50], :round)
+  expect Site(Warehouse { ..given, models: Map() }) fails Problem.unknown_model("Bolek", "tote")
   expect Site(Warehouse { ..given, travel_minutes: Map() }) fails Problem.unknown_zone(
-    "R1",
+    "Bolek",
     "north",
   )
   expect Site(Warehouse { ..given, docks: [] }) fails Problem.unknown_dock("north", "D1")
 }
 
 test "a robot on a dock needs the time to gain the energy for both of its drives" {
-  var given = one_dock([0])
+  var given = example([0], :round)
   samples.put_on_dock(edit given, robot: 0, dock: 0, minutes: 30)
   given.shift.minutes = 2
   expect Site(given).robots[0].on_dock == OnDock { dock: 0, minutes: 30 }
   samples.close(edit given, dock: 0, from: 1, minutes: 1)
-  expect Site(given) fails Problem.bad_start("R1", "D1", :stays_past_closing(at(1)))
+  expect Site(given) fails Problem.bad_start("Bolek", "D1", :stays_past_closing(at(1)))
 }
 
 test "a robot can't start on a dock that a full battery couldn't take it from and back to" {
-  var given = one_dock([100])
+  var given = example([100], :round)
   samples.put_on_dock(edit given, robot: 0, dock: 0, minutes: 30)
   set_travel(edit given, "north", "D1", 50)
   expect Site(given).robots[0].on_dock is not none
   set_travel(edit given, "north", "D1", 51)
-  expect Site(given) fails Problem.bad_start("R1", "D1", :stays_past_shift)
+  expect Site(given) fails Problem.bad_start("Bolek", "D1", :stays_past_shift)
 }
 
 test "a robot can't start on a dock that its zone has no drive to" {
-  var given = one_dock([50])
+  var given = example([50], :round)
   given.docks.push(Dock { name: "D2", kind: "fast" })
   samples.put_on_dock(edit given, robot: 0, dock: 1, minutes: 30)
-  expect Site(given) fails Problem.bad_start("R1", "D2", :unusable_dock)
+  expect Site(given) fails Problem.bad_start("Bolek", "D2", :unusable_dock)
 }
 
 test "a limit can't be below nearly full, even in a model that no robot has" {
-  expect Site(samples.with_limit(one_dock([]), 79.999)) fails Problem.limit_below_nearly_full(
-    "tote"
-  )
+  given = samples.with_limit(example([]), 79.999)
+  expect Site(given) fails Problem.limit_below_nearly_full("tote")
 }
 
 test "a robot can't start on a dock if it would have to charge past its limit to drive away and back" {
-  var given = one_dock([50])
+  var given = example([50], :round)
   samples.put_on_dock(edit given, robot: 0, dock: 0, minutes: 30)
   set_travel(edit given, "north", "D1", 45)
   expect Site(samples.with_limit(given, 90)).robots[0].on_dock is not none
 
   given = samples.with_limit(given, 89.999)
-  expect Site(given) fails Problem.bad_start("R1", "D1", :stays_past_shift)
+  expect Site(given) fails Problem.bad_start("Bolek", "D1", :stays_past_shift)
   given.robots[0].level = 90
   expect Site(given).robots[0].on_dock is not none
 }

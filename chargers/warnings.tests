@@ -1,4 +1,4 @@
-import ./samples { one_dock }
+import ./samples { example }
 import ./schedule { Visit }
 import ./site { Site }
 import ./warehouse { Warehouse }
@@ -18,21 +18,18 @@ test "short minutes in a row make one period" {
 }
 
 test "a robot is named once it's below reserve, and not for being at it" {
-  expect below_reserve(without_charging(one_dock([50, 10, 9.999])))
+  expect below_reserve(without_charging(example([50, 10, 9.999], :round)))
     == [BelowReserve { robot: 2, from: 0, lowest: 9.999 }]
 }
 
 test "a robot that waits too long falls below reserve, and then is stranded" {
-  var given = one_dock([12, 100])
-  for _, edit model in given.models { model.drain.waiting = 0.125 }
-  played = without_charging(given)
+  played = without_charging(example([12, 100], :round, waiting: 0.125))
   expect below_reserve(played) == [BelowReserve { robot: 0, from: 17, lowest: 0 }]
   expect stranded(played) == [Stranded { robot: 0, from: 81 }]
 }
 
 test "a robot is stranded only if it's out of reach by the end of the shift" {
-  var given = one_dock([12])
-  for _, edit model in given.models { model.drain.waiting = 0.125 }
+  var given = example([12], :round, waiting: 0.125)
   given.shift.minutes = each(81, 82)
   expect stranded(without_charging(given)) == [Stranded { robot: 0, from: 81 }]
   given.shift.minutes = 80
@@ -40,7 +37,7 @@ test "a robot is stranded only if it's out of reach by the end of the shift" {
 }
 
 test "a robot that's on a trip at the end isn't stranded, however low it is" {
-  var played = Schedule(Site(one_dock([2])))
+  var played = Schedule(Site(example([2], :round)))
   played.book(Visit { robot: 0, dock: 0, minutes: 10, ending: :full })
   played.advance()
   expect played.level(0) == 1
@@ -48,7 +45,7 @@ test "a robot that's on a trip at the end isn't stranded, however low it is" {
 }
 
 test "a robot with no compatible dock is stranded from the start" {
-  var given = one_dock([100])
+  var given = example([100], :round)
   given.docks[0].kind = "pallet"
   expect stranded(without_charging(given)) == [Stranded { robot: 0, from: 0 }]
 }

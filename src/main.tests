@@ -1,19 +1,17 @@
 // These tests run the real main on a simulated machine.
 import server/scenarios { CommandResult, run_command, start_command }
-import /chargers/samples
+import /chargers/samples { example, sixty_robots_json, three_robots_json }
 
-const three_robots: Str = embed "../examples/three-robots.json"
-const sixty_robots: Str = embed "../examples/warehouse.json"
 const expected_report: Str = embed "../test/three-robots.txt"
 
 fn with_tool(scene: fn()) {
-  scenarios.run(main, autostart: false, files: [("in.json", three_robots)], scene)
+  scenarios.run(main, autostart: false, files: [("in.json", three_robots_json)], scene)
 }
 
 test "the report is the same from a file or from standard input" with scenarios {
   with_tool(() => {
     expect run_command("in.json") == CommandResult { stdout: expected_report }
-    expect run_command("", input: three_robots) == CommandResult { stdout: expected_report }
+    expect run_command("", input: three_robots_json) == CommandResult { stdout: expected_report }
   })
 }
 
@@ -26,7 +24,7 @@ test "--json prints the plan as JSON" with scenarios {
 
 // Spoils the example by replacing `right` with `wrong`.
 fn expect_refusal(right: Str, wrong: Str, message: Str) {
-  expect run_command("", input: three_robots.replace(right, wrong))
+  expect run_command("", input: three_robots_json.replace(right, wrong))
     == CommandResult { exit_code: 2, stderr: "chargers: {message}\n" }
 }
 
@@ -105,13 +103,14 @@ test "a closed period has to begin in the shift, and last from a minute to a day
       )
     }
 
-    expect run_command("", input: three_robots.replace(fast, closed("14:59", 1440))).exit_code == 0
+    expect run_command("", input: three_robots_json.replace(fast, closed("14:59", 1440))).exit_code
+      == 0
   })
 }
 
 // The example, with Bolek at 70% after four minutes on D1.
 const mid_charge: Text =
-  three_robots.replace(`"level": 14`, `"level": 70, "on_dock": { "dock": "D1", "minutes": 4 }`)
+  three_robots_json.replace(`"level": 14`, `"level": 70, "on_dock": { "dock": "D1", "minutes": 4 }`)
 
 fn expect_bad_start(right: Str, wrong: Str, message: Str) {
   expect run_command("", input: mid_charge.replace(right, wrong))
@@ -152,7 +151,7 @@ test "a robot that can't be on its dock is refused, with both of their names" wi
 
 test "a robot that starts on a dock has no time of leaving" with scenarios {
   with_tool(() => {
-    var given = samples.from_example([70])
+    var given = example([70])
     samples.put_on_dock(edit given, robot: 0, dock: 0, minutes: 30)
     input = json.encode(given)
     expect run_command("", input: input).stdout
@@ -170,7 +169,7 @@ fn limited(limit: Str) -> Text { "{tote} \"charge_limit\": {limit}," }
 test "a limit runs from nearly full to 100" with scenarios {
   with_tool(() => {
     for limit in ["80", "100"] {
-      expect run_command("", input: three_robots.replace(tote, limited(limit))).exit_code == 0
+      expect run_command("", input: three_robots_json.replace(tote, limited(limit))).exit_code == 0
     }
 
     for limit in ["0", "79.9"] {
@@ -185,7 +184,7 @@ test "a limit runs from nearly full to 100" with scenarios {
 
 test "a booking that ends at the limit says so" with scenarios {
   with_tool(() => {
-    input = json.encode(samples.with_limit(samples.from_example([14]), 90))
+    input = json.encode(samples.with_limit(example([14]), 90))
     expect run_command("", input: input).stdout
       .contains("D1    Bolek  13:00   13:02-13:54  13:56  13.0%  90.0%  it's at its limit\n")
     expect run_command("--json", input: input).stdout
@@ -195,11 +194,11 @@ test "a booking that ends at the limit says so" with scenarios {
 
 test "a limit of 100 is the same as none" with scenarios {
   with_tool(() => {
-    input = sixty_robots.replace(`"drain":`, `"charge_limit": 100, "drain":`)
+    input = sixty_robots_json.replace(`"drain":`, `"charge_limit": 100, "drain":`)
     expect input.count("charge_limit") == 2
     for args in ["", "--json"] {
       expect run_command(args, input: input)
-        == CommandResult { stdout: run_command(args, input: sixty_robots).stdout }
+        == CommandResult { stdout: run_command(args, input: sixty_robots_json).stdout }
     }
   })
 }
@@ -212,7 +211,7 @@ test "a missing file is refused" with scenarios {
 }
 
 test "damaged input is planned or refused" (position: u16, new_byte: u8) {
-  var input = copy three_robots.bytes
+  var input = copy three_robots_json.bytes
   input[Int(position) % input.size] = new_byte
   plan = chargers.plan(json.decode_strict<Warehouse>(input)) catch _ { return }
   expect report.text(plan).contains("Predicted levels")
