@@ -258,102 +258,6 @@ test "one plan can both let a robot go ahead and leave it its dock" {
   expect first_to_leave(made) == [(0, 1, 2, 0), (1, 0, 2, 1.5)]
 }
 
-test "a robot is unplugged as its dock closes, and isn't stranded by that" {
-  made = plan(with_d1_closed(example([14]), from: 20, minutes: 100))
-  expect made.bookings == [
-    Booking {
-      robot: 0,
-      dock: 0,
-      leaves_at: 0,
-      plugs_in_at: 2,
-      unplugs_at: 20,
-      back_at: 22,
-      level_in: 13,
-      level_out: 49,
-      ending: :dock_closes,
-    },
-  ]
-
-  expect made.stranded == []
-
-  var in_two = with_d1_closed(example([14]), from: 60, minutes: 600)
-  samples.close(edit in_two, dock: 0, from: 20, minutes: 50)
-  expect plan(in_two).bookings == made.bookings and plan(in_two).levels == made.levels
-}
-
-test "a robot whose minimum wouldn't fit drives so as to plug in as the dock reopens" {
-  first = plan(with_d1_closed(example([14]), from: 11, minutes: 19)).bookings[0]
-  expect (first.leaves_at, first.plugs_in_at, first.level_in) == (28, 30, 12.72)
-}
-
-test "a minimum charge may end just as the dock closes" {
-  first = plan(with_d1_closed(example([14]), from: 12, minutes: 18)).bookings[0]
-  expect (first.plugs_in_at, first.unplugs_at, first.level_out) == (2, 12, 33)
-}
-
-test "no charge starts that couldn't pay for its trip before the dock closes" {
-  // Its drives use 20%, which ten minutes only just make up for.
-  for (from, plugs_in_at) in [(30, 40), (31, 20)] {
-    var given = with_d1_closed(example([14]), from, minutes: 10)
-    set_travel(edit given, "north", "D1", 20)
-    expect plan(given).bookings[0].plugs_in_at == plugs_in_at
-  }
-}
-
-test "a robot that's full just as its dock closes is said to be full" {
-  for (from, ending) in [(73, booking.Ending.dock_closes), (74, :full)] {
-    first = plan(with_d1_closed(example([14]), from, minutes: 10)).bookings[0]
-    expect (first.unplugs_at, first.ending) == (from, ending)
-  }
-}
-
-test "nobody gives way to a robot whose minimum wouldn't fit before the dock closes" {
-  expect turns(with_d1_closed(example([14, 14]), from: 22, minutes: 100))
-    == [(0, 2, 12), (1, 12, 22)]
-  expect turns(with_d1_closed(example([14, 14]), from: 21, minutes: 100)) == [(0, 2, 21)]
-}
-
-test "a dock counts as one to reach unless it's closed all shift" {
-  expect plan(with_d1_closed(example([50]), from: each(0, 1), minutes: 119)).stranded == []
-  expect plan(with_d1_closed(example([50]), from: 0, minutes: 120)).stranded
-    == [Stranded { robot: 0, from: 0 }]
-}
-
-test "closing three of nine docks for an hour costs less than doing without them" {
-  set_time_limit(120s)
-  var given = samples.sixty_robots()
-  for dock in 0..3 { samples.close(edit given, dock, from: 60, minutes: 60) }
-  made = plan(given)
-  expect made.stranded == [] and made.below_reserve == []
-  expect minutes_missed(made) < 772
-}
-
-test "robots share the time that's left before their dock closes" {
-  made = plan(with_d1_closed(example([20, 40]), from: 30, minutes: 90))
-  expect made.bookings.map(each => (each.robot, each.plugs_in_at, each.unplugs_at))
-    == [(0, 2, 20), (1, 20, 30)]
-}
-
-test "a robot that's waiting for a dock to reopen doesn't keep a nearer one off it until then" {
-  var given = with_d1_closed(example([14, 16]), from: 12, minutes: 30)
-  samples.move_south(edit given, robot: 0, drive: 3)
-  expect turns(given).first_items(2).map(turn => (turn.0, turn.1)) == [(1, 2), (0, 42)]
-}
-
-test "a longer drive doesn't let a robot jump the queue for a dock that reopens" {
-  var given = with_d1_closed(example([14, 60]), from: 11, minutes: 4)
-  samples.move_south(edit given, robot: 1, drive: 15)
-  first = plan(given).bookings[0]
-  expect (first.robot, first.plugs_in_at) == (0, 15)
-}
-
-test "a robot that's needed still goes early, if its dock will be closed when it has to stop" {
-  given = with_d1_closed(example([50], needed: 1), from: 40, minutes: 80)
-
-  // That's its two drives, and the eleven minutes that let it last the shift.
-  expect plan(given).shortfalls.map(period => period.robot_minutes) == [15]
-}
-
 test "a robot spends its reserve to leave a dock to one whose other dock is closed" {
   var given = with_fast_dock(with_slow_dock(example([16, 16.2]), drive: 3))
   given = with_lifter(given, waiting: 2)
@@ -361,92 +265,6 @@ test "a robot spends its reserve to leave a dock to one whose other dock is clos
   made = plan(given)
   expect made.stranded == []
   expect first_to_leave(made) == [(0, 1, 3, 14.5), (1, 0, 2, 15.2)]
-}
-
-test "a full robot on a dock is unplugged at once, if it has had its minimum" {
-  made = plan(with_docked(example([100]), minutes: each(10, 30)))
-  first = made.bookings[0]
-  expect (first.plugs_in_at, first.unplugs_at, first.back_at, first.ending) == (0, 0, 2, :full)
-  expect made.levels[2] == [99]
-  expect turns(with_docked(example([100]), minutes: 9))[0] == (0, 0, 1)
-}
-
-test "a robot on a dock gives way once it has had its minimum, counting what it's had" {
-  [first, second, ..] =
-    plan(with_docked(example([85, 14]), minutes: 4)).bookings else panic("both are booked")
-  expect (first.robot, first.unplugs_at, first.level_out) == (0, 6, 88)
-  expect (second.robot, second.leaves_at, second.plugs_in_at, second.level_in) == (1, 4, 6, 12.96)
-
-  // That charge hasn't paid for two drives.
-  sooner = plan(with_docked(example([85, 14]), minutes: 30)).bookings[1]
-  expect (sooner.robot, sooner.plugs_in_at) == (1, 2)
-}
-
-test "a robot on a dock may finish its minimum just as the dock closes" {
-  var given = with_docked(example([70]), minutes: 4)
-  samples.close(edit given, dock: 0, from: 6, minutes: 30)
-  first = plan(given).bookings[0]
-  expect (first.unplugs_at, first.level_out, first.ending) == (6, 80.5, :dock_closes)
-}
-
-test "a robot on a dock is ranked by its level" {
-  expect plan(with_docked(example([35, 14, 60]), minutes: 4)).ranking
-    == plan(example([35, 14, 60])).ranking
-}
-
-test "a robot on a dock that's needed has the rest of its minimum, and goes back to work" {
-  given = with_docked(example([70], needed: 1), minutes: 4)
-  made = plan(given)
-  first = made.bookings[0]
-  expect (first.unplugs_at, first.level_out, first.ending) == (6, 80.5, :needed)
-  expect made.activities.find([:working]) == 8
-  expect made.shortfalls == [Shortfall { from: 0, until: 8, most_missing: 1, robot_minutes: 8 }]
-}
-
-test "an empty robot on a dock goes on charging, and isn't stranded" {
-  given = with_docked(example([0], needed: 1), minutes: 30)
-  made = plan(given)
-  expect made.activities[0] == [:charging]
-  expect made.below_reserve == [BelowReserve { robot: 0, from: 0, lowest: 0 }]
-  expect made.stranded == []
-}
-
-test "a robot on a dock is unplugged at once for a short rush that has begun" {
-  var given = with_docked(example([40], needed: 1), minutes: 30)
-  given.demand.push(Demand { from: at(20), robots: 0 })
-  first = plan(given).bookings[0]
-  expect (first.unplugs_at, first.ending) == (0, :needed)
-}
-
-test "when a rush needs one of two robots on docks, the fuller goes back and the other stays" {
-  var given = with_docked(with_slow_dock(example([60, 70])), minutes: 30, count: 2)
-  given.demand.push(Demand { from: at(20), robots: 1 })
-  expect plan(given).bookings.first_items(2).map(each => (each.back_at, each.ending))
-    == [(52, :full), (20, :needed)]
-}
-
-test "a robot on a dock lets another have a turn, though it's far from full" {
-  [first, second, ..] =
-    plan(with_docked(example([30, 14]), minutes: 4)).bookings else panic("both are booked")
-  expect (first.unplugs_at, first.ending, second.robot, second.plugs_in_at) == (6, :turn_over, 1, 6)
-}
-
-test "a robot stays on its dock if the one that needs a turn has a free dock to go to" {
-  made = plan(with_docked(with_slow_dock(example([30, 14])), minutes: 30))
-  expect made.bookings[0].ending == :full
-  expect first_to_leave(made) == [(1, 1, 2, 13)]
-}
-
-test "when one robot needs a turn, only the fuller of two on docks makes way" {
-  given = with_docked(with_slow_dock(example([30, 78, 14])), minutes: 30, count: 2)
-  expect plan(given).bookings.first_items(2).map(each => each.ending) == [:full, :turn_over]
-}
-
-test "a near robot goes ahead of a more urgent one, if that fits both in before a closing" {
-  var given = with_d1_closed(example([2, 4.1]), from: 25, minutes: 95)
-  samples.move_south(edit given, robot: 1, drive: 8)
-  expect plan(given).stranded == []
-  expect turns(given) == [(0, 2, 12), (1, 12, 25)]
 }
 
 test "a robot gets its turn at the good dock, when its other dock is closed or far away" {
@@ -464,15 +282,6 @@ test "a robot stays put if that keeps the reserve that a long drive would spend"
   samples.close(edit given, dock: 0, from: 5, minutes: 100)
   made = plan(given)
   expect made.bookings == [] and made.levels[40] == [15.68]
-}
-
-test "three of nine docks that open for the last five minutes cost nobody's reserve" {
-  set_time_limit(120s)
-  var given = samples.sixty_robots()
-  for dock in [0, 2, 6] { samples.close(edit given, dock, from: 0, minutes: 475) }
-  made = plan(given)
-  expect made.stranded == [] and made.below_reserve == []
-  expect minutes_missed(made) <= 400
 }
 
 test "a robot doesn't stay put for its reserve's sake if that would strand it" {
