@@ -1,3 +1,4 @@
+import /chargers/clock { ClockTime }
 import /chargers/samples { at, example, with_slow_dock }
 import /chargers/warehouse { Demand }
 
@@ -56,4 +57,25 @@ test "a dock that's closed all shift is left out of the report" {
   var given = with_slow_dock(example([14, 35, 60]))
   samples.close(edit given, dock: 1, from: 0, minutes: 120)
   expect text(chargers.plan(given)) == text(chargers.plan(example([14, 35, 60])))
+}
+
+test "the report's times go on past midnight" {
+  var given = example([14])
+  given.shift.starts_at = ClockTime { since_midnight: 23 * 60 + 30 }
+  given.demand[0].from = given.shift.starts_at
+  made = chargers.plan(samples.with_d1_closed(given, from: 40, minutes: 80))
+  expect made.bookings.size == 1
+
+  report = text(made)
+  expect report.starts_with("1 robot and 1 dock, from 23:30 to 01:30\n")
+  expect report.contains("D1    Bolek  23:30   23:32-00:10  00:12  13.0%  83.0%  the dock closes\n")
+}
+
+test "a dock whose type is misspelled is counted, though no robot can use it" {
+  var given = example([60])
+  given.docks[0].kind = "Fast"
+  report = text(chargers.plan(given))
+  expect report.starts_with("1 robot and 1 dock,") and report.contains("Bookings: none\n")
+  expect report.contains("Below reserve\nRobot  From   Lowest\nBolek  14:31   14.7%\n")
+  expect report.contains("Unable to reach any dock\nRobot  From\nBolek  13:00\n")
 }

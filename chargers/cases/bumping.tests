@@ -64,6 +64,18 @@ test "a robot isn't bumped while it charges at nine tenths of its fastest rate o
   expect first_end(slower) == (2, 84.598, :bumped(1))
 }
 
+test "a robot isn't bumped during a slow step between two fast ones" {
+  curve = [
+    Step { up_to: 80, per_minute: 2 },
+    Step { up_to: 85, per_minute: 0.5 },
+    Step { up_to: 90, per_minute: 1.8 },
+    Step { up_to: 100, per_minute: 0.5 },
+  ]
+
+  given = with_curve(with_docked(example([81, 40]), minutes: 30), curve)
+  expect first_end(given) == (11, 90.4, :bumped(1))
+}
+
 test "a robot isn't bumped until it would get back fit to work" {
   var given = example([60, 70], :round)
   given.rules.reserve = 79

@@ -3,6 +3,7 @@ import ../battery { Level }
 import ../booking { Booking }
 import ../chargers { plan }
 import ../samples { example, with_d1_closed, with_docked, with_fast_dock, with_lifter, with_limit }
+import ../warnings { Stranded }
 import ./views { first_end, turns }
 
 test "a robot gives up the dock at its limit" {
@@ -72,6 +73,14 @@ test "a robot at its limit stays for its minimum and gains nothing, even if anot
 
   // This one is sent, and is at its limit two minutes after it plugs in.
   expect first_end(with_limit(example([78.5]), 80)) == (12, 80, :at_limit)
+}
+
+test "a robot above its limit keeps the dock for its minimum, even if that strands another" {
+  given = with_limit(example([95, 1.05]), 90)
+  just_plugged_in = with_docked(given, minutes: 0)
+  expect first_end(just_plugged_in) == (10, 95, :at_limit)
+  expect plan(just_plugged_in).stranded == [Stranded { robot: 1, from: 6 }]
+  expect plan(with_docked(given, minutes: 10)).stranded == []
 }
 
 test "a robot isn't sent until its trip can pay for itself below its limit" {

@@ -13,6 +13,14 @@ test "a robot isn't sent to a dock that it can't reach or use" {
   expect made.below_reserve == [BelowReserve { robot: 0, from: 0, lowest: 1.999 }]
 }
 
+test "a robot plugs in as it leaves, if its dock is no drive away" {
+  var given = example([14])
+  set_travel(edit given, "north", "D1", 0)
+  first = plan(given).bookings[0]
+  expect (first.leaves_at, first.plugs_in_at, first.level_in) == (0, 0, 14)
+  expect (first.unplugs_at, first.back_at, first.level_out, first.ending) == (73, 73, 100, :full)
+}
+
 test "a robot that can still work isn't sent to a free dock while it's nearly full" {
   made = plan(example([81], :round))
   expect made.bookings[0].leaves_at is some(left) and made.levels[left][0] == 79.5
@@ -35,6 +43,19 @@ test "a robot stays put if that keeps the reserve that a long drive would spend"
   samples.close(edit given, dock: 0, from: 5, minutes: 100)
   made = plan(given)
   expect made.bookings == [] and made.levels[40] == [15.68]
+}
+
+test "a needed robot stays put though its dock is near, and a lower reserve gets it charged" {
+  var given = example([15.5], needed: 1, waiting: 0)
+  given.shift.minutes = 480
+  made = plan(given)
+  expect made.bookings == [] and made.below_reserve == [] and minutes_missed(made) == 480
+
+  given.rules.reserve = 14.5
+  charged = plan(given)
+  first = charged.bookings[0]
+  expect (first.leaves_at, first.plugs_in_at, first.level_in) == (0, 2, 14.5)
+  expect charged.below_reserve == []
 }
 
 test "a robot doesn't stay put for its reserve's sake if that would strand it" {
