@@ -8,6 +8,28 @@ fn with_tool(scene: fn()) {
   scenarios.run(main, autostart: false, files: [("in.json", three_robots_json)], scene)
 }
 
+// Spoils the input by replacing `right` with `wrong`.
+fn expect_refusal(right: Str, wrong: Str, message: Str, input: Str = three_robots_json) {
+  expect run_command("", input: input.replace(right, wrong))
+    == CommandResult { exit_code: 2, stderr: "chargers: {message}\n" }
+}
+
+// The example, with Bolek at 70% after four minutes on D1.
+const mid_charge: Text =
+  three_robots_json.replace(`"level": 14`, `"level": 70, "on_dock": { "dock": "D1", "minutes": 4 }`)
+
+const fast = `"type": "fast"`
+
+// What to put in place of `fast`, to close D1.
+fn closed(from: Str, minutes: Int) -> Text {
+  "{fast}, \"closed\": [\{ \"from\": \"{from}\", \"minutes\": {minutes} }]"
+}
+
+const tote = `"tote": {`
+
+// What to put in place of `tote`, to give it a limit.
+fn limited(limit: Str) -> Text { "{tote} \"charge_limit\": {limit}," }
+
 test "the report is the same from a file or from standard input" with scenarios {
   with_tool(() => {
     expect run_command("in.json") == CommandResult { stdout: expected_report }
@@ -20,12 +42,6 @@ test "--json prints the plan as JSON" with scenarios {
     document = json.parse(run_command("--json in.json").stdout)
     expect document.at("below_reserve").item(0).at("robot").text() == "Bolek"
   })
-}
-
-// Spoils the example by replacing `right` with `wrong`.
-fn expect_refusal(right: Str, wrong: Str, message: Str) {
-  expect run_command("", input: three_robots_json.replace(right, wrong))
-    == CommandResult { exit_code: 2, stderr: "chargers: {message}\n" }
 }
 
 test "a mistake in the input is refused, with where and why" with scenarios {
@@ -82,13 +98,6 @@ test "parts that don't fit together are refused, with which ones" with scenarios
   })
 }
 
-const fast = `"type": "fast"`
-
-// What to put in place of `fast`, to close D1.
-fn closed(from: Str, minutes: Int) -> Text {
-  "{fast}, \"closed\": [\{ \"from\": \"{from}\", \"minutes\": {minutes} }]"
-}
-
 test "a closed period has to begin in the shift, and last from a minute to a day" with scenarios {
   with_tool(() => {
     for from in ["12:59", "15:00"] {
@@ -108,63 +117,40 @@ test "a closed period has to begin in the shift, and last from a minute to a day
   })
 }
 
-// The example, with Bolek at 70% after four minutes on D1.
-const mid_charge: Text =
-  three_robots_json.replace(`"level": 14`, `"level": 70, "on_dock": { "dock": "D1", "minutes": 4 }`)
-
-fn expect_bad_start(right: Str, wrong: Str, message: Str) {
-  expect run_command("", input: mid_charge.replace(right, wrong))
-    == CommandResult { exit_code: 2, stderr: "chargers: {message}\n" }
-}
-
 test "a robot that can't be on its dock is refused, with both of their names" with scenarios {
-  with_tool(() => {
-    expect_bad_start(
-      `"dock": "D1"`,
-      `"dock": "D7"`,
-      "robot Bolek is on dock D7, which isn't in docks",
-    )
-    expect_bad_start(
+  on_d1 = "robot Bolek is on dock D1"
+  stays_past = "{on_d1}, and would have to stay past"
+  out_of_range = `"robots[0].on_dock.minutes": must be 0 to 1440`
+  cases: List<(Str, Text, Text)> = [
+    (`"dock": "D1"`, `"dock": "D7"`, "robot Bolek is on dock D7, which isn't in docks"),
+    (
       `"level": 35`,
       `"level": 35, "on_dock": { "dock": "D1", "minutes": 0 }`,
       "robot Lolek is on dock D1, and so is robot Bolek",
-    )
+    ),
+    (fast, `"type": "standard"`, "{on_d1}, which it can't use"),
+    (fast, closed("13:00", 1), "{on_d1}, which is closed when the shift starts"),
+    (fast, closed("13:00", 120), "{on_d1}, which is closed when the shift starts"),
+    (fast, closed("13:05", 30), "{stays_past} its closing at 13:05"),
+    (`"minutes": 120`, `"minutes": 5`, "{stays_past} the end of the shift"),
+    (`"minutes": 4`, `"minutes": -1`, out_of_range),
+    (`"minutes": 4`, `"minutes": 1441`, out_of_range),
+  ]
 
-    on_d1 = "robot Bolek is on dock D1"
-    expect_bad_start(fast, `"type": "standard"`, "{on_d1}, which it can't use")
-    for minutes in [1, 120] {
-      expect_bad_start(
-        fast,
-        closed("13:00", minutes),
-        "{on_d1}, which is closed when the shift starts",
-      )
-    }
-
-    stays_past = "{on_d1}, and would have to stay past"
-    expect_bad_start(fast, closed("13:05", 30), "{stays_past} its closing at 13:05")
-    expect_bad_start(`"minutes": 120`, `"minutes": 5`, "{stays_past} the end of the shift")
-    for wrong in [`"minutes": -1`, `"minutes": 1441`] {
-      expect_bad_start(`"minutes": 4`, wrong, `"robots[0].on_dock.minutes": must be 0 to 1440`)
-    }
+  with_tool(() => {
+    for (right, wrong, message) in cases { expect_refusal(right, wrong, message, mid_charge) }
   })
 }
 
 test "a robot that starts on a dock has no time of leaving" with scenarios {
   with_tool(() => {
-    var given = example([70])
-    samples.put_on_dock(edit given, robot: 0, dock: 0, minutes: 30)
-    input = json.encode(given)
+    input = json.encode(samples.with_docked(example([70]), minutes: 30))
     expect run_command("", input: input).stdout
       .contains("D1    Bolek  -       13:00-13:45  13:47  70.0%  100.0%  it's full\n")
     expect run_command("--json", input: input).stdout
       .contains(`"leaves_at":null,"plugs_in_at":0,"unplugs_at":45,"back_at":47,`)
   })
 }
-
-const tote = `"tote": {`
-
-// What to put in place of `tote`, to give it a limit.
-fn limited(limit: Str) -> Text { "{tote} \"charge_limit\": {limit}," }
 
 test "a limit runs from nearly full to 100" with scenarios {
   with_tool(() => {
