@@ -1,6 +1,6 @@
 // An estimate of the rest of the shift if no more bookings were made. It only guides the
 // dispatcher's choices. What a plan reports comes from playing the shift out.
-import ./battery { Level, Percent }
+import ./battery { Level }
 import ./schedule { Schedule }
 import ./site { Site }
 import ./strategy { Strategy }
@@ -102,7 +102,8 @@ fn prospects_of(site: Site, robot: Size, stint: Stint) -> Prospects {
     floor = site.rules.reserve + route.cost
     if stint.level < floor { continue }
     arrival = stint.from + route.minutes
-    latest = min(arrival + minutes_above(site, robot, stint.level, floor), last_start)
+    can_wait = site.minutes_above(robot, stint.level, floor) else site.shift.minutes
+    latest = min(arrival + can_wait, last_start)
     if latest < arrival { continue }
 
     // A dock that will have closed by the time that the robot needs it is nothing to count on.
@@ -113,14 +114,4 @@ fn prospects_of(site: Site, robot: Size, stint: Stint) -> Prospects {
   }
 
   prospects
-}
-
-// Returns how long the robot could work, and then wait, before it went from `level` to below
-// `floor`.
-fn minutes_above(site: Site, robot: Size, level: Level, floor: Percent) -> Int {
-  drain = site.robots[robot].drain
-  working = (level - floor).units / drain.working.units
-  if working < site.minutes_of_work(robot, level) { return working }
-  if drain.waiting == 0 { return site.shift.minutes }
-  working + (level - floor - drain.working * working).units / drain.waiting.units
 }

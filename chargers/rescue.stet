@@ -29,8 +29,7 @@ fn due_back_at(current: Schedule, robot: Size) -> Int? {
   level = current.level(robot)
   if not cannot_wait(current, robot) { return none }
 
-  working = site.minutes_of_work(robot, level)
-  waiting = (site.level_in_zone(robot, level, working) - cost).units / details.drain.waiting.units
+  last_chance = current.now() + try site.minutes_above(robot, level, cost)
   nearest = try details.routes.find_min_by(each => Int(each?.minutes else Int.max_value()))
   route = current.route(robot, nearest)
   minutes_left = site.shift.minutes - (current.now() + route.minutes)
@@ -41,7 +40,7 @@ fn due_back_at(current: Schedule, robot: Size) -> Int? {
     site.useful_level(robot, route),
     minutes_left,
   )
-  current.now() + working + waiting + charging + 2 * route.minutes
+  last_chance + charging + 2 * route.minutes
 }
 
 // A robot stops work with its reserve to spare, unless it starts with less. If a whole shift of

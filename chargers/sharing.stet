@@ -94,15 +94,7 @@ pub fn level_wanted(current: Schedule, robot: Size, dock: Size, plugs_in_at: Siz
   until = if reopens_at + minimum <= site.shift.minutes { reopens_at } else { site.shift.minutes }
   minutes = max(until - (plugs_in_at + minimum + route.minutes), 0)
 
-  // It has only its reserve to wait on, since it works off anything above that.
-  drain = site.robots[robot].drain
-  var used = drain.waiting * minutes
-  if used > site.rules.reserve {
-    waiting = site.rules.reserve.units / drain.waiting.units
-    used = site.rules.reserve + drain.working * (minutes - waiting)
-  }
-
   // If the dock stays open, the robot can come again for more.
   most = if closes_at < site.shift.minutes { route.limit } else { site.useful_level(robot, route) }
-  min(route.cost + used + (site.robots[robot].cheapest_drive else 0), most)
+  min(route.cost + site.level_to_stay_in_reach(robot, minutes), most)
 }

@@ -8,7 +8,7 @@ import ./clock { ClockTime, Minutes }
 import ./hours { Hours }
 import ./warehouse { Demand, Dock, Drain, Rules, Shift, Warehouse }
 
-part site/checking, site/meaning, site/problem
+part site/checking, site/meaning, site/problem, site/route, site/zone
 
 pub type Site {
   pub readonly shift: Shift,
@@ -50,13 +50,6 @@ pub data Robot {
 // The dock that a robot is on as the plan starts, and how long it has been there.
 pub data OnDock { dock: Size, minutes: Minutes }
 
-// The energy for a drive, which may be more than a whole battery.
-pub type Cost = Percent where 0 <= it <= 144_000
-
-// The drive between a robot's zone and a dock, which is the same each way, and how it charges
-// there: by the curve, up to its model's limit.
-pub data Route { minutes: Minutes, cost: Cost, curve: Curve, limit: Level }
-
 // Returns none if the robot can't use the dock.
 pub fn Site.route(self, robot: Size, dock: Size) -> read Route? {
   // Every rule about a booking finds its route here, so a slip would otherwise change them too.
@@ -71,72 +64,6 @@ pub fn Site.route(self, robot: Size, dock: Size) -> read Route? {
 }
 
 pub fn Site.robots_on_docks(self) -> Size { @robots.count(robot => robot.on_dock is not none) }
-
-// After a minute's work from `level`, the robot could still reach its nearest dock with its
-// reserve.
-pub spec fn Site.can_work(self, robot: Size, level: Percent) -> Bool {
-  @robots.get(robot) is some(details)
-    and level >= details.drain.working + (details.cheapest_drive else 0) + @rules.reserve
-}
-
-// Returns how long the robot can work from `level`, and still reach its nearest dock with its
-// reserve.
-pub fn Site.minutes_of_work(self, robot: Size, level: Level) -> Size {
-  claim (result > 0) == @can_work(robot, level)
-
-  usable = level - @stopping_level(robot)
-  if usable <= 0 { 0 } else { usable.units / @robots[robot].drain.working.units }
-}
-
-// Returns the robot's level after it works for as many of these minutes as it can, and waits for
-// the rest.
-pub fn Site.level_in_zone(self, robot: Size, from: Level, minutes: Size) -> Level {
-  drain = @robots[robot].drain
-  worked = min(minutes, @minutes_of_work(robot, from))
-  battery.drained(from, drain.working * worked + drain.waiting * (minutes - worked))
-}
-
-// Returns the level from which a robot on this route is nearly full, and its charging has slowed.
-pub fn Site.bumping_level(self, route: Route) -> Level {
-  max(@rules.nearly_full, battery.slows_at(route.curve))
-}
-
-// Returns the level at which the robot could drive back from this dock and work, or its limit if
-// that's lower.
-pub fn Site.useful_level(self, robot: Size, route: Route) -> Level {
-  min(route.cost + @robots[robot].drain.working + @stopping_level(robot), route.limit)
-}
-
-// What a limit means: the curve is followed as far as the limit, and a level above it is kept.
-pub spec fn Route.after_minutes(self, from: Level, minutes: Int) -> Level {
-  if from >= @limit { from } else { min(battery.after_minutes(@curve, from, minutes), @limit) }
-}
-
-// Returns the level after this many minutes on the dock.
-pub fn Route.charged(self, from: Level, minutes: Size) -> Level {
-  claim result == @after_minutes(from, minutes)
-
-  min(battery.charged(@curve, from, minutes), max(from, @limit))
-}
-
-// Returns the fewest minutes on the dock that reach `target`, or the limit if that's lower.
-pub fn Route.minutes_toward(self, from: Level, target: Level) -> Size {
-  battery.minutes_to_reach(@curve, from, min(target, @limit))
-}
-
-// The robot is kept for more than the minutes that it's owed, though it has reached a limit.
-pub fn Route.is_overstay(self, from: Level, minutes_owed: Size, minutes: Size) -> Bool {
-  @limit < battery.full and minutes > minutes_owed and @charged(from, minutes - 1) >= @limit
-}
-
-// Returns the lowest level at which a charge from `level_in` has gained more than the drive there
-// and the drive back use. That's above the limit if no charge is enough.
-pub fn Route.gainful_level(self, level_in: Level) -> Percent { level_in + @cost * 2 + 0.001 }
-
-// A robot with no dock has no drive to save energy for, so it works down to its reserve.
-fn Site.stopping_level(self, robot: Size) -> Percent {
-  @rules.reserve + (@robots[robot].cheapest_drive else 0)
-}
 
 // If it starts on a dock, it will be free to leave by the time that closes or the shift ends.
 pub spec fn Robot.has_time_to_stay(self, rules: Rules, open: [Hours]) -> Bool {

@@ -95,3 +95,24 @@ test "a robot can't start on a dock if it would have to charge past its limit to
   given.robots[0].level = 90
   expect Site(given).robots[0].on_dock is not none
 }
+
+test "a robot in its zone is above a level for just as long as is foreseen" (
+  one: Level,
+  other: Level,
+) {
+  checked = Site(example([50], waiting: each(Level(0), 0.07, 2)))
+  from = max(one, other)
+  floor = min(one, other)
+  if checked.minutes_above(0, from, floor) is some(minutes) {
+    expect checked.level_in_zone(0, from, minutes) >= floor
+    expect floor == 0 or checked.level_in_zone(0, from, minutes + 1) < floor
+  } else {
+    expect checked.level_in_zone(0, from, 100_000) >= floor
+  }
+}
+
+test "to stay within reach for longer than its reserve lasts, a robot needs the energy to work" {
+  checked = Site(example([50], waiting: 0.5))
+  expect [0, 30, 40].map(minutes => checked.level_to_stay_in_reach(0, minutes)) == [1, 16, 21]
+  expect checked.level_in_zone(0, 21, 40) == 1
+}
