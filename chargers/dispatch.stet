@@ -14,6 +14,7 @@ import ./strategy { Strategy }
 // An opening that a robot would accept, with what's needed to compare it with others.
 data Offer {
   opening: Opening,
+  leaves_at: Size,
   arrives_below_reserve: Bool,
   // The level at which it would unplug a robot that started on the dock.
   unplugs_docked_at: Level?,
@@ -22,6 +23,10 @@ data Offer {
   bumps: Bool,
   // When it could be back nearly full, which weighs a fast dock against a near one.
   ready_at: Size,
+}
+
+spec fn Offer.is_bookable_when_due(self, current: Schedule) -> Bool {
+  if @leaves_at == current.now() { @opening.is_bookable(current) }
 }
 
 // Returns how many robots that started on docks ought to give way before this offer's. `docked`
@@ -101,34 +106,34 @@ fn send_robots(edit current: Schedule, using: Strategy) {
   if using.rescues_first { rescue.reorder(edit line, current) }
   if using.shares_before_closing { claims.kept_to = sharing.reorder(edit line, current) }
   for place, robot in line {
-    opening = best_opening(current, ahead, using, robot, line[place + 1..], claims) else continue
+    offer = best_offer(current, ahead, using, robot, line[place + 1..], claims) else continue
 
     // A robot claims its dock even if it's too early to leave. Otherwise a less urgent robot with
     // a longer drive would get the dock, just by having to leave sooner.
     // Before a closing, the next in turn may have to leave in the same minute as this one.
-    is_due = opening.leaves_at == current.now()
-    if not (is_due and using.shares_before_closing) { claims.add(current, opening) }
+    is_due = offer.leaves_at == current.now()
+    if not (is_due and using.shares_before_closing) { claims.add(current, offer.opening) }
     if is_due {
-      current.book(grant.visit(current, ahead, using, opening))
+      current.book(grant.visit(current, ahead, using, offer.opening))
       ahead = Outlook(current, using)
     }
   }
 }
 
-fn best_opening(
+fn best_offer(
   current: Schedule,
   ahead: Outlook,
   using: Strategy,
   robot: Size,
   behind: [Size],
   claims: Claims,
-) -> Opening? {
-  claim if result is some(opening) { opening.is_bookable_when_due(current) }
+) -> Offer? {
+  claim if result is some(offer) { offer.is_bookable_when_due(current) }
 
   var offers = List<Offer>()
   for dock, claimed in claims.is_claimed {
     // Any of the offers could be booked, so it doesn't matter to the claim which is best.
-    invariant every each in offers { each.opening.is_bookable_when_due(current) }
+    invariant every each in offers { each.is_bookable_when_due(current) }
 
     if not claimed
         and (claims.kept_to[robot] else dock) == dock
@@ -142,7 +147,7 @@ fn best_opening(
   best = try offers.min_by(offer => {
     (
       offer.arrives_below_reserve,
-      offer.opening.leaves_at,
+      offer.leaves_at,
       offer.passes_over(docked, using),
       offer.cuts_short,
       offer.bumps,
@@ -150,11 +155,11 @@ fn best_opening(
     )
   })
 
-  if not using.leaves_scarce_docks or best.opening.leaves_at > current.now() { return best.opening }
+  if not using.leaves_scarce_docks or best.leaves_at > current.now() { return best }
 
-  free = offers.filter(offer => offer.opening.leaves_at == current.now())
-  if free.size == 1 { return best.opening }
-  least_needed(current, ahead, using, free, behind, claims.is_claimed)?.opening
+  free = offers.filter(offer => offer.leaves_at == current.now())
+  if free.size == 1 { return best }
+  least_needed(current, ahead, using, free, behind, claims.is_claimed)
 }
 
 // Returns the offer whose dock the other robots can best do without. The robot spends its reserve
@@ -191,7 +196,7 @@ fn least_needed(
 }
 
 fn offer_at(current: Schedule, ahead: Outlook, using: Strategy, robot: Size, dock: Size) -> Offer? {
-  claim if result is some(offer) { offer.opening.is_bookable_when_due(current) }
+  claim if result is some(offer) { offer.is_bookable_when_due(current) }
 
   if current.trip(robot) is not none { return none }
   site = current.site
@@ -233,7 +238,8 @@ fn offer_at(current: Schedule, ahead: Outlook, using: Strategy, robot: Size, doc
 
   to_nearly_full = route.minutes_toward(level_in, site.rules.nearly_full)
   Offer {
-    opening: Opening { robot, dock, leaves_at, plugs_in_at, level_in, shortest },
+    opening: Opening { robot, dock, plugs_in_at, level_in, shortest },
+    leaves_at,
     arrives_below_reserve,
     unplugs_docked_at: docked_level_at(current, dock, plugs_in_at),
     cuts_short: if current.latest_at(dock) is some(held)

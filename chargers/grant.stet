@@ -7,31 +7,23 @@ import ./schedule { Schedule, Visit }
 import ./site { Route, Site }
 import ./strategy { Strategy }
 
-// A chance for a robot to charge for `shortest` minutes or more.
-pub data Opening {
-  robot: Size,
-  dock: Size,
-  leaves_at: Size,
-  plugs_in_at: Size,
-  level_in: Level,
-  shortest: Size,
-}
+// A chance for a robot to charge from `plugs_in_at`, for `shortest` minutes or more.
+pub data Opening { robot: Size, dock: Size, plugs_in_at: Size, level_in: Level, shortest: Size }
 
-pub spec fn Opening.is_bookable_when_due(self, current: Schedule) -> Bool {
-  if @leaves_at == current.now() {
-    current.site.route(@robot, @dock) is some(route)
-      and @plugs_in_at == @leaves_at + route.minutes
-      and @robot < current.levels[current.now()].size
-      and @level_in == current.level(@robot) - route.cost
-      and current.trip(@robot) is none
-      and (current.free_at(@dock) <= @plugs_in_at
-        or current.bumped(@dock, @plugs_in_at, @robot) is not none)
-      and @shortest >= current.site.rules.min_charge_minutes
-      and current.site.hours.get(@dock) is some(open)
-      and @plugs_in_at + @shortest <= open.open_until(@plugs_in_at)
-      and route.after_minutes(@level_in, @shortest) >= route.gainful_level(@level_in)
-      and not route.is_overstay(@level_in, current.site.rules.min_charge_minutes, @shortest)
-  }
+// The robot could leave for it in the current minute.
+pub spec fn Opening.is_bookable(self, current: Schedule) -> Bool {
+  current.site.route(@robot, @dock) is some(route)
+    and @plugs_in_at == current.now() + route.minutes
+    and @robot < current.levels[current.now()].size
+    and @level_in == current.level(@robot) - route.cost
+    and current.trip(@robot) is none
+    and (current.free_at(@dock) <= @plugs_in_at
+      or current.bumped(@dock, @plugs_in_at, @robot) is not none)
+    and @shortest >= current.site.rules.min_charge_minutes
+    and current.site.hours.get(@dock) is some(open)
+    and @plugs_in_at + @shortest <= open.open_until(@plugs_in_at)
+    and route.after_minutes(@level_in, @shortest) >= route.gainful_level(@level_in)
+    and not route.is_overstay(@level_in, current.site.rules.min_charge_minutes, @shortest)
 }
 
 // The charge is no shorter than the shortest, and is longer only below the limit. If the shortest
@@ -80,8 +72,9 @@ pub fn shortest_charge(
   if route.charged(level_in, minutes) >= gainful { minutes } else { none }
 }
 
+// Grants a charge to a robot that leaves in the current minute.
 pub fn visit(current: Schedule, ahead: Outlook, using: Strategy, opening: Opening) -> Visit {
-  proved require opening.leaves_at == current.now() and opening.is_bookable_when_due(current)
+  proved require opening.is_bookable(current)
   claim current.allows(result)
 
   charge(current, ahead, using, opening)
@@ -98,14 +91,7 @@ pub fn stay(current: Schedule, using: Strategy, robot: Size) -> Visit? {
   minutes_left = site.hours[held.dock].open_until(0)
   useful = min(route.minutes_toward(held.level_in, level), minutes_left)
   shortest = max(max(useful, held.minutes_owed(site)), current.now())
-  opening = Opening {
-    robot,
-    dock: held.dock,
-    leaves_at: current.now(),
-    plugs_in_at: 0,
-    level_in: held.level_in,
-    shortest,
-  }
+  opening = Opening { robot, dock: held.dock, plugs_in_at: 0, level_in: held.level_in, shortest }
 
   proof battery.longer_charge_is_no_lower(route.curve, held.level_in, useful, shortest)
   spec last = max(held.unplugs_at - 1, 0)
@@ -151,7 +137,7 @@ fn charge(current: Schedule, ahead: Outlook, using: Strategy, opening: Opening) 
 fn needed_after(current: Schedule, ahead: Outlook, using: Strategy, opening: Opening) -> Int? {
   site = current.site
   route = current.route(opening.robot, opening.dock)
-  missed_at = try ahead.first_missed(opening.robot, opening.leaves_at, site.shift.minutes)
+  missed_at = try ahead.first_missed(opening.robot, current.now(), site.shift.minutes)
   fit = until_fit(current, opening)
   in_time = missed_at - route.minutes - opening.plugs_in_at
   if in_time >= fit { return in_time }
