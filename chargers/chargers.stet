@@ -59,8 +59,8 @@ pub fn plan(given: Warehouse) -> Plan fails site.Problem {
     }
 
     if best.harm() == (0, 0, 0) { break }
-    if using.rescues_first and not rescue.may_be_needed(checked) { continue }
-    if using.shares_before_closing and not sharing.may_be_needed(checked) { continue }
+    if using.queueing is not :by_rank and not rescue.may_be_needed(checked) { continue }
+    if using.queueing is :share_before_closing and not sharing.may_be_needed(checked) { continue }
     if using.keeps_to_good_docks and checked.docks_in_service < 2 { continue }
     if using.bumps_emptiest and checked.robots_on_docks() < 2 { continue }
     other = plan_with(checked, using)
@@ -124,8 +124,8 @@ spec fn is_better(one: Plan, other: Plan) -> Bool {
 
 // The strategy is for a kind of trouble that this site doesn't have.
 spec fn is_redundant(using: Strategy, checked: Site) -> Bool {
-  (using.rescues_first and not rescue.may_be_needed(checked))
-    or (using.shares_before_closing and not sharing.may_be_needed(checked))
+  (using.queueing is not :by_rank and not rescue.may_be_needed(checked))
+    or (using.queueing is :share_before_closing and not sharing.may_be_needed(checked))
     or (using.keeps_to_good_docks and checked.docks_in_service < 2)
     or (using.bumps_emptiest and checked.robots_on_docks() < 2)
 }

@@ -3,11 +3,10 @@ import ./battery { Level }
 import ./booking { Booking }
 import ./grant { Opening }
 import ./outlook { Outlook }
+import ./queueing { Place }
 import ./ranking
-import ./rescue
 import ./scarcity
 import ./schedule { Schedule }
-import ./sharing
 import ./site { Site }
 import ./strategy { Strategy }
 
@@ -42,15 +41,12 @@ data Claims {
   is_claimed: List<Bool>,  // By dock.
   // A dock that's claimed for after it reopens is still free to others until it closes.
   claimed_from: List<Size>,
-  // By robot, the dock that it has to keep to for the turns before a closing to fit.
-  kept_to: List<Size?>,
 }
 
 fn Claims.new(site: Site) -> Claims {
   Claims {
     is_claimed: List.filled(site.docks.size, false),
     claimed_from: List<Size>.filled(site.docks.size, site.shift.minutes),
-    kept_to: List<Size?>.filled(site.robots.size, none),
   }
 }
 
@@ -101,18 +97,17 @@ fn grant_stay(edit current: Schedule, using: Strategy, robot: Size) {
 // Books the robots that should leave in the current minute.
 fn send_robots(edit current: Schedule, using: Strategy) {
   var claims = Claims(current.site), ahead = Outlook(current, using)
-  var line = ranking.rank(current).map(rank => rank.robot)
-  line.retain(robot => current.trip(robot) is none)
-  if using.rescues_first { rescue.reorder(edit line, current) }
-  if using.shares_before_closing { claims.kept_to = sharing.reorder(edit line, current) }
-  for place, robot in line {
-    offer = best_offer(current, ahead, using, robot, line[place + 1..], claims) else continue
+  line = using.queueing.line_up(current)
+  for position, place in line {
+    offer = best_offer(current, ahead, using, place, line[position + 1..], claims) else continue
 
     // A robot claims its dock even if it's too early to leave. Otherwise a less urgent robot with
     // a longer drive would get the dock, just by having to leave sooner.
-    // Before a closing, the next in turn may have to leave in the same minute as this one.
     is_due = offer.leaves_at == current.now()
-    if not (is_due and using.shares_before_closing) { claims.add(current, offer.opening) }
+    if not (is_due and using.queueing.lets_robots_leave_together()) {
+      claims.add(current, offer.opening)
+    }
+
     if is_due {
       current.book(grant.visit(current, ahead, using, offer.opening))
       ahead = Outlook(current, using)
@@ -124,8 +119,8 @@ fn best_offer(
   current: Schedule,
   ahead: Outlook,
   using: Strategy,
-  robot: Size,
-  behind: [Size],
+  place: Place,
+  behind: [Place],
   claims: Claims,
 ) -> Offer? {
   claim if result is some(offer) { offer.is_bookable_when_due(current) }
@@ -136,8 +131,8 @@ fn best_offer(
     invariant every each in offers { each.is_bookable_when_due(current) }
 
     if not claimed
-        and (claims.kept_to[robot] else dock) == dock
-        and offer_at(current, ahead, using, robot, dock) is some(offer)
+        and (place.only_dock else dock) == dock
+        and offer_at(current, ahead, using, place.robot, dock) is some(offer)
         and claims.leave_room_for(current.site, offer.opening) {
       offers.push(offer)
     }
@@ -169,10 +164,10 @@ fn least_needed(
   ahead: Outlook,
   using: Strategy,
   offers: [Offer],
-  behind: [Size],
+  behind: [Place],
   is_claimed: [Bool],
 ) -> Offer? {
-  var rivals = copy behind
+  var rivals = behind.map(place => place.robot)
   for robot in 0..current.site.robots.size {
     if current.trip(robot) is not none { rivals.push(robot) }
   }
@@ -218,12 +213,7 @@ fn offer_at(current: Schedule, ahead: Outlook, using: Strategy, robot: Size, doc
   if arrives_below_reserve and ahead.good_docks(robot) is not none { return none }
 
   minutes_left = site.hours[dock].open_until(plugs_in_at) - plugs_in_at
-  wanted = if using.shares_before_closing {
-    sharing.level_wanted(current, robot, dock, plugs_in_at)
-  } else {
-    site.useful_level(robot, route)
-  }
-
+  wanted = using.queueing.level_wanted(current, robot, dock, plugs_in_at)
   shortest = try grant.shortest_charge(site, route, level_in, wanted, minutes_left)
   is_missed =
     ahead.first_missed(robot, leaves_at, plugs_in_at + shortest + route.minutes) is not none

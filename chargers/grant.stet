@@ -2,7 +2,6 @@
 import ./battery { Level }
 import ./booking { Ending }
 import ./outlook { Outlook }
-import ./rescue
 import ./schedule { Schedule, Visit }
 import ./site { Route, Site }
 import ./strategy { Strategy }
@@ -154,8 +153,8 @@ fn needed_after(current: Schedule, ahead: Outlook, using: Strategy, opening: Ope
   wanted_at - route.minutes - opening.plugs_in_at
 }
 
-// Returns the fewest minutes after which the robot would get back fit to work. That's more than the
-// shortest charge only if robots are sharing the time before a closing.
+// Returns the fewest minutes after which the robot has had its shortest charge, and would get back
+// fit to work.
 fn until_fit(current: Schedule, opening: Opening) -> Size {
   route = current.route(opening.robot, opening.dock)
   useful = current.site.useful_level(opening.robot, route)
@@ -186,24 +185,13 @@ fn turn_over_after(current: Schedule, ahead: Outlook, using: Strategy, opening: 
   longest = open_until - current.site.rules.min_charge_minutes - opening.plugs_in_at
   if opening.shortest > longest { return none }
 
-  if using.shares_before_closing and is_awaited(current, opening) { return opening.shortest }
+  if using.queueing.cuts_to_shortest(current, opening) { return opening.shortest }
 
   fair = try fair_turn(current, ahead, using, opening)
   var turn =
     max(max(fair * using.turn_percent / 100, using.shortest_turn), until_fit(current, opening))
   if using.is_sparing { turn = min(turn, to_last_the_shift(current, opening)) }
   if turn <= longest { turn } else { none }
-}
-
-// Waiting would strand another robot, which could reach this dock.
-fn is_awaited(current: Schedule, opening: Opening) -> Bool {
-  for robot in 0..current.site.robots.size {
-    route = current.site.route(robot, opening.dock) else continue
-    if robot == opening.robot or current.trip(robot) is not none { continue }
-    if current.level(robot) >= route.cost and rescue.cannot_wait(current, robot) { return true }
-  }
-
-  false
 }
 
 // Returns the longest turn that this robot and each one behind it could have, if they're all to

@@ -1,4 +1,4 @@
-// The order in which robots get to choose a dock, unless rescue.stet changes it.
+// Which robots are the most urgent. queueing.stet starts from this order, and may change it.
 
 pub module
 

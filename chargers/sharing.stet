@@ -11,25 +11,20 @@ import ./site { Site }
 const longest_queue = 6
 const most_docks = 2
 
-data Turn { robot: Size, dock: Size, leaves_at: Size, unplugs_at: Size }
+pub data Turn { robot: Size, dock: Size, leaves_at: Size, unplugs_at: Size }
 
 // Whether any dock closes for part of the shift.
 pub fn may_be_needed(site: Site) -> Bool {
   site.hours.any(open => open.is_ever_open and open.open_until(0) < site.shift.minutes)
 }
 
-// Moves the robots that can't wait to the front of the line, in an order in which their turns fit.
-// Returns the dock of each one's turn, by robot.
-pub fn reorder(edit line: List<Size>, current: Schedule) -> List<Size?> {
+// Returns turns for the robots in the line that can't wait, in an order in which they fit.
+pub fn fitting_turns(current: Schedule, line: [Size]) -> List<Turn> {
   queue = line.filter(robot => {
     rescue.cannot_wait(current, robot) and not next_turns(current, robot, []).is_empty()
   })
 
-  turns = most_turns(current, [], queue.first_items(longest_queue))
-  var docks = List<Size?>.filled(current.site.robots.size, none)
-  for turn in turns { docks[turn.robot] = turn.dock }
-  line = turns.map(turn => turn.robot) + line.filter(robot => docks[robot] is none)
-  docks
+  most_turns(current, [], queue.first_items(longest_queue))
 }
 
 // Returns `given` followed by turns for as many of the queue as can have one. It keeps to the
@@ -97,4 +92,15 @@ pub fn level_wanted(current: Schedule, robot: Size, dock: Size, plugs_in_at: Siz
   // If the dock stays open, the robot can come again for more.
   most = if closes_at < site.shift.minutes { route.limit } else { site.useful_level(robot, route) }
   min(route.cost + site.level_to_stay_in_reach(robot, minutes), most)
+}
+
+// Waiting would strand a robot other than `holder`, and it could reach this dock.
+pub fn is_awaited(current: Schedule, dock: Size, holder: Size) -> Bool {
+  for robot in 0..current.site.robots.size {
+    route = current.site.route(robot, dock) else continue
+    if robot == holder or current.trip(robot) is not none { continue }
+    if current.level(robot) >= route.cost and rescue.cannot_wait(current, robot) { return true }
+  }
+
+  false
 }

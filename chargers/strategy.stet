@@ -1,4 +1,5 @@
 // The dispatcher's settings. No one choice suits every shift, so the planner tries each of `all`.
+import ./queueing { Queueing }
 
 pub data Strategy {
   // A robot that's this close to stopping goes to charge even if it will be missed. More notice
@@ -19,10 +20,8 @@ pub data Strategy {
   heeds_demand: Bool = true,
   // Whether a robot takes the free dock that others need least, and not the best one for itself.
   leaves_scarce_docks: Bool = false,
-  // Whether robots that waiting would strand choose their docks first, whatever their rank.
-  rescues_first: Bool = false,
-  // Whether those robots also take the shortest turns, in an order that fits before a closing.
-  shares_before_closing: Bool = false,
+  // Who chooses a dock first, and whether turns are squeezed in before a closing.
+  queueing: Queueing = :by_rank,
   // Whether a robot counts only on docks that will be open when it needs one, and that it could
   // reach with its reserve, so long as it has any.
   keeps_to_good_docks: Bool = false,
@@ -38,9 +37,9 @@ pub fn Strategy.kept_at_work(self, needed: u32) -> u32 {
 // The first one wins a tie, so a robot gives way to another only if that makes a better plan.
 pub const all: List<Strategy> = basic
   + basic.map(base => Strategy { ..base, leaves_scarce_docks: true })
-  + basic.map(base => Strategy { ..base, rescues_first: true })
-  + basic.map(base => Strategy { ..base, leaves_scarce_docks: true, rescues_first: true })
-  + stances.map(base => Strategy { ..base, rescues_first: true, shares_before_closing: true })
+  + basic.map(base => Strategy { ..base, queueing: :rescue_first })
+  + basic.map(base => Strategy { ..base, leaves_scarce_docks: true, queueing: :rescue_first })
+  + stances.map(base => Strategy { ..base, queueing: :share_before_closing })
   + basic.map(base => Strategy { ..base, keeps_to_good_docks: true })
   + basic.map(base => Strategy { ..base, bumps_emptiest: true })
 
