@@ -210,7 +210,7 @@ fn offer_at(current: Schedule, ahead: Outlook, using: Strategy, robot: Size, doc
   }
 
   // Nor does one that has stopped, if it can keep its reserve by waiting for a good dock.
-  if arrives_below_reserve and ahead.good_docks(robot) is not none { return none }
+  if arrives_below_reserve and ahead.has_good_dock(robot) { return none }
 
   minutes_left = site.hours[dock].open_until(plugs_in_at) - plugs_in_at
   wanted = using.queueing.level_wanted(current, robot, dock, plugs_in_at)
@@ -219,8 +219,7 @@ fn offer_at(current: Schedule, ahead: Outlook, using: Strategy, robot: Size, doc
     ahead.first_missed(robot, leaves_at, plugs_in_at + shortest + route.minutes) is not none
   if is_missed {
     if ahead.stops_at(robot) >= site.shift.minutes { return none }
-    is_urgent = minutes_of_work <= using.notice_minutes
-      or (using.keeps_to_good_docks and ahead.due_at(robot) - leaves_at <= using.notice_minutes)
+    is_urgent = ahead.due_at(robot) - leaves_at <= using.notice_minutes
       or (using.beats_closings
         and is_shut_out(site, robot, leaves_at + using.notice_minutes, leaves_at + minutes_of_work))
     if not is_urgent { return none }

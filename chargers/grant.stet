@@ -216,13 +216,14 @@ fn fair_turn(current: Schedule, ahead: Outlook, using: Strategy, opening: Openin
   for rival in rivals {
     while minute < ahead.due_at(rival) {
       // A minute is no use for handing over if no turn could start after it.
-      if open.can_start_at(minute + 1) { usable_minutes += usable_share(site, using, minute) }
+      if open.can_start_at(minute + 1) {
+        usable_minutes += usable_share(site, ahead, using, minute)
+      }
+
       minute += 1
     }
 
-    docks =
-      ahead.good_docks(rival)?.size else site.robots[rival].routes.count(route => route is not none)
-    turns += 1.0 / F64(docks)
+    turns += 1.0 / F64(ahead.docks_for(site, rival))
     turn = min(turn, usable_minutes / turns)
   }
 
@@ -237,14 +238,10 @@ pub fn will_want(current: Schedule, ahead: Outlook, robot: Size, dock: Size) -> 
 }
 
 // Returns the share of the docks that can be in use in this minute, leaving enough robots at work.
-fn usable_share(site: Site, using: Strategy, minute: Size) -> F64 {
+fn usable_share(site: Site, ahead: Outlook, using: Strategy, minute: Size) -> F64 {
   spare_robots = max(site.robots.size - using.kept_at_work(site.needed[minute]), 0)
-  docks = if using.keeps_to_good_docks {
-    // It's asked about the minute before a dock reopens, when every dock may be closed.
-    max(site.hours.count(open => not open.is_closed_at(minute)), 1)
-  } else {
-    site.docks_in_service
-  }
 
+  // It's asked about the minute before a dock reopens, when every dock may be closed.
+  docks = max(ahead.docks_at(site, minute), 1)
   min(F64(spare_robots) / F64(docks), 1.0)
 }

@@ -12,11 +12,13 @@ data Stint { from: Size, until: Size, level: Level }
 // reserve, and the last minute at which it could leave for one.
 data Prospects { docks: List<Size>, last_chance: Size }
 
+// The docks that robots count on. It's all that `Strategy.keeps_to_good_docks` changes.
+type Reliance = any_dock | good_docks(by_robot: List<Prospects>)
+
 pub type Outlook {
   stints: List<Stint>,  // By robot.
   spare: List<Int>,     // The robots working minus those needed, by minute.
-  // By robot, or empty unless the strategy keeps to good docks.
-  prospects: List<Prospects>,
+  reliance: Reliance,
 }
 
 pub fn Outlook.new(current: Schedule, using: Strategy) -> Outlook {
@@ -35,29 +37,45 @@ pub fn Outlook.new(current: Schedule, using: Strategy) -> Outlook {
     spare.push(working - using.kept_at_work(needed))
   }
 
-  var prospects = List<Prospects>()
-  if using.keeps_to_good_docks {
-    for robot, stint in stints { prospects.push(prospects_of(site, robot, stint)) }
+  reliance: Reliance = if using.keeps_to_good_docks {
+    :good_docks(List.filled_by(stints.size, robot => prospects_of(site, robot, stints[robot])))
+  } else {
+    :any_dock
   }
 
-  Outlook { stints, spare, prospects }
+  Outlook { stints, spare, reliance }
 }
 
-// Returns the docks that the robot keeps to, or none if any will do.
-pub fn Outlook.good_docks(self, robot: Size) -> [Size]? {
-  if robot >= @prospects.size or @prospects[robot].docks.is_empty() { return none }
-  @prospects[robot].docks[..]
+// Returns the good docks that the robot keeps to, or none if any dock will do.
+fn Outlook.prospects(self, robot: Size) -> read Prospects? {
+  :good_docks(by_robot) = @reliance else return none
+  if by_robot[robot].docks.is_empty() { none } else { by_robot[robot] }
 }
+
+pub fn Outlook.has_good_dock(self, robot: Size) -> Bool { @prospects(robot) is not none }
 
 // The robot has a good dock, and this isn't one.
 pub fn Outlook.shuns(self, robot: Size, dock: Size) -> Bool {
-  @good_docks(robot) is some(docks) and not docks.has(dock)
+  @prospects(robot) is some(good) and not good.docks.has(dock)
+}
+
+// Returns how many docks the robot counts on.
+pub fn Outlook.docks_for(self, site: Site, robot: Size) -> Size {
+  @prospects(robot)?.docks.size else site.robots[robot].routes.count(route => route is not none)
+}
+
+// Returns how many docks all the robots count on in this minute.
+pub fn Outlook.docks_at(self, site: Site, minute: Size) -> Size {
+  match @reliance {
+    :any_dock => site.docks_in_service
+    :good_docks(_) => site.hours.count(open => not open.is_closed_at(minute))
+  }
 }
 
 // Returns the minute at which the robot will have to stop work, or to leave for a good dock.
 pub fn Outlook.due_at(self, robot: Size) -> Size {
-  if @good_docks(robot) is none { return @stops_at(robot) }
-  min(@prospects[robot].last_chance, @stops_at(robot))
+  good = @prospects(robot) else return @stops_at(robot)
+  min(good.last_chance, @stops_at(robot))
 }
 
 // Returns the minute at which the robot will have to stop work, or the end of the shift.

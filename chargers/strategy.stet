@@ -23,7 +23,7 @@ pub data Strategy {
   // Who chooses a dock first, and whether turns are squeezed in before a closing.
   queueing: Queueing = :by_rank,
   // Whether a robot counts only on docks that will be open when it needs one, and that it could
-  // reach with its reserve, so long as it has any.
+  // reach with its reserve, so long as it has any. Only outlook.stet acts on this.
   keeps_to_good_docks: Bool = false,
   // Whether the emptiest of the robots that start on docks gives way first, and not the fullest.
   bumps_emptiest: Bool = false,
@@ -45,11 +45,15 @@ pub const all: List<Strategy> = basic
 
 const basic: List<Strategy> = stances.flat_map(base => with_each_turn(base))
 
-// The last sets the demand aside, because the reserve outranks it.
+// How readily a robot that's needed is taken off its work.
 const stances: List<Strategy> = [
   Strategy { notice_minutes: 10 },
+  // This one holds on to every minute of work that it can have now. So as well as giving the least
+  // notice, it doesn't send a robot early for a closing, or leave a missed one on its dock. That
+  // gets both of those choices tried each way, without multiplying the strategies.
   Strategy { notice_minutes: 3, beats_closings: false, recalls_docked: true },
   Strategy { notice_minutes: 30 },
+  // This one sets the demand aside, because the reserve outranks it.
   Strategy { heeds_demand: false },
 ]
 
