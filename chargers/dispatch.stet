@@ -1,6 +1,7 @@
 // Decides who leaves for which dock, and when.
 import ./battery { Level }
 import ./booking { Booking }
+import ./claims { Claims }
 import ./grant { Opening }
 import ./outlook { Outlook }
 import ./queueing { Place }
@@ -34,35 +35,6 @@ spec fn Offer.is_bookable_when_due(self, current: Schedule) -> Bool {
 fn Offer.passes_over(self, docked: [Level], using: Strategy) -> Size {
   level = @unplugs_docked_at else return 0
   docked.count(other => if using.bumps_emptiest { other < level } else { other > level })
-}
-
-// What the robots at the front of the line have claimed in this minute.
-data Claims {
-  is_claimed: List<Bool>,  // By dock.
-  // A dock that's claimed for after it reopens is still free to others until it closes.
-  claimed_from: List<Size>,
-}
-
-fn Claims.new(site: Site) -> Claims {
-  Claims {
-    is_claimed: List.filled(site.docks.size, false),
-    claimed_from: List<Size>.filled(site.docks.size, site.shift.minutes),
-  }
-}
-
-fn Claims.add(edit self, current: Schedule, opening: Opening) {
-  open = current.site.hours[opening.dock]
-  var soonest = current.now()
-  if current.latest_at(opening.dock) is some(held) {
-    soonest = max(soonest, held.plugs_in_at + held.minutes_owed(current.site))
-  }
-
-  @is_claimed[opening.dock] = opening.plugs_in_at < open.open_until(open.next_start(soonest))
-  @claimed_from[opening.dock] = opening.plugs_in_at
-}
-
-fn Claims.leave_room_for(self, site: Site, opening: Opening) -> Bool {
-  site.hours[opening.dock].open_until(opening.plugs_in_at) <= @claimed_from[opening.dock]
 }
 
 // Makes the choices that are due in the current minute.
@@ -126,11 +98,11 @@ fn best_offer(
   claim if result is some(offer) { offer.is_bookable_when_due(current) }
 
   var offers = List<Offer>()
-  for dock, claimed in claims.is_claimed {
+  for dock in 0..current.site.docks.size {
     // Any of the offers could be booked, so it doesn't matter to the claim which is best.
     invariant every each in offers { each.is_bookable_when_due(current) }
 
-    if not claimed
+    if not claims.is_taken(dock)
         and (place.only_dock else dock) == dock
         and offer_at(current, ahead, using, place.robot, dock) is some(offer)
         and claims.leave_room_for(current.site, offer.opening) {
@@ -154,7 +126,7 @@ fn best_offer(
 
   free = offers.filter(offer => offer.leaves_at == current.now())
   if free.size == 1 { return best }
-  least_needed(current, ahead, using, free, behind, claims.is_claimed)
+  least_needed(current, ahead, using, free, behind, claims)
 }
 
 // Returns the offer whose dock the other robots can best do without. The robot spends its reserve
@@ -165,7 +137,7 @@ fn least_needed(
   using: Strategy,
   offers: [Offer],
   behind: [Place],
-  is_claimed: [Bool],
+  claims: Claims,
 ) -> Offer? {
   var rivals = behind.map(place => place.robot)
   for robot in 0..current.site.robots.size {
@@ -173,7 +145,7 @@ fn least_needed(
   }
 
   on_offer = offers.map(offer => offer.opening.dock)
-  needs = scarcity.by_dock(current, ahead, rivals, on_offer, is_claimed)
+  needs = scarcity.by_dock(current, ahead, rivals, on_offer, claims)
   docked = offers.filter_map(offer => offer.unplugs_docked_at)
   offers.min_by(offer => {
     need = needs[offer.opening.dock]

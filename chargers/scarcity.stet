@@ -1,4 +1,5 @@
 // How badly other robots need each dock, so that one with a choice can leave them theirs.
+import ./claims { Claims }
 import ./grant
 import ./outlook { Outlook }
 import ./schedule { Schedule }
@@ -7,21 +8,25 @@ import ./schedule { Schedule }
 // in line. The lower these are, the more the dock is needed.
 pub data Need { choices: Size, place: Size }
 
-// `rivals` has the most urgent first. A rival's choices are the unclaimed docks that it could have
-// on arrival, and those that it's about to lose, which are `on_offer` to the robot that's choosing.
+// `rivals` has the most urgent first. A rival's choices are the docks that it could have on
+// arrival, and those that it's about to lose, which are `on_offer` to the robot that's choosing.
+// A dock that's taken is neither.
 pub fn by_dock(
   current: Schedule,
   ahead: Outlook,
   rivals: [Size],
   on_offer: [Size],
-  is_claimed: [Bool],
+  claims: Claims,
 ) -> List<Need> {
-  unwanted = Need { choices: is_claimed.size + 1, place: rivals.size }
-  var needs = List.filled(is_claimed.size, unwanted)
+  // No rival has this many choices, or is this far back in the line. So any rival's need replaces
+  // it, and a dock that nobody wants is the least needed.
+  docks = current.site.docks.size
+  unwanted = Need { choices: docks + 1, place: rivals.size }
+  var needs = List.filled(docks, unwanted)
   for place, rival in rivals {
     var open = List<Size>()
-    for dock, claimed in is_claimed {
-      if claimed or not grant.will_want(current, ahead, rival, dock) { continue }
+    for dock in 0..docks {
+      if claims.is_taken(dock) or not grant.will_want(current, ahead, rival, dock) { continue }
       arrival = current.now() + current.route(rival, dock).minutes
       is_free = current.free_at(dock) <= arrival and current.site.hours[dock].can_start_at(arrival)
       if is_free or on_offer.has(dock) { open.push(dock) }
