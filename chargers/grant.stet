@@ -1,6 +1,6 @@
 // Decides how long a robot charges for.
 import ./battery { Level }
-import ./booking { Ending }
+import ./booking { Booking, Ending }
 import ./outlook { Outlook }
 import ./schedule { Schedule, Visit }
 import ./site { Route, Site }
@@ -101,6 +101,12 @@ pub fn stay(current: Schedule, using: Strategy, robot: Size) -> Visit? {
     last,
   )
   charge(current, Outlook(current, using), using, opening)
+}
+
+// Returns the booking of a robot that started on a dock, and is leaving it only for others' sake.
+pub fn making_way(current: Schedule, robot: Size) -> Booking? {
+  held = try current.movable_stay(robot)
+  if held.ending is :turn_unused { held } else { none }
 }
 
 // Grants a charge that lasts until the first reason to end it, but no less than the shortest.
