@@ -30,7 +30,9 @@ pub type Ending =
   | at_limit     // It's at or above its model's limit, but isn't full, and its dock stays open.
   | needed       // Too few robots would be working without it.
   | turn_over    // It's cut short for other robots, and one of them has the dock next.
-  | turn_unused  // It's cut short for other robots, but none of them has the dock next.
+  // It's cut short for other robots, but none of them has the dock next. That includes a robot that
+  // was to be bumped, and still leaves then, though its newcomer stays put after all.
+  | turn_unused
   | bumped(by: Size)
 
 // Returns how much of its minimum charge the robot has yet to have when this booking begins.

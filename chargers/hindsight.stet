@@ -61,7 +61,12 @@ fn keep_at_work(edit played: Schedule) {
 fn replay(edit played: Schedule, stays_from: [Size]) {
   claim identical(played.site, old played.site) and played.now() == old played.now()
 
-  kept = played.bookings.filter(trip => (trip.leaves_at else -1) < stays_from[trip.robot])
+  // A robot that starts on a dock never left for it, so that booking can't be dropped.
+  kept = played.bookings.filter(trip => {
+    left = trip.leaves_at else return true
+    left < stays_from[trip.robot]
+  })
+
   if kept.size == played.bookings.size { return }
 
   var current = Schedule(played.site)

@@ -33,6 +33,7 @@ pub fn rank(current: Schedule) -> List<Rank> {
     ranks.push(Rank { robot, minutes_left: minutes_left(current, robot) })
   }
 
+  // A robot that's already out of reach comes before one with no minutes to spare.
   ranks.sort_by_int(each => each.minutes_left else -1)
   ranks
 }

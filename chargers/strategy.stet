@@ -34,7 +34,7 @@ pub fn Strategy.kept_at_work(self, needed: u32) -> u32 {
   if @heeds_demand { needed } else { 0 }
 }
 
-// The first one wins a tie, so a robot gives way to another only if that makes a better plan.
+// The first one wins a tie, so a later setting is used only if it makes a better plan.
 pub const all: List<Strategy> = basic
   + basic.map(base => Strategy { ..base, leaves_scarce_docks: true })
   + basic.map(base => Strategy { ..base, queueing: :rescue_first })
